@@ -1,14 +1,25 @@
-// Logging in and out. Nobody signs up by themselves.
-import server/http { Anyone, NoLimit, Request, Response, SignedIn }
+// Logging in, and the staff's accounts. Nobody signs up by themselves.
+import error
+import json { Json }
+import server/account
+import server/http { Anyone, NoLimit, Request, Response, SignedIn, Staff }
 import server/members
 import server/verbs { Verbs }
+import ./access { Role }
 import ./state { database }
 
 pub fn add_routes(edit router: http.Router<Text>) {
   router.write("POST /logout", log_out)
+  router.read("GET /staff", list_staff)
+  router.write("PUT /staff/:id", set_role)
+  router.write("DELETE /staff/:id", remove_staff)
 
   // These hash a password, so they get a longer time limit.
-  router.with(members.slow, group => { group.write("POST /login", log_in) })
+  router.with(members.slow, group => {
+    group.write("POST /login", log_in)
+    group.write("PUT /password", change_password)
+    group.write("POST /staff", add_staff)
+  })
 }
 
 // server/members limits the rate of logins itself.
@@ -18,4 +29,70 @@ fn log_in(_: Anyone<NoLimit>, request: Request) -> Response {
 
 fn log_out(caller: SignedIn<Text>, request: Request) -> Response {
   members.log_out(request, caller, database)
+}
+
+data NewPassword is Json { old_password: account.Password, password: account.Password }
+
+fn change_password(caller: SignedIn<Text>, request: Request, sent: NewPassword) -> Response {
+  members.new_password(
+    request,
+    caller,
+    sent.old_password,
+    sent.password,
+    database,
+    (_, member) => member.to_response(),
+  )
+}
+
+data StaffView is Json { id: Text, name: Text, role: Text }
+data StaffList is Json { staff: List<StaffView> }
+
+fn list_staff(_: Staff<Text>, request: Request) -> StaffList {
+  accounts = database.members().list().items
+  database.read(request, state => StaffList {
+    staff: accounts.filter_map(member => {
+      // An account that was removed since it was listed has no role.
+      role = if member.role >= access.admin_rank {
+        "admin"
+      } else {
+        (try state.roles.get(member.id)).name
+      }
+
+      StaffView { id: member.id, name: member.name, role }
+    }),
+  })
+}
+
+data NewStaff is Json { name: Text, password: Text, role: Role }
+
+fn add_staff(admin: Staff<Text>, request: Request, sent: NewStaff) -> Response {
+  hash = members.hash_password(sent.password, database)
+  database.write(request, admin, (state, tx) => {
+    access.permit(state, tx, :manage_staff)
+    member = members.add_account(edit tx, sent.name, hash, database).to_member()
+    state.roles.insert(member.id, sent.role)
+    http.json_of(201, StaffView { id: member.id, name: member.name, role: sent.role.name })
+  })
+}
+
+data NewRole is Json { role: Role }
+
+fn set_role(admin: Staff<Text>, request: Request, id: Str, sent: NewRole) -> Response {
+  database.write(request, admin, (state, tx) => {
+    access.permit(state, tx, :manage_staff)
+    _ = error.found(state.roles.get(id))
+    state.roles.put(id, sent.role)
+    http.empty(204)
+  })
+}
+
+// An admin has no row in `roles`, so the last one can't be removed.
+fn remove_staff(admin: Staff<Text>, request: Request, id: Str) -> Response {
+  database.write(request, admin, (state, tx) => {
+    access.permit(state, tx, :manage_staff)
+    _ = error.found(state.roles.get(id))
+    members.remove_account(edit tx, id, members.as_staff(admin), database)
+    state.roles.remove(id)
+    http.empty(204)
+  })
 }

@@ -4,6 +4,8 @@
 import cores
 import settings
 import system
+import tzdata
+import zone
 import server/auth
 import server/config
 import server/http
@@ -11,12 +13,16 @@ import server/members
 import server/saved_state
 import ./access
 import ./accounts
+import ./circuits
+import ./spans
 import ./species
 import ./state { database }
 
 fn add_routes(edit router: http.Router<Text>) {
   accounts.add_routes(edit router)
   species.add_routes(edit router)
+  circuits.add_routes(edit router)
+  spans.add_routes(edit router)
   router.health("/healthz", () => true)
 }
 
@@ -28,6 +34,8 @@ fn main() {
   system.private_file_modes()  // so that this machine's other users can't read what it saves
   host = settings.host("HOST") else "127.0.0.1"
   port = settings.port("PORT") else 8080
+  time_zone = settings.parsed("TIME_ZONE", tzdata.load, "a name such as Europe/Berlin")
+    else zone.Zone.new_utc()
 
   http_config = http.Config {
     max_body: 65_536,
@@ -37,7 +45,7 @@ fn main() {
 
   // Check the settings first, since opening the data may upgrade it, and that can't be undone.
   http_config.validate(host)
-  with saved_state.Store = database.open() {
+  with saved_state.Store = database.open(), settings.Given = settings.give(time_zone) {
     members.add_admin_from_env("ADMIN_NAME", "ADMIN_PASSWORD", database, access.admin_rank)
     cores.each(config.core_count(port), _ => {
       http.serve(

@@ -1,10 +1,10 @@
 // These tests run the real server on a simulated network, disk and clock, from 2027-03-01.
 import json
-import server/scenarios { TestClient, anonymous, as_user }
+import server/scenarios { Reply, TestClient, anonymous, as_user }
 
-fn with_server(scene: fn()) {
-  scenarios.run(main, settings: ["ADMIN_NAME=admin", "ADMIN_PASSWORD=admin password"], scene)
-}
+const admin_settings: List<Text> = ["ADMIN_NAME=admin", "ADMIN_PASSWORD=admin password"]
+
+fn with_server(scene: fn()) { scenarios.run(main, settings: admin_settings, scene) }
 
 fn log_in(name: Str) -> TestClient {
   as_user(name)
@@ -55,5 +55,39 @@ test "staff can replace the password that the admin gave them" with scenarios {
     expect log_in("cal").put("/password", change).status() == 200
     expect anonymous().post("/login", "name=cal&password=cal+password", :form).status() == 401
     expect anonymous().post("/login", "name=cal&password=only+cal+knows", :form).status() == 200
+  })
+}
+
+// Its cycle ends on 2029-03-01, after 1,461 days, so each day that it's brought forward costs 10.
+const north = `{"name":"North","last_trimmed_on":"2025-03-01","cycle_months":48,"trim_cost":14610.00,"notice_days":30}`
+
+fn put_span(client: TestClient, id: Str, circuit: Str = "north", visit_cost: Int = 500) -> Reply {
+  poles = json.object().put("circuit", circuit).put("from_pole", "P1").put("to_pole", "P2")
+  client.put("/spans/{id}", poles.put("limit_mm", 3_000).put("visit_cost", visit_cost).finish())
+}
+
+test "a span is on exactly one circuit, which can't be removed from under it" with scenarios {
+  with_server(() => {
+    admin = log_in("admin")
+    expect put_span(admin, "s1").text_at("field") == "circuit"
+    for id in ["north", "south"] { expect admin.put("/circuits/{id}", north).status() == 200 }
+    expect admin.get("/circuits").text_at("items.0.cycle_ends") == "2029-03-01"
+    expect put_span(admin, "s1").status() == 200
+    expect admin.delete("/circuits/north").status() == 409
+
+    expect put_span(admin, "s1", "south").status() == 200
+    expect admin.get("/circuits/north/spans").int_at("items.size") == 0
+    expect admin.get("/circuits/south/spans").text_at("items.0.id") == "s1"
+    expect admin.delete("/circuits/north").status() == 204
+    expect admin.delete("/spans/s1").status() == 204
+    expect admin.delete("/spans/s1").status() == 404
+  })
+}
+
+test "today is the date in the contractor's time zone" with scenarios {
+  // It's 09:00 UTC on March 1, and still February in Honolulu.
+  (time_zone, status) = each(("UTC", 200), ("Pacific/Honolulu", 400))
+  scenarios.run(main, settings: admin_settings + ["TIME_ZONE={time_zone}"], () => {
+    expect log_in("admin").put("/circuits/north", north.replace("2025", "2027")).status() == status
   })
 }

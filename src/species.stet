@@ -5,8 +5,9 @@ import server/http { Request, Response, SignedIn }
 import server/verbs { Verbs }
 import ./access
 import ./growth { Growth }
+import ./network { Code }
 import ./paging { Page }
-import ./state { Code, database }
+import ./state { database }
 
 pub fn add_routes(edit router: http.Router<Text>) {
   router.read("GET /species", list_species)

@@ -3,15 +3,19 @@ import server/saved_state { Tx }
 import server/store
 import ./access { Role }
 import ./growth { Growth }
+import ./network { Circuit, Code, Span }
 
-// The contractor's own name for something, which is used in paths.
-pub type Code = Text
-  where 1 <= it.size <= 40 and it.bytes.all(b => b is 'a'..='z' | '0'..='9' | '-' | '_'),
-    "must be 1 to 40 lower-case letters, digits, hyphens or underscores"
+pub data SpanIndexes { circuit: store.Index<Text> }
+
+pub SpanIndexes is store.Indexes<Code, Span> {
+  fn add_keys(edit self, _id: Code, span: Span) { @circuit.add(span.circuit) }
+}
 
 pub type State {
   pub roles: store.Table<Text, Role> = store.Table(),  // by member id
   pub species: store.Table<Code, Growth> = store.Table(),
+  pub circuits: store.Table<Code, Circuit> = store.Table(),
+  pub spans: store.Table<Code, Span, store.InMemory, SpanIndexes> = store.Table(),
 }
 
 pub State is store.Tables
@@ -22,23 +26,38 @@ pub State is saved_state.Stored {
   keeps_members = true
 
   fn rules(before: State, after: State, edit tx: Tx) {
-    State { roles: _, species: _ } = after  // A new table won't compile until it's listed here.
+    // A new table won't compile until it's listed here.
+    State { roles, species, circuits, spans } = after
 
-    kept_permissions =
-      tx.keeps_rule("only the right staff change a table", is_permitted(before, after, tx))
+    is_permitted = (access.allows(before, tx, :manage_staff) or is_same(roles, before.roles))
+      and (access.allows(before, tx, :set_growth) or is_same(species, before.species))
+      and (access.allows(before, tx, :manage_network)
+        or (is_same(circuits, before.circuits) and is_same(spans, before.spans)))
+    kept_permissions = tx.keeps_rule("only the right staff change a table", is_permitted)
     proved require kept_permissions
 
+    // A plan goes through the circuits, so it would miss a span that had none.
+    has_circuit = spans.all_new_values(before.spans, span => span.circuit, id => circuits.has(id))
+      and circuits.all_changes(
+        before.circuits,
+        (id, _, _) => circuits.has(id) or spans.count_by(it => it.circuit, id) == 0,
+      )
+    kept_circuits = tx.keeps_rule("every span is on a circuit", has_circuit)
+    proved require kept_circuits
+
+    tx.guard_rule("species quota", species.size() <= 2_000, message: "There are too many species.")
     tx.guard_rule(
-      "species quota",
-      after.species.size() <= 2_000,
-      message: "There are too many species.",
+      "circuit quota",
+      circuits.size() <= 10_000,
+      message: "There are too many circuits.",
     )
+    tx.guard_rule("span quota", spans.size() <= 100_000, message: "There are too many spans.")
   }
 }
 
-fn is_permitted(before: State, after: State, tx: Tx) -> Bool {
-  (access.allows(before, tx, :manage_staff)
-      or after.roles.all_changes(before.roles, (_, _, _) => false))
-    and (access.allows(before, tx, :set_growth)
-      or after.species.all_changes(before.species, (_, _, _) => false))
+inline fn is_same<K: store.SavedKey, V: Copy + Owned + Equal, By: store.Indexes<K, V>>(
+  table_now: store.Table<K, V, store.InMemory, By>,
+  before: store.Table<K, V, store.InMemory, By>,
+) -> Bool {
+  table_now.all_changes(before, (_, _, _) => false)
 }

@@ -17,12 +17,14 @@ import ./circuits
 import ./spans
 import ./species
 import ./state { database }
+import ./trees
 
 fn add_routes(edit router: http.Router<Text>) {
   accounts.add_routes(edit router)
   species.add_routes(edit router)
   circuits.add_routes(edit router)
   spans.add_routes(edit router)
+  trees.add_routes(edit router)
   router.health("/healthz", () => true)
 }
 
@@ -40,7 +42,8 @@ fn main() {
   http_config = http.Config {
     max_body: 65_536,
     staff_role: access.admin_rank,
-    logged_params: ["id"],  // The log shows each write's :id, so it mustn't be a secret.
+    // The log shows these for each write, so they mustn't be secrets.
+    logged_params: ["id", "span"],
   }
 
   // Check the settings first, since opening the data may upgrade it, and that can't be undone.

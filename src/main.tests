@@ -91,3 +91,72 @@ test "today is the date in the contractor's time zone" with scenarios {
     expect log_in("admin").put("/circuits/north", north.replace("2025", "2027")).status() == status
   })
 }
+
+// Runs a scene as the admin, on a server that knows willows and the circuit called north.
+fn with_circuit(scene: fn(TestClient)) {
+  with_server(() => {
+    admin = log_in("admin")
+    expect admin.put("/species/willow", willow).status() == 200
+    expect admin.put("/circuits/north", north).status() == 200
+    scene(admin)
+  })
+}
+
+fn reading(kind: Str, on: Str, clearance_mm: Int) -> Text {
+  json.object().put("kind", kind).put("on", on).put("clearance_mm", clearance_mm).finish()
+}
+
+fn new_tree(on: Str, clearance_mm: Int) -> Text {
+  `{"species":"willow","label":"by the gate","reading":`
+    + reading("measurement", on, clearance_mm)
+    + "}"
+}
+
+// Adds a span with one willow, which is due this many months from 2027-03-01. Returns the tree's
+// path.
+fn add_span_due_in(admin: TestClient, id: Str, months: Int, visit_cost: Int = 500) -> Text {
+  expect put_span(admin, id, visit_cost: visit_cost).status() == 200
+  added = admin.post("/spans/{id}/trees", new_tree("2027-01-01", 3_200 + 100 * months))
+  "/spans/{id}/trees/{added.text_at("id")}"
+}
+
+test "a span's due date follows its readings, its trees and the forester's rates" with scenarios {
+  with_circuit(admin => {
+    path = add_span_due_in(admin, "s1", 2)
+    expect admin.get("/spans/s1").text_at("due_on") == "2027-05-01"
+
+    measured = admin.post("{path}/readings", reading("measurement", "2027-03-01", 2_900))
+    expect measured.text_at("readings.1.recorded_by") == "admin"
+    expect admin.get("/spans/s1").json_at("is_overdue") == "true"
+
+    cut = admin.post("{path}/readings", reading("cut", "2027-03-01", 4_400))
+    expect admin.get("/spans/s1").text_at("due_on") == "2027-11-01"
+    _ = admin.put("/species/willow", willow.replace(":6}", ":0}"))
+    expect admin.get("/spans/s1").text_at("trees.0.due_on") == "2028-05-01"
+
+    expect admin.delete("{path}/readings/{cut.text_at("readings.2.id")}").status() == 204
+    expect admin.get("/spans/s1").text_at("due_on") == "2027-03-01"
+
+    expect admin.delete("/spans/s1").status() == 409
+    expect admin.delete(path).status() == 204
+    expect admin.get("/spans/s1").json_at("due_on") == "null"
+  })
+}
+
+test "a tree needs a known span and species, and a reading that isn't in the future"
+    with scenarios {
+  with_circuit(admin => {
+    path = add_span_due_in(admin, "s1", 2)
+    expect admin.post("/spans/s2/trees", new_tree("2027-03-01", 1)).status() == 404
+    expect admin.post("/spans/s1/trees", new_tree("2027-03-02", 1)).status() == 400
+    expect admin.post("{path}/readings", reading("cut", "2027-03-02", 9_000)).status() == 400
+    expect admin.post("{path}/readings", reading("cut", "0027-03-01", 9_000)).status() == 400
+    expect admin.delete("{path}/readings/{admin.get(path).text_at("readings.0.id")}").status()
+      == 409
+
+    poplar = `{"species":"poplar","label":"by the gate"}`
+    expect admin.put(path, poplar).text_at("field") == "species"
+    _ = admin.put("/species/poplar", willow.replace("100,", "200,"))
+    expect admin.put(path, poplar).text_at("due_on") == "2027-03-01"
+  })
+}

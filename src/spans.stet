@@ -2,22 +2,33 @@
 import error
 import format
 import json { Json }
+import time { Date }
 import server/http { Request, Response, SignedIn }
 import server/verbs { Verbs }
 import ./access
+import ./calendar
+import ./forecast
 import ./network { Code, Span }
 import ./paging { Page }
-import ./state { database }
+import ./state { State, database }
+import ./trees { ReadingView }
 
 pub fn add_routes(edit router: http.Router<Text>) {
   router.read("GET /circuits/:id/spans", list_spans)
+  router.read("GET /spans/:id", show_span)
 
   // allow(mass-assignment): a planner supplies every field of a Span.
   router.write("PUT /spans/:id", put_span)
   router.write("DELETE /spans/:id", delete_span)
 }
 
-data SpanView is Json { id: Text, span: format.Flat<Span> }
+data SpanView { id: Text, span: format.Flat<Span>, due_on: Date?, is_overdue: Bool }
+SpanView is Json { writes_null = true }
+
+fn view(state: State, id: Code, span: Span, today: Date) -> SpanView {
+  due_on = forecast.span_due_date(state, id, span)
+  SpanView { id, span: format.Flat(span), due_on, is_overdue: forecast.is_overdue(due_on, today) }
+}
 
 fn list_spans(
   _: SignedIn<Text>,
@@ -25,22 +36,44 @@ fn list_spans(
   id: Code,
   wanted: paging.Wanted,
 ) -> Page<SpanView> {
+  today = calendar.today()
   database.read(request, state => {
     _ = error.found(state.circuits.get(id))
     rows = state.spans.all_with_key(it => it.circuit, id)
-    paging.reply(rows.page(wanted.from, wanted.limit, (span_id, span) => SpanView {
-      id: span_id,
-      span: format.Flat(span),
-    }))
+    paging.reply(
+      rows.page(wanted.from, wanted.limit, (code, span) => view(state, code, span, today))
+    )
+  })
+}
+
+data TreeLine { id: Text, species: Text, label: Text, due_on: Date?, latest: ReadingView }
+TreeLine is Json { writes_null = true }
+
+data SpanDetail is Json { summary: format.Flat<SpanView>, trees: List<TreeLine> }
+
+fn show_span(_: SignedIn<Text>, request: Request, id: Code) -> SpanDetail {
+  today = calendar.today()
+  database.read(request, state => {
+    span = error.found(state.spans.get(id))
+    lines = state.trees.all().under(id).to_list().map((((_, tree_id), stored)) => TreeLine {
+      id: tree_id,
+      species: stored.species,
+      label: stored.label,
+      due_on: forecast.tree_due_date(state, stored, span),
+      latest: trees.reading_view(stored.latest()),
+    })
+
+    SpanDetail { summary: format.Flat(view(state, id, span, today)), trees: lines }
   })
 }
 
 fn put_span(caller: SignedIn<Text>, request: Request, id: Code, span: Span) -> Response {
+  today = calendar.today()
   database.write(request, caller, (state, tx) => {
     access.permit(state, tx, :manage_network)
     _ = error.check_field("circuit", state.circuits.get(span.circuit), "isn't a known circuit")
     state.spans.put(id, span)
-    http.json_of(200, SpanView { id, span: format.Flat(span) })
+    http.json_of(200, view(state, id, span, today))
   })
 }
 
@@ -48,6 +81,10 @@ fn delete_span(caller: SignedIn<Text>, request: Request, id: Code) -> Response {
   database.write(request, caller, (state, tx) => {
     access.permit(state, tx, :manage_network)
     _ = error.found(state.spans.get(id))
+    if state.trees.count_under(id) > 0 {
+      fail error.conflict("the span still has trees", code: "in_use")
+    }
+
     state.spans.remove(id)
     http.empty(204)
   })

@@ -4,6 +4,7 @@ import server/store
 import ./access { Role }
 import ./growth { Growth }
 import ./network { Circuit, Code, Span }
+import ./tree { Tree }
 
 pub data SpanIndexes { circuit: store.Index<Text> }
 
@@ -16,6 +17,7 @@ pub type State {
   pub species: store.Table<Code, Growth> = store.Table(),
   pub circuits: store.Table<Code, Circuit> = store.Table(),
   pub spans: store.Table<Code, Span, store.InMemory, SpanIndexes> = store.Table(),
+  pub trees: store.Table<(Code, Text), Tree> = store.Table(),  // by span and id
 }
 
 pub State is store.Tables
@@ -27,12 +29,13 @@ pub State is saved_state.Stored {
 
   fn rules(before: State, after: State, edit tx: Tx) {
     // A new table won't compile until it's listed here.
-    State { roles, species, circuits, spans } = after
+    State { roles, species, circuits, spans, trees } = after
 
     is_permitted = (access.allows(before, tx, :manage_staff) or is_same(roles, before.roles))
       and (access.allows(before, tx, :set_growth) or is_same(species, before.species))
       and (access.allows(before, tx, :manage_network)
         or (is_same(circuits, before.circuits) and is_same(spans, before.spans)))
+      and (access.allows(before, tx, :record_trees) or is_same(trees, before.trees))
     kept_permissions = tx.keeps_rule("only the right staff change a table", is_permitted)
     proved require kept_permissions
 
@@ -45,14 +48,36 @@ pub State is saved_state.Stored {
     kept_circuits = tx.keeps_rule("every span is on a circuit", has_circuit)
     proved require kept_circuits
 
-    tx.guard_rule("species quota", species.size() <= 2_000, message: "There are too many species.")
-    tx.guard_rule(
-      "circuit quota",
-      circuits.size() <= 10_000,
-      message: "There are too many circuits.",
-    )
-    tx.guard_rule("span quota", spans.size() <= 100_000, message: "There are too many spans.")
+    has_span = trees.all_changes(
+      before.trees,
+      ((span, _), old_tree, _) => old_tree is not none or spans.has(span),
+    ) and spans.all_changes(before.spans, (id, _, _) => spans.has(id) or trees.count_under(id) == 0)
+    kept_spans = tx.keeps_rule("every tree is on a span", has_span)
+    proved require kept_spans
+
+    has_rates = trees.all_new_values(before.trees, stored => stored.species, id => species.has(id))
+      and species.all_changes(before.species, (id, _, _) => species.has(id))
+    kept_rates = tx.keeps_rule("every tree's species has growth rates", has_rates)
+    proved require kept_rates
+
+    guard_quotas(before, after, edit tx)
   }
+}
+
+// A request may go over one of these, and then gets 409 with its message.
+fn guard_quotas(before: State, after: State, edit tx: Tx) {
+  State { species, circuits, spans, trees, .. } = after
+  tx.guard_rule("species quota", species.size() <= 2_000, message: "There are too many species.")
+  tx.guard_rule("circuit quota", circuits.size() <= 10_000, message: "There are too many circuits.")
+  tx.guard_rule("span quota", spans.size() <= 100_000, message: "There are too many spans.")
+  tx.guard_rule("tree quota", trees.size() <= 500_000, message: "There are too many trees.")
+
+  few_trees = trees.all_changes(before.trees, ((span, _), _, _) => trees.count_under(span) <= 500)
+  tx.guard_rule("trees of a span", few_trees, message: "The span has too many trees.")
+
+  few_readings =
+    trees.all_new_values(before.trees, stored => stored.readings.size, size => size <= 200)
+  tx.guard_rule("readings of a tree", few_readings, message: "The tree has too many readings.")
 }
 
 inline fn is_same<K: store.SavedKey, V: Copy + Owned + Equal, By: store.Indexes<K, V>>(

@@ -21,3 +21,32 @@ pub fn span_due_date(state: State, id: Code, span: Span) -> Date? {
 
 // A tree is already at the limit as its due date begins.
 pub fn is_overdue(due_on: Date?, today: Date) -> Bool { due_on is some(due) and due <= today }
+
+// A span whose trees will reach its limit, or have.
+pub data DueSpan { id: Code, circuit: Code, due_on: Date }
+
+// The span that has been overdue longest comes first.
+pub fn overdue(state: State, today: Date) -> List<DueSpan> {
+  claim every (id, span) in state.spans.entries() {
+    if span_due_date(state, id, span) is some(due_on) and due_on <= today {
+      result.has(DueSpan { id, circuit: span.circuit, due_on })
+    }
+  }
+
+  claim every listed in result { listed.due_on <= today }
+
+  var found = state.spans.all().to_list().filter_map(((id, span)) => {
+    due_on = try span_due_date(state, id, span)
+    if is_overdue(due_on, today) { DueSpan { id, circuit: span.circuit, due_on } } else { none }
+  })
+
+  found.sort_by(it => it.due_on)
+  found
+}
+
+// Nothing about a landowner, such as a refusal, can move a span's due date.
+pub proof fn landowners_are_ignored(one: State, other: State, id: Code, span: Span) {
+  require identical(one.trees, other.trees), identical(one.species, other.species)
+
+  claim span_due_date(one, id, span) == span_due_date(other, id, span)
+}

@@ -14,6 +14,7 @@ import server/saved_state
 import ./access
 import ./accounts
 import ./circuits
+import ./landowners
 import ./spans
 import ./species
 import ./state { database }
@@ -25,6 +26,7 @@ fn add_routes(edit router: http.Router<Text>) {
   circuits.add_routes(edit router)
   spans.add_routes(edit router)
   trees.add_routes(edit router)
+  landowners.add_routes(edit router)
   router.health("/healthz", () => true)
 }
 

@@ -1,6 +1,6 @@
 // These tests run the real server on a simulated network, disk and clock, from 2027-03-01.
 import json
-import server/scenarios { Reply, TestClient, anonymous, as_user }
+import server/scenarios { Reply, TestClient, anonymous, as_user, day, wait }
 
 const admin_settings: List<Text> = ["ADMIN_NAME=admin", "ADMIN_PASSWORD=admin password"]
 
@@ -158,5 +158,48 @@ test "a tree needs a known span and species, and a reading that isn't in the fut
     expect admin.put(path, poplar).text_at("field") == "species"
     _ = admin.put("/species/poplar", willow.replace("100,", "200,"))
     expect admin.put(path, poplar).text_at("due_on") == "2027-03-01"
+  })
+}
+
+const farmer = `{"name":"Ola Berg","contact":"ola@example.com"}`
+const no_entry = `{"reason":"nesting season"}`
+
+test "a span becomes overdue on its due date, and a refusal doesn't hide it" with scenarios {
+  with_circuit(admin => {
+    _ = add_span_due_in(admin, "s1", 1)
+    _ = add_span_due_in(admin, "s2", -1)
+    expect admin.put("/spans/s1/landowners/berg/refusal", no_entry).status() == 404
+    expect admin.put("/spans/s1/landowners/berg", farmer).status() == 200
+    expect admin.put("/spans/s1/landowners/berg/refusal", no_entry).status() == 200
+
+    wait(day * 30)
+    expect log_in("admin").get("/overdue").int_at("spans.size") == 1
+    wait(day)
+    overdue = log_in("admin").get("/overdue")
+    expect overdue.text_at("spans.0.span") == "s2"
+    expect overdue.json_at("spans.1")
+      == `{"span":"s1","circuit":"north","due_on":"2027-04-01","refused_by":["berg"]}`
+  })
+}
+
+test "a refusal outlasts a change of address, and ends when it's withdrawn or its owner goes"
+    with scenarios {
+  with_circuit(admin => {
+    _ = put_span(admin, "s1")
+    path = "/spans/s1/landowners/berg"
+    _ = admin.put(path, farmer)
+    _ = admin.put("{path}/refusal", no_entry)
+    expect admin.put(path, farmer.replace("ola@", "berg@")).text_at("refusal.reason")
+      == "nesting season"
+    expect admin.delete("/spans/s1").status() == 409
+
+    if each(true, false) {
+      expect admin.delete("{path}/refusal").status() == 204
+    } else {
+      expect admin.delete(path).status() == 204
+      _ = admin.put(path, farmer)
+    }
+
+    expect admin.get("/spans/s1").json_at("landowners.0.refusal") == "null"
   })
 }

@@ -1,4 +1,4 @@
-// Circuits, and the spans that they're made of.
+// Circuits, the spans that they're made of, and the people whose land those cross.
 import json { Json }
 import time { Date }
 import ./calendar { RecordDate }
@@ -38,3 +38,8 @@ pub data Span is Json {
   limit_mm: Millimetres,
   visit_cost: Cost,
 }
+
+pub data Landowner is Json { name: Label, contact: Label }
+
+// It stands until someone withdraws it.
+pub data Refusal { reason: Label, recorded_on: Date }

@@ -8,6 +8,7 @@ import server/verbs { Verbs }
 import ./access
 import ./calendar
 import ./forecast
+import ./landowners { LandownerView }
 import ./network { Code, Span }
 import ./paging { Page }
 import ./state { State, database }
@@ -16,6 +17,7 @@ import ./trees { ReadingView }
 pub fn add_routes(edit router: http.Router<Text>) {
   router.read("GET /circuits/:id/spans", list_spans)
   router.read("GET /spans/:id", show_span)
+  router.read("GET /overdue", list_overdue)
 
   // allow(mass-assignment): a planner supplies every field of a Span.
   router.write("PUT /spans/:id", put_span)
@@ -49,7 +51,11 @@ fn list_spans(
 data TreeLine { id: Text, species: Text, label: Text, due_on: Date?, latest: ReadingView }
 TreeLine is Json { writes_null = true }
 
-data SpanDetail is Json { summary: format.Flat<SpanView>, trees: List<TreeLine> }
+data SpanDetail is Json {
+  summary: format.Flat<SpanView>,
+  trees: List<TreeLine>,
+  landowners: List<LandownerView>,
+}
 
 fn show_span(_: SignedIn<Text>, request: Request, id: Code) -> SpanDetail {
   today = calendar.today()
@@ -63,7 +69,27 @@ fn show_span(_: SignedIn<Text>, request: Request, id: Code) -> SpanDetail {
       latest: trees.reading_view(stored.latest()),
     })
 
-    SpanDetail { summary: format.Flat(view(state, id, span, today)), trees: lines }
+    SpanDetail {
+      summary: format.Flat(view(state, id, span, today)),
+      trees: lines,
+      landowners: landowners.of_span(state, id),
+    }
+  })
+}
+
+data OverdueLine is Json { span: Text, circuit: Text, due_on: Date, refused_by: List<Text> }
+data OverdueList is Json { as_of: Date, spans: List<OverdueLine> }
+
+fn list_overdue(_: SignedIn<Text>, request: Request) -> OverdueList {
+  today = calendar.today()
+  database.read(request, state => OverdueList {
+    as_of: today,
+    spans: forecast.overdue(state, today).map(it => OverdueLine {
+      span: it.id,
+      circuit: it.circuit,
+      due_on: it.due_on,
+      refused_by: landowners.refused_by(state, it.id),
+    }),
   })
 }
 
@@ -81,8 +107,8 @@ fn delete_span(caller: SignedIn<Text>, request: Request, id: Code) -> Response {
   database.write(request, caller, (state, tx) => {
     access.permit(state, tx, :manage_network)
     _ = error.found(state.spans.get(id))
-    if state.trees.count_under(id) > 0 {
-      fail error.conflict("the span still has trees", code: "in_use")
+    if state.trees.count_under(id) > 0 or state.landowners.count_under(id) > 0 {
+      fail error.conflict("the span still has trees or landowners", code: "in_use")
     }
 
     state.spans.remove(id)

@@ -3,7 +3,7 @@ import server/saved_state { Tx }
 import server/store
 import ./access { Role }
 import ./growth { Growth }
-import ./network { Circuit, Code, Span }
+import ./network { Circuit, Code, Landowner, Refusal, Span }
 import ./tree { Tree }
 
 pub data SpanIndexes { circuit: store.Index<Text> }
@@ -17,7 +17,9 @@ pub type State {
   pub species: store.Table<Code, Growth> = store.Table(),
   pub circuits: store.Table<Code, Circuit> = store.Table(),
   pub spans: store.Table<Code, Span, store.InMemory, SpanIndexes> = store.Table(),
-  pub trees: store.Table<(Code, Text), Tree> = store.Table(),  // by span and id
+  pub trees: store.Table<(Code, Text), Tree> = store.Table(),            // by span and id
+  pub landowners: store.Table<(Code, Code), Landowner> = store.Table(),  // by span and id
+  pub refusals: store.Table<(Code, Code), Refusal> = store.Table(),      // by span and landowner
 }
 
 pub State is store.Tables
@@ -29,13 +31,16 @@ pub State is saved_state.Stored {
 
   fn rules(before: State, after: State, edit tx: Tx) {
     // A new table won't compile until it's listed here.
-    State { roles, species, circuits, spans, trees } = after
+    State { roles, species, circuits, spans, trees, landowners, refusals } = after
 
     is_permitted = (access.allows(before, tx, :manage_staff) or is_same(roles, before.roles))
       and (access.allows(before, tx, :set_growth) or is_same(species, before.species))
       and (access.allows(before, tx, :manage_network)
-        or (is_same(circuits, before.circuits) and is_same(spans, before.spans)))
+        or (is_same(circuits, before.circuits)
+          and is_same(spans, before.spans)
+          and is_same(landowners, before.landowners)))
       and (access.allows(before, tx, :record_trees) or is_same(trees, before.trees))
+      and (access.allows(before, tx, :record_refusals) or is_same(refusals, before.refusals))
     kept_permissions = tx.keeps_rule("only the right staff change a table", is_permitted)
     proved require kept_permissions
 
@@ -50,9 +55,17 @@ pub State is saved_state.Stored {
 
     has_span = trees.all_changes(
       before.trees,
-      ((span, _), old_tree, _) => old_tree is not none or spans.has(span),
-    ) and spans.all_changes(before.spans, (id, _, _) => spans.has(id) or trees.count_under(id) == 0)
-    kept_spans = tx.keeps_rule("every tree is on a span", has_span)
+      ((span, _), old_row, _) => old_row is not none or spans.has(span),
+    )
+      and landowners.all_changes(
+        before.landowners,
+        ((span, _), old_row, _) => old_row is not none or spans.has(span),
+      )
+      and spans.all_changes(before.spans, (id, _, _) => {
+        spans.has(id) or (trees.count_under(id) == 0 and landowners.count_under(id) == 0)
+      })
+
+    kept_spans = tx.keeps_rule("every tree and landowner is on a span", has_span)
     proved require kept_spans
 
     has_rates = trees.all_new_values(before.trees, stored => stored.species, id => species.has(id))
@@ -60,17 +73,39 @@ pub State is saved_state.Stored {
     kept_rates = tx.keeps_rule("every tree's species has growth rates", has_rates)
     proved require kept_rates
 
+    has_owner = refusals.all_changes(
+      before.refusals,
+      (key, _, refusal) => refusal is none or landowners.has(key),
+    )
+      and landowners.all_changes(
+        before.landowners,
+        (key, _, _) => landowners.has(key) or not refusals.has(key),
+      )
+    kept_owners = tx.keeps_rule("every refusal is a landowner's", has_owner)
+    proved require kept_owners
+
     guard_quotas(before, after, edit tx)
   }
 }
 
 // A request may go over one of these, and then gets 409 with its message.
 fn guard_quotas(before: State, after: State, edit tx: Tx) {
-  State { species, circuits, spans, trees, .. } = after
+  State { species, circuits, spans, trees, landowners, .. } = after
   tx.guard_rule("species quota", species.size() <= 2_000, message: "There are too many species.")
   tx.guard_rule("circuit quota", circuits.size() <= 10_000, message: "There are too many circuits.")
   tx.guard_rule("span quota", spans.size() <= 100_000, message: "There are too many spans.")
   tx.guard_rule("tree quota", trees.size() <= 500_000, message: "There are too many trees.")
+  tx.guard_rule(
+    "landowner quota",
+    landowners.size() <= 200_000,
+    message: "There are too many landowners.",
+  )
+
+  few_owners = landowners.all_changes(
+    before.landowners,
+    ((span, _), _, _) => landowners.count_under(span) <= 50,
+  )
+  tx.guard_rule("landowners of a span", few_owners, message: "The span has too many landowners.")
 
   few_trees = trees.all_changes(before.trees, ((span, _), _, _) => trees.count_under(span) <= 500)
   tx.guard_rule("trees of a span", few_trees, message: "The span has too many trees.")

@@ -1,4 +1,6 @@
 // Chooses between visiting a circuit's spans one at a time and bringing its whole trim forward.
+part proofs/costs
+
 import time { DayNumber }
 import ./network { Cost, Money }
 
@@ -28,26 +30,62 @@ fn Cycle.early_cost(self, trim_day: DayNumber) -> Money {
   Money.units(@trim_cost.units * (@scheduled - trim_day) / @length_days)
 }
 
+// The claims price a trim on any day in these terms.
+pub spec fn visits_cents(visits: [Visit], trim_day: Int) -> Int {
+  visits.sum(visit => if visit.deadline < trim_day { visit.cost.units } else { 0 })
+}
+
+pub spec fn early_cents(cycle: Cycle, trim_day: Int) -> Int {
+  cycle.trim_cost.units * (cycle.scheduled - trim_day) / cycle.length_days
+}
+
+pub spec fn is_right(quote: Quote, cycle: Cycle, visits: [Visit]) -> Bool {
+  cycle.today <= quote.trim_day <= cycle.scheduled
+    and quote.visits_cost.units == visits_cents(visits, quote.trim_day)
+    and quote.early_cost.units == early_cents(cycle, quote.trim_day)
+}
+
+pub spec fn beats_days(quote: Quote, cycle: Cycle, visits: [Visit], last: Int) -> Bool {
+  every day in cycle.today..=last {
+    quote.visits_cost.units + quote.early_cost.units
+      <= visits_cents(visits, day) + early_cents(cycle, day)
+  }
+}
+
 pub fn compare(cycle: Cycle, visits: [Visit]) -> Comparison {
   require visits.all(visit => visit.deadline >= cycle.today)
 
+  claim result.scheduled.trim_day == cycle.scheduled and is_right(result.scheduled, cycle, visits)
+  claim if result.forward is some(quote) { is_right(quote, cycle, visits) }
+
+  // No other day for the trim would cost less.
+  claim beats_days(result.chosen(), cycle, visits, cycle.scheduled)
+
   // Waiting is cheaper until the next deadline, so only the deadlines are worth quoting for.
   in_order = visits.sorted_by(visit => visit.deadline)
-  var forward: Quote? = none, visits_cost: Money = 0
-  for at, visit in in_order {
-    if visit.deadline >= cycle.scheduled { break }
-    if at == 0 or in_order[at - 1].deadline < visit.deadline {
-      quote = Quote {
-        trim_day: visit.deadline,
-        visits_cost,
-        early_cost: cycle.early_cost(visit.deadline),
-      }
+  proof order_is_ignored(visits, in_order)
+  var forward: Quote? = none, visits_cost: Money = 0, at: Size = 0
+  while at < in_order.size and in_order[at].deadline < cycle.scheduled {
+    invariant at <= in_order.size
+      and visits_cost.units == in_order[..at].sum(visit => visit.cost.units)
+    invariant (forward is none) == (at == 0)
+    invariant if forward is some(best) {
+      in_order[at - 1].deadline < cycle.scheduled
+        and is_right(best, cycle, in_order)
+        and beats_days(best, cycle, in_order, in_order[at - 1].deadline)
+    }
 
+    Visit { deadline, cost } = in_order[at]
+    if at == 0 or in_order[at - 1].deadline < deadline {
+      proof waiting_is_cheaper(cycle, in_order, at, deadline)
+      quote = Quote { trim_day: deadline, visits_cost, early_cost: cycle.early_cost(deadline) }
       if quote.total() <= (forward else quote).total() { forward = quote }
     }
 
-    visits_cost += visit.cost
+    visits_cost += cost
+    at += 1
   }
 
+  proof waiting_is_cheaper(cycle, in_order, at, cycle.scheduled)
   Comparison { scheduled: Quote { trim_day: cycle.scheduled, visits_cost, early_cost: 0 }, forward }
 }

@@ -6,13 +6,17 @@ import time { Date }
 import server/http { Request, Response, SignedIn }
 import server/verbs { Verbs }
 import ./access
-import ./calendar { RecordDate }
-import ./network { Circuit, Code, Cost, CycleMonths, Label, NoticeDays }
+import ./calendar
+import ./costs { Quote }
+import ./forecast
+import ./network { Circuit, Code, Money }
 import ./paging { Page }
+import ./schedule { Schedule }
 import ./state { database }
 
 pub fn add_routes(edit router: http.Router<Text>) {
   router.read("GET /circuits", list_circuits)
+  router.read("GET /circuits/:id", show_circuit)
 
   // allow(mass-assignment): a planner supplies every field of a Circuit.
   router.write("PUT /circuits/:id", put_circuit)
@@ -30,6 +34,59 @@ fn list_circuits(_: SignedIn<Text>, request: Request, wanted: paging.Wanted) -> 
     paging.reply(
       state.circuits.all().page(wanted.from, wanted.limit, (id, circuit) => view(id, circuit))
     )
+  })
+}
+
+data QuoteView is Json { trim_on: Date, visits_cost: Money, early_cost: Money, total: Money }
+
+fn quote_view(quote: Quote) -> QuoteView {
+  QuoteView {
+    trim_on: Date.from_day_number(quote.trim_day),
+    visits_cost: quote.visits_cost,
+    early_cost: quote.early_cost,
+    total: quote.total(),
+  }
+}
+
+type Choice = no_early_work | visit_spans | bring_forward
+
+pub data ChoiceView {
+  choice: Choice,
+  trim_on: Date,
+  visit_spans: QuoteView,
+  bring_forward: QuoteView?,
+}
+
+pub ChoiceView is Json { writes_null = true }
+
+pub fn choice_view(planned: Schedule) -> ChoiceView {
+  comparison = planned.comparison
+  choice: Choice = if comparison.forward is none {
+    :no_early_work
+  } else if comparison.chosen() == comparison.scheduled {
+    :visit_spans
+  } else {
+    :bring_forward
+  }
+
+  ChoiceView {
+    choice,
+    trim_on: planned.trim_on(),
+    visit_spans: quote_view(comparison.scheduled),
+    bring_forward: comparison.forward.map(quote_view),
+  }
+}
+
+data CircuitDetail is Json { summary: format.Flat<CircuitView>, comparison: ChoiceView }
+
+fn show_circuit(_: SignedIn<Text>, request: Request, id: Code) -> CircuitDetail {
+  today = calendar.today()
+  database.read(request, state => {
+    circuit = error.found(state.circuits.get(id))
+    spans = state.spans.all_with_key(it => it.circuit, id).to_list()
+    outlooks = spans.map(((code, span)) => forecast.outlook(state, code, span))
+    comparison = choice_view(schedule.for_circuit(circuit, outlooks, today))
+    CircuitDetail { summary: format.Flat(view(id, circuit)), comparison }
   })
 }
 

@@ -1,6 +1,7 @@
 // Predictions for what's stored. None is saved, so each follows the latest readings and rates.
 import time { Date }
 import ./network { Code, Span }
+import ./schedule { Outlook }
 import ./state { State }
 import ./tree { Growing, Tree }
 
@@ -17,6 +18,15 @@ pub fn tree_due_date(state: State, stored: Tree, span: Span) -> Date? {
 pub fn span_due_date(state: State, id: Code, span: Span) -> Date? {
   trees = state.trees.all().under(id).values().map(stored => growing(state, stored))
   tree.span_due_date(trees, span.limit_mm)
+}
+
+pub fn outlook(state: State, id: Code, span: Span) -> Outlook {
+  Outlook {
+    id,
+    circuit: span.circuit,
+    due_on: span_due_date(state, id, span),
+    visit_cost: span.visit_cost,
+  }
 }
 
 // A tree is already at the limit as its due date begins.

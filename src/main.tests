@@ -203,3 +203,21 @@ test "a refusal outlasts a change of address, and ends when it's withdrawn or it
     expect admin.get("/spans/s1").json_at("landowners.0.refusal") == "null"
   })
 }
+
+test "a circuit is brought forward once its visits would cost more" with scenarios {
+  with_circuit(admin => {
+    expect admin.get("/circuits/north").text_at("comparison.choice") == "no_early_work"
+
+    _ = add_span_due_in(admin, "s1", 3, visit_cost: 4_000)
+    one = admin.get("/circuits/north")
+    expect one.text_at("comparison.choice") == "visit_spans"
+    expect one.text_at("comparison.trim_on") == "2029-03-01"
+
+    _ = add_span_due_in(admin, "s2", 4, visit_cost: 4_000)
+    two = admin.get("/circuits/north")
+    expect two.text_at("comparison.choice") == "bring_forward"
+    expect two.json_at("comparison.visit_spans.total") == "8000.00"
+    expect two.json_at("comparison.bring_forward")
+      == `{"trim_on":"2027-06-01","visits_cost":0.00,"early_cost":6390.00,"total":6390.00}`
+  })
+}

@@ -1,0 +1,32 @@
+import ./samples { date, north }
+
+fn outlook(due_on: Str, visit_cost: Cost = 500) -> Outlook {
+  Outlook { id: "s1", circuit: "north", due_on: Date.read(due_on), visit_cost }
+}
+
+fn next(due_on: Str) -> Text {
+  work = next_work(outlook(due_on), date("2027-09-01"), 30, date("2027-03-01"))
+  "{work.method.name} on {work.on}, notice by {work.notify_by}"
+}
+
+test "a span gets a visit only if it can't wait for the circuit's trim" {
+  expect next("2027-08-31") == "visit on 2027-08-31, notice by 2027-08-01"
+  expect next("2027-09-01") == "circuit_trim on 2027-09-01, notice by 2027-08-02"
+  expect next("never") == "circuit_trim on 2027-09-01, notice by 2027-08-02"
+}
+
+test "an overdue span is visited today, though it's too late for notice" {
+  expect next("2025-06-01") == "visit on 2027-03-01, notice by 2027-01-30"
+}
+
+test "a trim is never brought forward into the past" {
+  today = date("2027-03-01")
+  expect for_circuit(north, [outlook("2025-06-01", 7_310.01)], today).trim_on() == today
+  expect for_circuit(north, [outlook("2025-06-01", 7_310)], today).trim_on() == date("2029-03-01")
+}
+
+test "a circuit whose cycle has ended is trimmed today, with no visits" {
+  today = date("2030-01-01")
+  late = for_circuit(north, [outlook("2025-06-01")], today)
+  expect late.trim_on() == today and late.comparison.chosen().total() == 0
+}

@@ -15,6 +15,7 @@ import ./access
 import ./accounts
 import ./circuits
 import ./landowners
+import ./plans
 import ./spans
 import ./species
 import ./state { database }
@@ -27,6 +28,7 @@ fn add_routes(edit router: http.Router<Text>) {
   spans.add_routes(edit router)
   trees.add_routes(edit router)
   landowners.add_routes(edit router)
+  plans.add_routes(edit router)
   router.health("/healthz", () => true)
 }
 

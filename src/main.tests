@@ -221,3 +221,30 @@ test "a circuit is brought forward once its visits would cost more" with scenari
       == `{"trim_on":"2027-06-01","visits_cost":0.00,"early_cost":6390.00,"total":6390.00}`
   })
 }
+
+test "the plan lists a refused span until it's cut" with scenarios {
+  with_circuit(admin => {
+    path = add_span_due_in(admin, "s1", -1)
+    _ = add_span_due_in(admin, "s2", 10)
+    _ = put_span(admin, "s3")
+    _ = admin.put("/spans/s1/landowners/berg", farmer)
+    _ = admin.put("/spans/s1/landowners/berg/refusal", no_entry)
+
+    listed = admin.get("/plans/2027")
+    expect listed.json_at("work")
+      == `[{"span":"s1","circuit":"north","method":"visit","work_on":"2027-03-01","notify_by":"2027-01-30","due_on":"2027-02-01","is_overdue":true,"refused_by":["berg"]}]`
+    expect listed.json_at("cost") == "500.00"
+    expect listed.text_at("circuits.0.choice") == "visit_spans"
+    expect listed.json_at("spans_without_trees") == `["s3"]`
+    expect admin.get("/plans/2028").int_at("work.size") == 2
+    expect admin.get("/plans/9999").int_at("work.size") == 3
+    expect admin.get("/plans/2026").status() == 400
+
+    // Starting a new cycle says nothing about this tree.
+    _ = admin.put("/circuits/north", north.replace("2025", "2027"))
+    expect admin.get("/plans/2027").text_at("work.0.span") == "s1"
+
+    _ = admin.post("{path}/readings", reading("cut", "2027-03-01", 9_000))
+    expect admin.get("/plans/2027").int_at("work.size") == 0
+  })
+}

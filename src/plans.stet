@@ -1,0 +1,79 @@
+// The routes that planners read.
+import error
+import format
+import json { Json }
+import time { Date }
+import server/http { Request, SignedIn }
+import server/verbs { Verbs }
+import ./calendar
+import ./circuits { ChoiceView }
+import ./forecast
+import ./landowners
+import ./network { Money }
+import ./plan
+import ./schedule { Method, Work }
+import ./state { State, database }
+
+pub fn add_routes(edit router: http.Router<Text>) { router.read("GET /plans/:year", show_plan) }
+
+// A plan is made from the trees as they are now, so there's none for a year that's over.
+fn refuse_past(year: time.Year, today: Date) {
+  error.check(year >= today.year, "that year is over", code: "past_year")
+}
+
+data WorkLine {
+  span: Text,
+  circuit: Text,
+  method: Method,
+  work_on: Date,
+  notify_by: Date,
+  due_on: Date?,
+  is_overdue: Bool,
+  refused_by: List<Text>,
+}
+
+WorkLine is Json { writes_null = true }
+
+fn work_line(state: State, work: Work, today: Date) -> WorkLine {
+  WorkLine {
+    span: work.span.id,
+    circuit: work.span.circuit,
+    method: work.method,
+    work_on: work.on,
+    notify_by: work.notify_by,
+    due_on: work.span.due_on,
+    is_overdue: forecast.is_overdue(work.span.due_on, today),
+    refused_by: landowners.refused_by(state, work.span.id),
+  }
+}
+
+data CircuitLine is Json { id: Text, comparison: format.Flat<ChoiceView> }
+
+data PlanView is Json {
+  year: Int,
+  as_of: Date,
+  cost: Money,
+  circuits: List<CircuitLine>,
+  work: List<WorkLine>,
+  // These have no due date, which may only mean that nobody has surveyed them.
+  spans_without_trees: List<Text>,
+}
+
+fn show_plan(_: SignedIn<Text>, request: Request, year: time.Year) -> PlanView {
+  today = calendar.today()
+  refuse_past(year, today)
+  database.read(request, state => {
+    planned = plan.for_year(state, year, today)
+    PlanView {
+      year,
+      as_of: today,
+      cost: planned.cost(),
+      circuits: planned.schedules.map((id, it) => CircuitLine {
+        id,
+        comparison: format.Flat(circuits.choice_view(it)),
+      }),
+      work: planned.work.map(work => work_line(state, work, today)),
+      spans_without_trees: state.spans.all().keys().filter(id => state.trees.count_under(id) == 0),
+    }
+  })
+}

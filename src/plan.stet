@@ -12,6 +12,16 @@ pub data Plan { year: Int, schedules: Map<Code, Schedule>, work: List<Work> }
 pub fn for_year(state: State, year: Int, today: Date) -> Plan {
   require year >= today.year
 
+  // Every span that's due by the end of the year is listed, whatever its landowners have said.
+  claim every (id, span) in state.spans.entries() {
+    if forecast.span_due_date(state, id, span) is some(due) and due.year <= year {
+      any work in result.work { work.span.id == id and (work.on <= due or work.on <= today) }
+    }
+  }
+
+  // No span is listed twice.
+  claim every id: Code { result.work.count(work => work.span.id == id) <= 1 }
+
   outlooks = state.spans.all().to_list().map(((id, span)) => forecast.outlook(state, id, span))
   schedules = schedule_circuits(state, outlooks, today)
   Plan { year, work: work_list(outlooks, schedules, year, today), schedules }
@@ -30,8 +40,34 @@ fn work_list(
   year: Int,
   today: Date,
 ) -> List<Work> {
+  require year >= today.year
+
+  claim every span in outlooks {
+    if span.due_on is some(due) and due.year <= year {
+      any work in result {
+        work.span.id == span.id and (work.on <= due or work.on <= today)
+      }
+    }
+  }
+
+  claim every id: Code {
+    result.count(work => work.span.id == id) <= outlooks.count(span => span.id == id)
+  }
+
   var list = List<Work>()
-  for span in outlooks {
+  for at, span in outlooks {
+    invariant every id: Code {
+      list.count(work => work.span.id == id) <= outlooks[..at].count(done => done.id == id)
+    }
+
+    invariant every done in outlooks[..at] {
+      if done.due_on is some(due) and due.year <= year {
+        any work in list {
+          work.span.id == done.id and (work.on <= due or work.on <= today)
+        }
+      }
+    }
+
     planned = schedules.get(span.circuit) else panic("every span is on a circuit")
     work = schedule.next_work(span, planned.trim_on(), planned.circuit.notice_days, today)
     if work.on.year <= year { list.push(work) }

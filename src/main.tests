@@ -248,3 +248,38 @@ test "the plan lists a refused span until it's cut" with scenarios {
     expect admin.get("/plans/2027").int_at("work.size") == 0
   })
 }
+
+test "each landowner's deadline follows the work, and their own circuit's notice period"
+    with scenarios {
+  with_circuit(admin => {
+    _ = add_span_due_in(admin, "s1", 3, visit_cost: 9_000)
+    _ = add_span_due_in(admin, "s10", 30)
+    _ = add_span_due_in(admin, "s2", 4)
+    _ = add_span_due_in(admin, "t1", 4)
+    _ = admin.put("/circuits/south", north.replace(":30}", ":90}"))
+    _ = put_span(admin, "t1", "south")
+    for path in [
+      "s1/landowners/berg", "s1/landowners/lund", "s10/landowners/berg", "t1/landowners/moe",
+    ] {
+      expect admin.put("/spans/{path}", farmer).status() == 200
+    }
+
+    _ = admin.put("/spans/s1/landowners/lund/refusal", no_entry)
+
+    // North comes forward to June 1, which takes in s10, and t1 gets a visit on July 1.
+    reply = admin.get("/plans/2027/notices")
+    lines = List.filled_by(reply.int_at("notices.size"), i => {
+      ["notify_by", "work_on", "span", "landowner", "has_refused"]
+        .map(field => reply.json_at("notices.{i}.{field}").replace(`"`, ""))
+        .join(" ")
+    })
+
+    expect lines == [
+      "2027-04-02 2027-07-01 t1 moe false",
+      "2027-05-02 2027-06-01 s1 berg false",
+      "2027-05-02 2027-06-01 s1 lund true",
+      "2027-05-02 2027-06-01 s10 berg false",
+    ]
+    expect reply.json_at("spans_without_landowners") == `["s2"]`
+  })
+}

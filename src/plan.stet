@@ -1,7 +1,7 @@
 // A year's work on every circuit.
 import time { Date }
 import ./forecast
-import ./network { Code, Money }
+import ./network { Code, Landowner, Money }
 import ./schedule { Outlook, Schedule, Work }
 import ./state { State }
 
@@ -83,4 +83,19 @@ pub fn Plan.cost(self) -> Money {
   trims = @schedules.values().filter(planned => planned.trim_on().year == @year)
   visits.sum(work => Money(work.span.visit_cost))
     + trims.sum(planned => Money(planned.circuit.trim_cost))
+}
+
+pub data Notice { work: Work, landowner_id: Code, landowner: Landowner }
+
+// Returns a notice for each landowner of each span in the plan, with the earliest deadline first.
+pub fn Plan.notices(self, state: State) -> List<Notice> {
+  var all_notices = @work.flat_map(work => {
+    state.landowners.all()
+      .under(work.span.id)
+      .to_list()
+      .map((((_, landowner_id), landowner)) => { Notice { work, landowner_id, landowner } })
+  })
+
+  all_notices.sort_by(notice => notice.work.notify_by)
+  all_notices
 }

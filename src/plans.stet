@@ -14,7 +14,10 @@ import ./plan
 import ./schedule { Method, Work }
 import ./state { State, database }
 
-pub fn add_routes(edit router: http.Router<Text>) { router.read("GET /plans/:year", show_plan) }
+pub fn add_routes(edit router: http.Router<Text>) {
+  router.read("GET /plans/:year", show_plan)
+  router.read("GET /plans/:year/notices", list_notices)
+}
 
 // A plan is made from the trees as they are now, so there's none for a year that's over.
 fn refuse_past(year: time.Year, today: Date) {
@@ -75,5 +78,44 @@ fn show_plan(_: SignedIn<Text>, request: Request, year: time.Year) -> PlanView {
       work: planned.work.map(work => work_line(state, work, today)),
       spans_without_trees: state.spans.all().keys().filter(id => state.trees.count_under(id) == 0),
     }
+  })
+}
+
+data NoticeLine is Json {
+  notify_by: Date,
+  work_on: Date,
+  span: Text,
+  landowner: Text,
+  name: Text,
+  contact: Text,
+  has_refused: Bool,
+}
+
+data NoticeList is Json {
+  year: Int,
+  as_of: Date,
+  notices: List<NoticeLine>,
+  // These are in the plan, but there's nobody on record to tell.
+  spans_without_landowners: List<Text>,
+}
+
+fn list_notices(_: SignedIn<Text>, request: Request, year: time.Year) -> NoticeList {
+  today = calendar.today()
+  refuse_past(year, today)
+  database.read(request, state => {
+    planned = plan.for_year(state, year, today)
+    notices = planned.notices(state).map(notice => NoticeLine {
+      notify_by: notice.work.notify_by,
+      work_on: notice.work.on,
+      span: notice.work.span.id,
+      landowner: notice.landowner_id,
+      name: notice.landowner.name,
+      contact: notice.landowner.contact,
+      has_refused: state.refusals.has((notice.work.span.id, notice.landowner_id)),
+    })
+
+    spans_without_landowners =
+      planned.work.map(work => "{work.span.id}").filter(id => state.landowners.count_under(id) == 0)
+    NoticeList { year, as_of: today, notices, spans_without_landowners }
   })
 }

@@ -1,5 +1,8 @@
 // These tests run the real server on a simulated network, disk and clock, from 2027-03-01.
 import json
+import tasks
+import server/access_test { Customer }
+import server/request_search
 import server/scenarios { Reply, TestClient, anonymous, as_user, day, wait }
 
 const admin_settings: List<Text> = ["ADMIN_NAME=admin", "ADMIN_PASSWORD=admin password"]
@@ -282,4 +285,90 @@ test "each landowner's deadline follows the work, and their own circuit's notice
     ]
     expect reply.json_at("spans_without_landowners") == `["s2"]`
   })
+}
+
+fn measure(client: TestClient, path: Str, i: Int) -> Reply {
+  client.with_header("idempotency-key", "key-{i}")
+    .post("{path}/readings", reading("measurement", "2027-02-01", 7_770 + i))
+}
+
+// This runs many times, with a crash, a power loss or a disk fault at each write in turn.
+test "whatever fails, readings sent together are kept, and a retry doesn't save one twice"
+    with scenarios {
+  set_time_limit(5m)
+  with_circuit(admin => {
+    path = add_span_due_in(admin, "s1", 2)
+    replies = simulate(() => tasks.map_index(3, i => measure(admin, path, i)))
+
+    saved = admin.get(path)
+    for i, reply in replies {
+      if reply.end is :status(201) { expect saved.body.contains("\"clearance_mm\":{7_770 + i}") }
+    }
+
+    expect tasks.map_index(3, i => measure(admin, path, i)).all(reply => reply.status() == 201)
+    expect admin.get(path).int_at("readings.size") == 4
+  })
+}
+
+test "when a span is removed as a tree is added to it, only one succeeds" with scenarios {
+  set_time_limit(5m)
+  with_circuit(admin => {
+    _ = put_span(admin, "s1")
+    statuses = simulate(only: [], () => tasks.map_index(2, i => {
+      reply = if i == 0 {
+        admin.delete("/spans/s1")
+      } else {
+        admin.post("/spans/s1/trees", new_tree("2027-01-01", 1))
+      }
+
+      reply.status()
+    }))
+
+    expect statuses == [204, 404] or statuses == [409, 201]
+  })
+}
+
+// The two tests below find each route by themselves. This sends the requests that they can't guess.
+fn set_up_staff(name: Str) -> Customer {
+  admin = log_in("admin")
+  for role in ["crew", "forester", "planner"] { _ = hire(admin, "{name}-{role}", role) }
+  (crew, forester, planner) =
+    (log_in("{name}-crew"), log_in("{name}-forester"), log_in("{name}-planner"))
+  _ = hire(admin, "{name}-spare", "crew")
+  _ = log_in("{name}-spare").put(
+    "/password",
+    "\{\"old_password\":\"{name}-spare password\",\"password\":\"a new password\"}",
+  )
+  _ = forester.put("/species/willow", willow)
+  _ = planner.put("/circuits/north", north)
+  _ = planner.put("/circuits/empty-{name}", north)
+  _ = put_span(planner, "bare-{name}")
+  path = add_span_due_in(admin, name, -1)
+  _ = crew.post("{path}/readings", reading("cut", "2026-02-01", 4_000))
+  _ = crew.put(path, `{"species":"willow","label":"by the barn"}`)
+  _ = planner.put("/spans/{name}/landowners/berg", farmer)
+  _ = crew.put("/spans/{name}/landowners/berg/refusal", no_entry)
+  for report in ["/plans/2027", "/plans/2027/notices"] { _ = planner.get(report) }
+
+  Customer {
+    people: [admin, planner, forester, crew],
+    refused: [
+      (
+        crew,
+        "PUT DELETE /species/:id /circuits/:id /spans/:id /spans/:span/landowners/:id /staff/:id",
+      ),
+      (forester, "PUT DELETE /circuits/:id /spans/:id /spans/:span/landowners/* /staff/:id"),
+      (planner, "POST PUT DELETE /species/:id /spans/:span/trees/* /staff/*"),
+    ],
+  }
+}
+
+test "guests see nothing, and each role is refused what isn't its job" with scenarios {
+  set_time_limit(5m)
+  access_test.run(with_server, set_up_staff, [:shared("/*")])
+}
+
+test "no sequence of requests breaks a rule" (seed: request_search.Seed) with scenarios {
+  set_time_limit(5m)
+  request_search.run(with_server, seed, set_up_staff)
 }

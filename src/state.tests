@@ -1,0 +1,85 @@
+// These break each rule in `State.rules` on purpose. The routes never do, so nothing else would
+// notice if a rule were weakened.
+import ./samples { date, north, steady }
+import ./tree { Reading }
+
+const span = Span { circuit: "north", from_pole: "a", to_pole: "b", limit_mm: 3_000, visit_cost: 1 }
+const owner = Landowner { name: "Ola Berg", contact: "ola@example.com" }
+
+fn refusal() -> Refusal { Refusal { reason: "no", recorded_on: date("2027-01-01") } }
+
+fn willow(readings: Size = 1) -> Tree {
+  reading = Reading {
+    id: "",
+    kind: :cut,
+    on: date("2027-01-01"),
+    clearance_mm: 1,
+    recorded_by: "cal",
+  }
+
+  Tree { species: "willow", label: "tree", readings: List.filled(readings, reading) }
+}
+
+// The span s1 has a tree, and s2 has a landowner who has refused. Each role's name is a member's
+// id.
+fn is_allowed(user_id: Str, make_edit: fn(edit State)) -> Bool {
+  var before = State {}
+  for role in Role.all { before.roles.put(role.name, role) }
+  before.species.put("willow", steady)
+  before.circuits.put("north", north)
+  before.spans.put("s1", span)
+  before.spans.put("s2", span)
+  before.trees.put(("s1", "t"), willow())
+  before.landowners.put(("s2", "berg"), owner)
+  before.refusals.put(("s2", "berg"), refusal())
+
+  rank = if user_id == "admin" { access.admin_rank } else { 0 }
+  var after = copy before, tx = saved_state.fake_tx(user_id, Moment.epoch(), rank)
+  make_edit(edit after)
+  saved_state.run_rules(before, after, edit tx)
+  tx.broken_rule is none
+}
+
+fn who_may(make_edit: fn(edit State)) -> Text {
+  ["", "crew", "forester", "planner", "admin"].filter(id => is_allowed(id, make_edit)).join(" ")
+}
+
+test "only the right staff change each table" {
+  expect who_may(state => state.roles.put("new", :planner)) == "admin"
+  expect who_may(state => state.species.put("oak", steady)) == "forester admin"
+  expect who_may(state => state.circuits.put("south", north)) == "planner admin"
+  expect who_may(state => state.spans.put("s3", span)) == "planner admin"
+  expect who_may(state => state.landowners.put(("s1", "moe"), owner)) == "planner admin"
+  expect who_may(state => state.trees.remove(("s1", "t"))) == "crew forester admin"
+  expect who_may(state => state.refusals.remove(("s2", "berg"))) == "crew planner admin"
+}
+
+test "no row is saved without what it belongs to" {
+  expect who_may(state => state.spans.put("s1", Span { ..span, circuit: "east" })) == ""
+  expect who_may(state => state.trees.put(("s3", "t"), willow())) == ""
+  expect who_may(state => state.trees.put(("s1", "t"), Tree { ..willow(), species: "oak" })) == ""
+  expect who_may(state => state.landowners.put(("s3", "moe"), owner)) == ""
+  expect who_may(state => state.refusals.put(("s1", "moe"), refusal())) == ""
+}
+
+test "no row is removed while another belongs to it" {
+  expect who_may(state => state.species.remove("willow")) == ""
+  expect who_may(state => state.circuits.remove("north")) == ""
+  expect who_may(state => state.spans.remove("s1")) == ""
+  expect who_may(state => state.spans.remove("s2")) == ""
+  expect who_may(state => state.landowners.remove(("s2", "berg"))) == ""
+}
+
+test "a span's and a tree's quotas can be reached, but not passed" {
+  over = each(0, 1)
+  fits = over == 0
+  expect is_allowed("admin", state => state.trees.put(("s1", "t"), willow(200 + over))) == fits
+  expect is_allowed(
+    "admin",
+    state => for i in 0..500 + over { state.trees.put(("s2", "{i}"), willow()) },
+  ) == fits
+  expect is_allowed(
+    "admin",
+    state => for i in 0..50 + over { state.landowners.put(("s1", "{i}"), owner) },
+  ) == fits
+}

@@ -3,7 +3,7 @@ import error
 import format
 import json { Json }
 import time { Date }
-import server/http { Request, SignedIn }
+import server/http { Request, Response, SignedIn }
 import server/verbs { Verbs }
 import ./calendar
 import ./circuits { ChoiceView }
@@ -15,8 +15,12 @@ import ./schedule { Method, Work }
 import ./state { State, database }
 
 pub fn add_routes(edit router: http.Router<Text>) {
-  router.read("GET /plans/:year", show_plan)
-  router.read("GET /plans/:year/notices", list_notices)
+  // A plan is sent whole, so that it's all from one moment. At the quotas that's over 100 MB, which
+  // is why these encode their replies inside the read, where it doesn't hold up other requests.
+  router.with(http.Options { memory: 1 << 30, time_limit: 60s }, group => {
+    group.read("GET /plans/:year", show_plan)
+    group.read("GET /plans/:year/notices", list_notices)
+  })
 }
 
 // A plan is made from the trees as they are now, so there's none for a year that's over.
@@ -62,12 +66,12 @@ data PlanView is Json {
   spans_without_trees: List<Text>,
 }
 
-fn show_plan(_: SignedIn<Text>, request: Request, year: time.Year) -> PlanView {
+fn show_plan(_: SignedIn<Text>, request: Request, year: time.Year) -> Response {
   today = calendar.today()
   refuse_past(year, today)
   database.read(request, state => {
     planned = plan.for_year(state, year, today)
-    PlanView {
+    view = PlanView {
       year,
       as_of: today,
       cost: planned.cost(),
@@ -78,6 +82,8 @@ fn show_plan(_: SignedIn<Text>, request: Request, year: time.Year) -> PlanView {
       work: planned.work.map(work => work_line(state, work, today)),
       spans_without_trees: state.spans.all().keys().filter(id => state.trees.count_under(id) == 0),
     }
+
+    http.json_of(200, view)
   })
 }
 
@@ -99,7 +105,7 @@ data NoticeList is Json {
   spans_without_landowners: List<Text>,
 }
 
-fn list_notices(_: SignedIn<Text>, request: Request, year: time.Year) -> NoticeList {
+fn list_notices(_: SignedIn<Text>, request: Request, year: time.Year) -> Response {
   today = calendar.today()
   refuse_past(year, today)
   database.read(request, state => {
@@ -116,6 +122,6 @@ fn list_notices(_: SignedIn<Text>, request: Request, year: time.Year) -> NoticeL
 
     spans_without_landowners =
       planned.work.map(work => "{work.span.id}").filter(id => state.landowners.count_under(id) == 0)
-    NoticeList { year, as_of: today, notices, spans_without_landowners }
+    http.json_of(200, NoticeList { year, as_of: today, notices, spans_without_landowners })
   })
 }

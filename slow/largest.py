@@ -1,0 +1,150 @@
+#!/usr/bin/env python3
+"""Fills a server to its quotas, and times each report. It takes a few minutes.
+
+Usage: slow/largest.py PROGRAM [PORT]
+"""
+import http.client
+import json
+import os
+import subprocess
+import sys
+import tempfile
+import time
+from multiprocessing import Pool
+
+PROGRAM = os.path.abspath(sys.argv[1])
+PORT = int(sys.argv[2]) if len(sys.argv) > 2 else 8391
+PASSWORD = "a long password"
+CIRCUITS, SPANS, TREES, LANDOWNERS = 10_000, 100_000, 500_000, 200_000
+WORKERS = 32
+LONG = "x" * 200
+CIRCUIT = {"name": LONG, "last_trimmed_on": "2024-01-01", "cycle_months": 600,
+           "trim_cost": 1_000_000_000, "notice_days": 365}
+SPAN = {"circuit": "c0", "from_pole": LONG, "to_pole": LONG, "limit_mm": 3000, "visit_cost": 400}
+OWNER = {"name": LONG, "contact": LONG}
+
+
+class Client:
+    def __init__(self, token=None):
+        self.connection = http.client.HTTPConnection("127.0.0.1", PORT, timeout=120)
+        self.headers = {"content-type": "application/json"}
+        if token:
+            self.headers["authorization"] = f"Bearer {token}"
+
+    def call(self, method, path, body=None, status=200):
+        self.connection.request(method, path, body and json.dumps(body), self.headers)
+        reply = self.connection.getresponse()
+        text = reply.read()
+        assert reply.status == status, (method, path, reply.status, text[:200])
+        return text
+
+
+def reading(seed):
+    return {"kind": "cut", "on": "2024-06-01", "clearance_mm": seed * 7919 % 9000}
+
+
+def tree(seed):
+    return {"species": "oak", "label": LONG, "reading": reading(seed)}
+
+
+def span_id(number):
+    return f"{number:040}"
+
+
+def share(number, total, most):
+    """The first span has all that one may, and the rest share what's left of the quota."""
+    each, extra = divmod(total - most, SPANS - 1)
+    return most if number == 0 else each + (number <= extra)
+
+
+def add_circuits(token, worker):
+    client = Client(token)
+    for number in range(worker, CIRCUITS, WORKERS):
+        client.call("PUT", f"/circuits/c{number}", CIRCUIT)
+
+
+def add_spans(token, worker):
+    client = Client(token)
+    for number in range(worker, SPANS, WORKERS):
+        path = f"/spans/{span_id(number)}"
+        # One circuit has nine tenths of the spans.
+        client.call("PUT", path, {**SPAN, "circuit": f"c{number if number < CIRCUITS else 0}"})
+        for index in range(share(number, TREES, 500)):
+            added = json.loads(client.call("POST", f"{path}/trees", tree(number + index), 201))
+            for seed in range(199 if number == 0 and index < 20 else 0):
+                client.call("POST", f"{path}/trees/{added['id']}/readings", reading(seed), 201)
+        for index in range(share(number, LANDOWNERS, 50)):
+            client.call("PUT", f"{path}/landowners/o{index}", OWNER)
+        client.call("PUT", f"{path}/landowners/o0/refusal", {"reason": LONG})
+
+
+def start(folder):
+    began = time.monotonic()
+    settings = {"PORT": str(PORT), "ADMIN_NAME": "admin", "ADMIN_PASSWORD": PASSWORD}
+    server = subprocess.Popen([PROGRAM], cwd=folder, env={**os.environ, **settings},
+                              stdout=subprocess.PIPE, stderr=subprocess.DEVNULL)
+    assert server.stdout.readline(), "the server didn't start"
+    print(f"started in {time.monotonic() - began:.1f} s", flush=True)
+    return server
+
+
+def timed(client, path):
+    began = time.monotonic()
+    text = client.call("GET", path)
+    print(f"{path}: {time.monotonic() - began:.2f} s, {len(text) / 1e6:.1f} MB", flush=True)
+    return json.loads(text)
+
+
+def check(client):
+    client.call("PUT", "/circuits/more", CIRCUIT, 409)
+    client.call("PUT", "/spans/more", SPAN, 409)
+    client.call("POST", f"/spans/{span_id(1)}/trees", tree(0), 409)
+    client.call("PUT", f"/spans/{span_id(1)}/landowners/more", OWNER, 409)
+    for path in ["/circuits?limit=200", "/circuits/c0", "/circuits/c0/spans?limit=200",
+                 f"/spans/{span_id(0)}", "/overdue"]:
+        timed(client, path)
+
+    work = timed(client, "/plans/9999")["work"]
+    assert sorted(line["span"] for line in work) == [span_id(n) for n in range(SPANS)]
+    assert len(timed(client, "/plans/9999/notices")["notices"]) == LANDOWNERS
+
+
+def keep_busy(token, worker):
+    """Four planners read reports while crews write."""
+    client = Client(token)
+    if worker < 4:
+        for path in ["/plans/9999", "/overdue", "/plans/9999/notices"]:
+            client.call("GET", path)
+    else:
+        for _ in range(1_000):
+            client.call("PUT", f"/spans/{span_id(worker)}", SPAN)
+
+
+def main():
+    with tempfile.TemporaryDirectory() as folder:
+        server = start(folder)
+        try:
+            login = {"name": "admin", "password": PASSWORD}
+            token = json.loads(Client().call("POST", "/login", login))["token"]
+            growth = {"monthly_mm": [50] * 12, "extra_percent": 50, "extra_months": 24}
+            Client(token).call("PUT", "/species/oak", growth)
+            with Pool(WORKERS) as pool:
+                for add in [add_circuits, add_spans]:
+                    pool.starmap(add, [(token, worker) for worker in range(WORKERS)])
+
+            server.kill()
+            server.wait()
+            server = start(folder)
+            check(Client(token))
+            with Pool(WORKERS) as pool:
+                pool.starmap(keep_busy, [(token, worker) for worker in range(WORKERS)], 1)
+
+            with open(f"/proc/{server.pid}/status") as status:
+                print(next(line for line in status if line.startswith("VmHWM")), end="")
+        finally:
+            server.kill()
+            server.wait()
+
+
+if __name__ == "__main__":
+    main()

@@ -26,3 +26,34 @@
    the work.
 7. **What a crew recorded isn't lost,** by a crash, or by the removal of its span or circuit, and
    only the right staff can change it.
+
+## Other rules
+
+- A month's growth is spread evenly over its days, with no rounding. A reading counts from the start
+  of its day.
+- A span is overdue from its due date on. One that was measured at the limit or inside it is due on
+  the day of that reading. One with no trees, or whose trees never get there, has no due date.
+- Of two readings on the same day, the one entered last wins. A reading can't be dated after today
+  or before 1900. A wrong one can be withdrawn, unless it's the tree's only one.
+- A new growth rate or limit changes every prediction that uses it, at once.
+- A tree can't be recorded until its species has growth rates.
+- A circuit's trim is scheduled for `cycle_months` after `last_trimmed_on`, or for today if that has
+  passed. After a trim, a planner updates `last_trimmed_on`. That doesn't move any tree's due date:
+  only a recorded cut or measurement does.
+- The comparison covers the time up to the scheduled trim, even beyond this year, and counts one
+  visit for each span that can't wait. `early_cost` is rounded down to a cent. A tie goes to the
+  later day.
+- A plan is worked out afresh on each request, so there's none for a past year. It lists each span's
+  next work only, and a span comes back once its cuts are recorded. Overdue work is planned for today.
+- A circuit's trim lists all of its spans, due or not, apart from those that need a visit first.
+- A later year's plan also lists the work that's still to do before it. Its `cost` is just that
+  year's visits and whole-circuit trims, at their full price.
+- The service gives deadlines for notices, but doesn't send them or record that they were sent.
+- A refusal stands until it's withdrawn or its landowner is removed.
+- A circuit with spans, or a span with trees or landowners, can't be removed. Nor can a species or
+  an admin. Removing a tree removes its readings.
+- Ids have 1 to 40 lower-case letters, digits, hyphens or underscores, and names and other texts up
+  to 200 bytes. A distance is up to 100 m, a month's growth up to 2 m, the extra growth up to 1,000%
+  for 120 months, a cycle up to 600 months, a notice period up to 365 days and a cost up to a billion.
+- A write gets 409 past 2,000 species, 10,000 circuits, 100,000 spans, 500,000 trees or 200,000
+  landowners, or past 500 trees or 50 landowners on a span, or 200 readings of a tree.

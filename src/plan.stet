@@ -56,10 +56,6 @@ fn work_list(
 
   var list = List<Work>()
   for at, span in outlooks {
-    invariant every id: Code {
-      list.count(work => work.span.id == id) <= outlooks[..at].count(done => done.id == id)
-    }
-
     invariant every done in outlooks[..at] {
       if done.due_on is some(due) and due.year <= year {
         any work in list {

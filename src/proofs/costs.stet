@@ -13,22 +13,6 @@ spec fn splits_at(visits: [Visit], at: Int, day: Int) -> Bool {
     and (every i in at..visits.size { day <= visits[i].deadline })
 }
 
-proof fn earlier_visits(visits: [Visit], at: Int, day: Int) {
-  require splits_at(visits, at, day)
-
-  claim visits_cents(visits, day) == visits[..at].sum(visit => visit.cost.units)
-
-  prove visits == visits[..at] + visits[at..]
-  prove visits_cents(visits[at..], day) == 0
-  prove visits_cents(visits[..at], day) == visits[..at].sum(visit => visit.cost.units)
-}
-
-proof fn later_is_cheaper(cycle: Cycle, day: Int, later: Int) {
-  require day <= later <= cycle.scheduled
-
-  claim early_cents(cycle, later) <= early_cents(cycle, day)
-}
-
 // Between one deadline and the next, the visits stay the same and the last day is cheapest.
 proof fn waiting_is_cheaper(cycle: Cycle, visits: [Visit], at: Int, last: Int) {
   require splits_at(visits, at, last), last <= cycle.scheduled
@@ -39,10 +23,5 @@ proof fn waiting_is_cheaper(cycle: Cycle, visits: [Visit], at: Int, last: Int) {
       visits_cents(visits, last) + early_cents(cycle, last)
         <= visits_cents(visits, day) + early_cents(cycle, day)
     }
-  } by {
-    earlier_visits(visits, at, day)
-    later_is_cheaper(cycle, day, last)
   }
-
-  earlier_visits(visits, at, last)
 }

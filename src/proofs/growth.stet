@@ -52,16 +52,8 @@ proof fn is_first_day(growth: Growth, baseline: Baseline, limit_mm: Int, number:
       == (number <= last_day and time.date_of_epoch_day(number) <= day)
   } by {
     spec first = time.date_of_epoch_day(number)
-    spec eve = time.date_of_epoch_day(number - 1)
     time.epoch_day_round_trip(day)
-    time.epoch_day_round_trip(baseline.on)
-    time.date_round_trip_from_day(number)
-    time.date_round_trip_from_day(number - 1)
-    time.epoch_day_is_monotonic(day, first)
-    time.epoch_day_is_monotonic(eve, day)
-    time.epoch_day_is_monotonic(day, baseline.on)
     stays_reached(growth, baseline, limit_mm, first, day)
-    stays_reached(growth, baseline, limit_mm, day, eve)
   }
 }
 

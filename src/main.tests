@@ -164,6 +164,22 @@ test "a tree needs a known span and species, and a reading that isn't in the fut
   })
 }
 
+test "correcting a tree keeps all of its readings, and the extra growth from its cut"
+    with scenarios {
+  with_circuit(admin => {
+    path = add_span_due_in(admin, "s1", 2)
+    _ = admin.post("{path}/readings", reading("cut", "2026-12-01", 5_000))
+    before = admin.post("{path}/readings", reading("measurement", "2027-02-01", 3_400))
+
+    expect admin.put(path, `{"species":"willow","label":"by the barn"}`).status() == 200
+    after = admin.get(path)
+    expect after.text_at("label") == "by the barn"
+    expect after.int_at("readings.size") == 3
+    expect after.json_at("readings") == before.json_at("readings")
+    expect after.text_at("due_on") == "2027-04-01"
+  })
+}
+
 const farmer = `{"name":"Ola Berg","contact":"ola@example.com"}`
 const no_entry = `{"reason":"nesting season"}`
 
@@ -252,6 +268,44 @@ test "the plan lists a refused span until it's cut" with scenarios {
   })
 }
 
+// Returns these fields of each item in one of the reply's lists, with a line for each item.
+fn lines_at(reply: Reply, list: Str, fields: [Str]) -> List<Text> {
+  List.filled_by(reply.int_at("{list}.size"), i => {
+    fields.map(field => reply.json_at("{list}.{i}.{field}").replace(`"`, "")).join(" ")
+  })
+}
+
+test "a refused span stays in its circuit's trim, overdue or not" with scenarios {
+  with_circuit(admin => {
+    _ = add_span_due_in(admin, "s1", -1, visit_cost: 9_000)
+    _ = add_span_due_in(admin, "s2", 4)
+    _ = put_span(admin, "s3")
+    for span in ["s1", "s2", "s3"] {
+      _ = admin.put("/spans/{span}/landowners/berg", farmer)
+      _ = admin.put("/spans/{span}/landowners/berg/refusal", no_entry)
+    }
+
+    fields = ["span", "method", "work_on", "is_overdue", "refused_by"]
+    expect lines_at(admin.get("/plans/2027"), "work", fields) == [
+      "s1 circuit_trim 2027-03-01 true [berg]",
+      "s2 circuit_trim 2027-03-01 false [berg]",
+      "s3 circuit_trim 2027-03-01 false [berg]",
+    ]
+  })
+}
+
+test "notices cover a span with no due date, and work that's carried from an earlier year"
+    with scenarios {
+  with_circuit(admin => {
+    _ = add_span_due_in(admin, "s1", 3)
+    _ = put_span(admin, "s2")
+    for span in ["s1", "s2"] { _ = admin.put("/spans/{span}/landowners/berg", farmer) }
+
+    expect lines_at(admin.get("/plans/2029/notices"), "notices", ["notify_by", "work_on", "span"])
+      == ["2027-05-02 2027-06-01 s1", "2029-01-30 2029-03-01 s2"]
+  })
+}
+
 test "each landowner's deadline follows the work, and their own circuit's notice period"
     with scenarios {
   with_circuit(admin => {
@@ -271,13 +325,8 @@ test "each landowner's deadline follows the work, and their own circuit's notice
 
     // North comes forward to June 1, which takes in s10, and t1 gets a visit on July 1.
     reply = admin.get("/plans/2027/notices")
-    lines = List.filled_by(reply.int_at("notices.size"), i => {
-      ["notify_by", "work_on", "span", "landowner", "has_refused"]
-        .map(field => reply.json_at("notices.{i}.{field}").replace(`"`, ""))
-        .join(" ")
-    })
-
-    expect lines == [
+    fields = ["notify_by", "work_on", "span", "landowner", "has_refused"]
+    expect lines_at(reply, "notices", fields) == [
       "2027-04-02 2027-07-01 t1 moe false",
       "2027-05-02 2027-06-01 s1 berg false",
       "2027-05-02 2027-06-01 s1 lund true",

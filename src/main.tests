@@ -1,9 +1,11 @@
 // These tests run the real server on a simulated network, disk and clock, from 2027-03-01.
 import json
 import tasks
+import time { Date }
 import server/access_test { Customer }
 import server/request_search
-import server/scenarios { Reply, TestClient, anonymous, as_user, day, wait }
+import server/scenarios { Reply, TestClient, anonymous, as_user, day, kill, start, wait }
+import ./model { Model }
 
 const admin_settings: List<Text> = ["ADMIN_NAME=admin", "ADMIN_PASSWORD=admin password"]
 
@@ -420,4 +422,253 @@ test "guests see nothing, and each role is refused what isn't its job" with scen
 test "no sequence of requests breaks a rule" (seed: request_search.Seed) with scenarios {
   set_time_limit(5m)
   request_search.run(with_server, seed, set_up_staff)
+}
+
+// There are few of each, so that steps often meet. One span's id starts with another's.
+type SpeciesId = willow | poplar
+type CircuitId = north | south
+type SpanId = s1 | s10 | s2
+type OwnerId = berg | lund
+type Pick = Int where 0 <= it <= 5
+
+table Rates | monthly_mm: List<Int>                                        | extra_months: Int {
+  steady    | [100, 100, 100, 100, 100, 100, 100, 100, 100, 100, 100, 100] | 6
+  summer    | [0, 0, 30, 120, 400, 400, 300, 100, 50, 0, 0, 0]             | 18
+  dormant   | [0, 0, 0, 0, 0, 0, 0, 0, 0, 0, 0, 0]                         | 0
+}
+
+type Days = Int where 0 <= it <= 365
+type Months = Int where 1 <= it <= 36
+type Price = Int where 0 <= it <= 5_000
+type Clearance = Int where 2_500 <= it <= 5_500
+data Seen { is_cut: Bool, days_ago: Days, clearance_mm: Clearance }
+
+type Step =
+  | set_growth(SpeciesId, Rates)
+  | set_circuit(CircuitId, days_ago: Days, Months, trim_cost: Price, notice_days: Days)
+  | set_span(SpanId, CircuitId, limit_mm: Clearance, visit_cost: Price)
+  | remove_circuit(CircuitId)
+  | remove_span(SpanId)
+  | add_tree(SpanId, SpeciesId, Seen)
+  | correct_tree(Pick, SpeciesId)
+  | fell_tree(Pick)
+  | add_reading(Pick, Seen)
+  | withdraw_reading(tree: Pick, reading: Pick)
+  | set_landowner(SpanId, OwnerId)
+  | remove_landowner(SpanId, OwnerId)
+  | refuse(SpanId, OwnerId)
+  | withdraw_refusal(SpanId, OwnerId)
+  | wait(Days)
+  | crash
+
+type Steps = List<Step> where it.size <= 12
+
+fn Seen.reading(self, today: Date) -> model.Reading {
+  kind = if @is_cut { "cut" } else { "measurement" }
+  model.Reading { id: "", kind, on: model.add_days(today, -@days_ago), clearance_mm: @clearance_mm }
+}
+
+fn tree_path(tree: model.Tree) -> Text { "/spans/{tree.span}/trees/{tree.id}" }
+
+// Expects the status for a request that's allowed, or else the refusal. Returns `is_allowed`.
+fn answers(reply: Reply, is_allowed: Bool, success: Int, refusal: Int) -> Bool {
+  expect reply.status() == if is_allowed { success } else { refusal }
+  is_allowed
+}
+
+// Takes the step on both the server and the model.
+fn take_step(edit admin: TestClient, edit plain: Model, step: Step) {
+  match step {
+    :set_growth(id, rates) => {
+      species = model.Species {
+        monthly_mm: rates.monthly_mm,
+        extra_percent: 70,
+        extra_months: rates.extra_months,
+      }
+
+      expect admin.put("/species/{id.name}", json.encode(species)).status() == 200
+      plain.species[id.name] = species
+    }
+    :set_circuit(id, days_ago, cycle_months, trim_cost, notice_days) => {
+      last_trimmed_on = model.add_days(plain.today, -days_ago)
+      circuit = model.Circuit { last_trimmed_on, cycle_months, trim_cost, notice_days }
+      expect admin.put("/circuits/{id.name}", json.encode(circuit)).status() == 200
+      plain.circuits[id.name] = circuit
+    }
+    :set_span(id, circuit, limit_mm, visit_cost) => {
+      span = model.Span { circuit: circuit.name, limit_mm, visit_cost }
+      reply = admin.put("/spans/{id.name}", json.encode(span))
+      if answers(reply, plain.circuits.has(circuit.name), 200, 400) { plain.spans[id.name] = span }
+    }
+    :remove_circuit(id) => {
+      is_used = plain.spans.any((_, span) => span.circuit == id.name)
+      status = if is_used { 409 } else if plain.circuits.has(id.name) { 204 } else { 404 }
+      expect admin.delete("/circuits/{id.name}").status() == status
+      if status == 204 { _ = plain.circuits.swap_remove(id.name) }
+    }
+    :remove_span(id) => {
+      is_used =
+        plain.trees.any(tree => tree.span == id.name) or not plain.landowners(id.name).is_empty()
+      status = if is_used { 409 } else if plain.spans.has(id.name) { 204 } else { 404 }
+      expect admin.delete("/spans/{id.name}").status() == status
+      if status == 204 { _ = plain.spans.swap_remove(id.name) }
+    }
+    :add_tree(span, species, seen) => {
+      sent = seen.reading(plain.today)
+      first = reading(sent.kind, "{sent.on}", sent.clearance_mm)
+      body = "\{\"species\":\"{species.name}\",\"label\":\"tree\",\"reading\":{first}}"
+      reply = admin.post("/spans/{span.name}/trees", body)
+      if answers(reply, plain.spans.has(span.name), 201, 404) {
+        plain.trees.push(model.Tree {
+          span: span.name,
+          id: reply.text_at("id"),
+          species: species.name,
+          readings: [model.Reading { ..sent, id: reply.text_at("readings.0.id") }],
+        })
+      }
+    }
+    :correct_tree(pick, species) => if not plain.trees.is_empty() {
+      edit tree = plain.trees[pick % plain.trees.size]
+      body = json.object().put("species", species.name).put("label", "corrected").finish()
+      expect admin.put(tree_path(tree), body).status() == 200
+      tree.species = species.name
+    }
+    :fell_tree(pick) => if not plain.trees.is_empty() {
+      expect admin.delete(tree_path(plain.trees.remove(pick % plain.trees.size))).status() == 204
+    }
+    :add_reading(pick, seen) => if not plain.trees.is_empty() {
+      sent = seen.reading(plain.today)
+      edit tree = plain.trees[pick % plain.trees.size]
+      body = reading(sent.kind, "{sent.on}", sent.clearance_mm)
+      id = admin.post("{tree_path(tree)}/readings", body)
+        .text_at("readings.{tree.readings.size}.id")
+      tree.readings.push(model.Reading { ..sent, id })
+    }
+    :withdraw_reading(pick, which) => if not plain.trees.is_empty() {
+      edit tree = plain.trees[pick % plain.trees.size]
+      at = which % tree.readings.size
+      reply = admin.delete("{tree_path(tree)}/readings/{tree.readings[at].id}")
+      if answers(reply, tree.readings.size > 1, 204, 409) { _ = tree.readings.remove(at) }
+    }
+    :set_landowner(span, id) => {
+      reply = admin.put("/spans/{span.name}/landowners/{id.name}", farmer)
+      if answers(reply, plain.spans.has(span.name), 200, 404) {
+        _ = plain.has_refused.get_or_insert((span.name, id.name), false)
+      }
+    }
+    :remove_landowner(span, id) => {
+      was_there = plain.has_refused.swap_remove((span.name, id.name)) is not none
+      _ = answers(admin.delete("/spans/{span.name}/landowners/{id.name}"), was_there, 204, 404)
+    }
+    :refuse(span, id) => {
+      reply = admin.put("/spans/{span.name}/landowners/{id.name}/refusal", no_entry)
+      if answers(reply, plain.has_refused.has((span.name, id.name)), 200, 404) {
+        plain.has_refused[(span.name, id.name)] = true
+      }
+    }
+    :withdraw_refusal(span, id) => {
+      reply = admin.delete("/spans/{span.name}/landowners/{id.name}/refusal")
+      if answers(reply, plain.has_refused.get((span.name, id.name)) == true, 204, 404) {
+        plain.has_refused[(span.name, id.name)] = false
+      }
+    }
+    :wait(days) => {
+      wait(day * days)
+      plain.today = model.add_days(plain.today, days)
+      admin = log_in("admin")
+    }
+    :crash => {
+      kill()
+      start([])
+    }
+  }
+}
+
+fn or_null(on: Date?) -> Text { "{on else return "null"}" }
+
+fn expect_same_trees(admin: TestClient, plain: Model) {
+  for tree in plain.trees {
+    reply = admin.get(tree_path(tree))
+    expect reply.json_at("due_on") == json.encode(plain.tree_due(tree))
+    expect lines_at(reply, "readings", ["id", "kind", "on", "clearance_mm"])
+      == tree.readings.map(it => "{it.id} {it.kind} {it.on} {it.clearance_mm}")
+  }
+}
+
+fn expect_same_reports(admin: TestClient, plain: Model) {
+  forecast = plain.forecast()
+  for id, trim_on in forecast.trims {
+    expect admin.get("/circuits/{id}").text_at("comparison.trim_on") == "{trim_on}"
+  }
+
+  for job in forecast.jobs {
+    reply = admin.get("/spans/{job.span}")
+    expect reply.json_at("due_on") == json.encode(job.due_on)
+    expect reply.json_at("is_overdue") == "{plain.is_overdue(job)}"
+  }
+
+  overdue = forecast.jobs
+    .filter(job => plain.is_overdue(job))
+    .map(job => "{or_null(job.due_on)} {job.span} [{plain.refused_by(job.span).join(",")}]")
+  expect lines_at(admin.get("/overdue"), "spans", ["due_on", "span", "refused_by"])
+    == overdue.sorted()
+
+  for year in plain.today.year..plain.today.year + 3 {
+    jobs = forecast.jobs.filter(job => job.on.year <= year).sorted_by(job => (job.on, job.span[..]))
+    reply = admin.get("/plans/{year}")
+    expect reply.json_at("cost") == "{plain.cost(forecast, year)}.00"
+    expect lines_at(reply, "circuits", ["id", "trim_on"])
+      == forecast.trims.map((id, on) => "{id} {on}").sorted()
+
+    fields = [
+      "span", "circuit", "method", "work_on", "notify_by", "due_on", "is_overdue", "refused_by",
+    ]
+    expect lines_at(reply, "work", fields) == jobs.map(job => {
+      method = if job.is_visit { "visit" } else { "circuit_trim" }
+      "{job.span} {job.circuit} {method} {job.on} {plain.notify_by(job)} {or_null(job.due_on)}"
+        + " {plain.is_overdue(job)} [{plain.refused_by(job.span).join(",")}]"
+    })
+
+    notices = jobs.flat_map(job => plain.landowners(job.span).map(id => {
+      "{plain.notify_by(job)} {job.on} {job.span} {id} {plain.has_refused[(job.span, id)]}"
+    }))
+
+    listed = admin.get("/plans/{year}/notices")
+    expect lines_at(listed, "notices", ["notify_by", "work_on", "span", "landowner", "has_refused"])
+      == notices.sorted()
+    expect listed.json_at("spans_without_landowners")
+      == json.encode(jobs.map(job => job.span).filter(id => plain.landowners(id).is_empty()))
+  }
+}
+
+// s1 is overdue and refused, s10 is due next year, and s2 has no trees.
+const opening: List<Step> = [
+  :set_growth(:willow, :steady),
+  :set_growth(:poplar, :summer),
+  :set_circuit(:north, 200, 36, 5_000, 30),
+  :set_circuit(:south, 365, 24, 2_000, 90),
+  :set_span(:s1, :north, 3_000, 400),
+  :set_span(:s10, :north, 3_000, 900),
+  :set_span(:s2, :south, 3_500, 700),
+  :add_tree(:s1, :willow, Seen { is_cut: false, days_ago: 60, clearance_mm: 3_100 }),
+  :add_tree(:s10, :poplar, Seen { is_cut: true, days_ago: 200, clearance_mm: 5_500 }),
+  :add_reading(0, Seen { is_cut: true, days_ago: 120, clearance_mm: 3_500 }),
+  :add_reading(1, Seen { is_cut: false, days_ago: 10, clearance_mm: 5_400 }),
+  :set_landowner(:s1, :berg),
+  :set_landowner(:s1, :lund),
+  :set_landowner(:s2, :berg),
+  :refuse(:s1, :lund),
+]
+
+test "every report agrees with a plain model, after each step" (steps: Steps) with scenarios {
+  set_time_limit(5m)
+  with_server(() => {
+    var admin = log_in("admin"), plain = Model { today: Date { year: 2027, month: 3, day: 1 } }
+    for step in opening { take_step(edit admin, edit plain, step) }
+    for step in steps {
+      take_step(edit admin, edit plain, step)
+      expect_same_trees(admin, plain)
+      expect_same_reports(admin, plain)
+    }
+  })
 }

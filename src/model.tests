@@ -1,0 +1,118 @@
+// A slow, plain version of NOTES.md, which main.tests compares the server with. It mustn't use any
+// of the server's code, or one slip could change both.
+import json { Json }
+import time { Date }
+
+pub data Species is Json { monthly_mm: List<Int>, extra_percent: Int, extra_months: Int }
+
+// Costs are in whole units of money.
+pub data Circuit is Json {
+  name: Text = "feeder",
+  last_trimmed_on: Date,
+  cycle_months: Int,
+  trim_cost: Int,
+  notice_days: Int,
+}
+
+pub data Span is Json {
+  circuit: Text,
+  from_pole: Text = "P1",
+  to_pole: Text = "P2",
+  limit_mm: Int,
+  visit_cost: Int,
+}
+
+pub data Reading { id: Text, kind: Text, on: Date, clearance_mm: Int }
+pub data Tree { span: Text, id: Text, species: Text, readings: List<Reading> }
+
+pub data Model {
+  today: Date,
+  species: Map<Text, Species> = Map(),
+  circuits: Map<Text, Circuit> = Map(),
+  spans: Map<Text, Span> = Map(),
+  trees: List<Tree> = [],
+  has_refused: Map<(Text, Text), Bool> = Map(),  // for every landowner, by span and id
+}
+
+pub fn add_days(day: Date, days: Int) -> Date { day.plus_days(days) else panic("not a date") }
+fn add_months(day: Date, months: Int) -> Date { day.plus_months(months) else panic("not a date") }
+
+// Grows the tree a day at a time, in fractions of a millimetre that every month divides.
+pub fn Model.tree_due(self, tree: Tree) -> Date? {
+  species = @species[tree.species]
+  by_date = tree.readings.sorted_by(reading => reading.on)
+  latest = by_date[by_date.size - 1]
+  cut = by_date.last_where(reading => reading.kind == "cut")
+  boost_ends = cut.map(it => add_months(it.on, species.extra_months)) else latest.on
+
+  whole = 28 * 29 * 30 * 31
+  var day = latest.on, left = (latest.clearance_mm - @spans[tree.span].limit_mm) * whole * 100
+  if left > 0 and species.monthly_mm.sum() == 0 { return none }
+  while left > 0 {
+    percent = if day < boost_ends { 100 + species.extra_percent } else { 100 }
+    left -= species.monthly_mm[day.month - 1] * whole * percent / day.year_month().last_day().day
+    day = add_days(day, 1)
+  }
+
+  day
+}
+
+pub data Job { span: Text, circuit: Text, due_on: Date?, is_visit: Bool, on: Date }
+
+// `jobs` has the next work on every span, in whichever year that falls.
+pub data Forecast { trims: Map<Text, Date>, jobs: List<Job> }
+
+pub fn Model.forecast(self) -> Forecast {
+  due_dates = Map.of(@spans.keys(), id => {
+    (id, @trees.filter(tree => tree.span == id).filter_map(tree => @tree_due(tree)).min())
+  })
+
+  trims = Map.of(@circuits.keys(), id => (id, @cheapest_trim(id, due_dates)))
+  jobs = @spans.map((id, span) => {
+    (due_on, trim_on) = (due_dates[id], trims[span.circuit])
+    on = min(max(due_on else trim_on, @today), trim_on)
+    Job { span: id, circuit: span.circuit, due_on, is_visit: on < trim_on, on }
+  })
+
+  Forecast { trims, jobs }
+}
+
+// Prices every day up to the scheduled one, and returns the last of the cheapest.
+fn Model.cheapest_trim(self, id: Str, due_dates: Map<Text, Date?>) -> Date {
+  circuit = @circuits[id]
+  ends = add_months(circuit.last_trimmed_on, circuit.cycle_months)
+  length = time.days_between(circuit.last_trimmed_on, ends)
+  days_left = max(time.days_between(@today, ends), 0)
+  visits = @spans.filter_map((span_id, span) => {
+    if span.circuit != id { return none }
+    (max(time.days_between(@today, try due_dates[span_id]), 0), span.visit_cost)
+  })
+
+  cents = List.filled_by(days_left + 1, wait => {
+    circuit.trim_cost * 100 * (days_left - wait) / length
+      + visits.sum(((due_in, cost)) => if due_in < wait { cost * 100 } else { 0 })
+  })
+
+  cheapest = cents.min()
+  add_days(@today, cents.find_last_where(it => it == cheapest) else panic("no day is cheapest"))
+}
+
+pub fn Model.cost(self, forecast: Forecast, year: Int) -> Int {
+  visits = forecast.jobs.filter(job => job.is_visit and job.on.year == year)
+  trims = forecast.trims.keys().filter(id => forecast.trims[id].year == year)
+  visits.sum(job => @spans[job.span].visit_cost) + trims.sum(id => @circuits[id].trim_cost)
+}
+
+pub fn Model.notify_by(self, job: Job) -> Date {
+  add_days(job.on, -@circuits[job.circuit].notice_days)
+}
+
+pub fn Model.is_overdue(self, job: Job) -> Bool { job.due_on is some(due) and due <= @today }
+
+pub fn Model.landowners(self, span: Str) -> List<Text> {
+  @has_refused.keys().filter(key => key.0 == span).map(key => key.1).sorted()
+}
+
+pub fn Model.refused_by(self, span: Str) -> List<Text> {
+  @landowners(span).filter(id => @has_refused[(span, id)])
+}

@@ -140,6 +140,7 @@ test "a span's due date follows its readings, its trees and the forester's rates
     expect admin.get("/spans/s1").text_at("trees.0.due_on") == "2028-05-01"
 
     expect admin.delete("{path}/readings/{cut.text_at("readings.2.id")}").status() == 204
+    expect admin.delete("{path}/readings/{cut.text_at("readings.2.id")}").status() == 404
     expect admin.get("/spans/s1").text_at("due_on") == "2027-03-01"
 
     expect admin.delete("/spans/s1").status() == 409

@@ -84,8 +84,34 @@ pub State is saved_state.Stored {
     kept_owners = tx.keeps_rule("every refusal is a landowner's", has_owner)
     proved require kept_owners
 
+    has_history = trees.all_changes(before.trees, ((span, _), old_row, new_row) => {
+      match (old_row, new_row) {
+        (none, _) => true
+        (some(was), some(now)) => keeps_readings(was, now) or withdraws_one_reading(was, now)
+        // A felled tree can be removed, but not along with its span.
+        (some(_), none) => spans.has(span) or not before.spans.has(span)
+      }
+    })
+
+    kept_history = tx.keeps_rule("what a crew recorded is only removed on purpose", has_history)
+    proved require kept_history
+
     guard_quotas(before, after, edit tx)
   }
+}
+
+fn keeps_readings(was: Tree, now: Tree) -> Bool {
+  now.readings.size >= was.readings.size and now.readings[..was.readings.size] == was.readings
+}
+
+// A withdrawal does nothing else to the tree, so a correction can't pass for one.
+fn withdraws_one_reading(was: Tree, now: Tree) -> Bool {
+  now.species == was.species
+    and now.label == was.label
+    and now.readings.size == was.readings.size - 1
+    and any at in 0..was.readings.size {
+      now.readings[..at] == was.readings[..at] and now.readings[at..] == was.readings[at + 1..]
+    }
 }
 
 // A request may go over one of these, and then gets 409 with its message.

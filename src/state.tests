@@ -20,8 +20,16 @@ fn willow(readings: Size = 1) -> Tree {
   Tree { species: "willow", label: "tree", readings: List.filled(readings, reading) }
 }
 
-// The span s1 has a tree, and s2 has a landowner who has refused. Each role's name is a member's
-// id.
+// Each letter is the id of a reading.
+fn with_readings(ids: Str) -> Tree {
+  Tree {
+    ..willow(),
+    readings: ids.char_list().map(id => Reading { ..willow().latest(), id: "{id}" }),
+  }
+}
+
+// The spans s1 and s4 each have a tree, and s2 has a landowner who has refused. Each role's name is
+// a member's id.
 fn is_allowed(user_id: Str, make_edit: fn(edit State)) -> Bool {
   var before = State {}
   for role in Role.all { before.roles.put(role.name, role) }
@@ -30,6 +38,8 @@ fn is_allowed(user_id: Str, make_edit: fn(edit State)) -> Bool {
   before.spans.put("s1", span)
   before.spans.put("s2", span)
   before.trees.put(("s1", "t"), willow())
+  before.spans.put("s4", span)
+  before.trees.put(("s4", "t"), with_readings("abc"))
   before.landowners.put(("s2", "berg"), owner)
   before.refusals.put(("s2", "berg"), refusal())
 
@@ -68,6 +78,35 @@ test "no row is removed while another belongs to it" {
   expect who_may(state => state.spans.remove("s1")) == ""
   expect who_may(state => state.spans.remove("s2")) == ""
   expect who_may(state => state.landowners.remove(("s2", "berg"))) == ""
+}
+
+fn may_become(tree: Tree) -> Bool {
+  is_allowed("admin", state => {
+    state.species.put("oak", steady)
+    state.trees.put(("s4", "t"), tree)
+  })
+}
+
+test "readings can be added or withdrawn one at a time, but not replaced or reordered" {
+  expect may_become(with_readings(each("abc", "abcd", "ab", "ac", "bc")))
+  expect not may_become(with_readings(each("c", "a", "abd", "bcd", "acb", "ca", "ad", "dabc")))
+
+  var altered = with_readings("abc")
+  altered.readings[0].clearance_mm = 2
+  expect not may_become(altered)
+}
+
+test "a correction can't lose a reading" {
+  (ids, keeps_all) = each(("abc", true), ("bc", false))
+  expect may_become(Tree { ..with_readings(ids), label: "renamed" }) == keeps_all
+  expect may_become(Tree { ..with_readings(ids), species: "oak" }) == keeps_all
+}
+
+test "a span can't take its trees with it" {
+  expect who_may(state => {
+    state.trees.remove(("s1", "t"))
+    state.spans.remove("s1")
+  }) == ""
 }
 
 test "a span's and a tree's quotas can be reached, but not passed" {

@@ -145,12 +145,12 @@ fn withdraw_reading(
   database.write(request, caller, (state, tx) => {
     access.permit(state, tx, :record_trees)
     stored = error.found(state.trees.get((span, id)))
-    readings = stored.readings.filter(kept => kept.id != reading)
-    if readings.size == stored.readings.size { fail error.not_found() }
-    if readings.is_empty() {
+    at = error.found(stored.readings.find_where(it => it.id == reading))
+    if stored.readings.size == 1 {
       fail error.conflict("a tree needs a reading", code: "last_reading")
     }
 
+    readings = stored.readings[..at] + stored.readings[at + 1..]
     state.trees.put((span, id), Tree { ..stored, readings })
     http.empty(204)
   })

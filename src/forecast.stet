@@ -10,13 +10,55 @@ fn growing(state: State, stored: Tree) -> Growing {
   Growing { growth, baseline: stored.baseline(growth) }
 }
 
+// Whether this tree is at the limit as the day begins, at its own species' rates.
+pub spec fn has_reached(state: State, stored: Tree, limit_mm: Int, day: Date) -> Bool {
+  state.species.row(stored.species) is some(growth)
+    and growth.has_reached(stored.baseline(growth), limit_mm, day)
+}
+
 pub fn tree_due_date(state: State, stored: Tree, span: Span) -> Date? {
+  claim every day: Date {
+    (result is some(due) and due <= day) == has_reached(state, stored, span.limit_mm, day)
+  }
+
   Growing { growth, baseline } = growing(state, stored)
   growth.due_date(baseline, span.limit_mm)
 }
 
 pub fn span_due_date(state: State, id: Code, span: Span) -> Date? {
-  trees = state.trees.all().under(id).values().map(stored => growing(state, stored))
+  // No tree that's stored on this span reaches the limit before the due date.
+  claim every tree_id: Text {
+    if state.trees.row((id, tree_id)) is some(stored) {
+      every day: Date {
+        if has_reached(state, stored, span.limit_mm, day) { result is some(due) and due <= day }
+      }
+    }
+  }
+
+  // And one of them has reached it by then.
+  claim if result is some(due) {
+    any (key, stored) in state.trees.entries() {
+      key.0 == id and has_reached(state, stored, span.limit_mm, due)
+    }
+  }
+
+  rows = state.trees.all().under(id).values()
+  prove every tree_id: Text {
+    if state.trees.row((id, tree_id)) is some(stored) { rows.has(stored) }
+  }
+
+  prove every stored in rows {
+    any (key, row) in state.trees.entries() { key.0 == id and row == stored }
+  }
+
+  trees = rows.map(stored => growing(state, stored))
+  prove trees.size == rows.size
+  prove every i in 0..rows.size {
+    state.species.row(rows[i].species) is some(growth)
+      and trees[i].growth == growth
+      and trees[i].baseline == rows[i].baseline(growth)
+  }
+
   tree.span_due_date(trees, span.limit_mm)
 }
 

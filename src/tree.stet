@@ -34,7 +34,15 @@ fn Tree.latest_at(self) -> Int {
   latest
 }
 
-pub fn Tree.latest(self) -> Reading { @readings[@latest_at()] }
+pub fn Tree.latest(self) -> Reading {
+  claim any at, reading in @readings {
+    reading == result
+      and (every other in @readings { other.on <= reading.on })
+      and every later in at + 1..@readings.size { @readings[later].on < reading.on }
+  }
+
+  @readings[@latest_at()]
+}
 
 pub fn Tree.record(edit self, reading: Reading) {
   claim @readings == old @readings + [reading]
@@ -42,6 +50,11 @@ pub fn Tree.record(edit self, reading: Reading) {
   // A new reading replaces the prediction's start, and an older one that's entered late doesn't.
   claim @latest()
     == if reading.on >= (old self).latest().on { reading } else { (old self).latest() }
+
+  // Such a late measurement moves no part of the prediction, not even the end of the extra growth.
+  claim if reading.kind is :measurement and reading.on < (old self).latest().on {
+    every growth: Growth { @baseline(growth) == (old self).baseline(growth) }
+  }
 
   @readings.push(reading)
 }
@@ -66,6 +79,14 @@ fn Tree.last_cut_on(self) -> RecordDate? {
 // A measurement doesn't end the extra growth that follows a cut.
 pub fn Tree.baseline(self, growth: Growth) -> Baseline {
   claim result.on == @latest().on and result.clearance_mm == @latest().clearance_mm
+
+  // The extra growth lasts for the species' months after the latest cut. An uncut tree has none.
+  claim if @readings.all(reading => reading.kind is :measurement) { result.boost_ends <= result.on }
+  claim every cut in @readings {
+    if cut.kind is :cut and @readings.all(it => it.kind is :measurement or it.on <= cut.on) {
+      cut.on.plus_months(growth.extra_months) == result.boost_ends
+    }
+  }
 
   latest = @latest()
   boost_ends = match @last_cut_on() {

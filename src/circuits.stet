@@ -71,7 +71,7 @@ pub fn choice_view(planned: Schedule) -> ChoiceView {
 
   ChoiceView {
     choice,
-    trim_on: planned.trim_on(),
+    trim_on: planned.trim_on,
     visit_spans: quote_view(comparison.scheduled),
     bring_forward: comparison.forward.map(quote_view),
   }

@@ -27,6 +27,9 @@ pub data Circuit is Json {
 }
 
 pub fn Circuit.cycle_ends(self) -> Date {
+  claim never panics
+  claim @last_trimmed_on.plus_months(@cycle_months) == result and result > @last_trimmed_on
+
   @last_trimmed_on.plus_months(@cycle_months) else panic("a cycle ends by the year 3050")
 }
 

@@ -1,13 +1,41 @@
 // A year's work on every circuit.
 import time { Date }
 import ./forecast
-import ./network { Code, Landowner, Money }
+import ./network { Circuit, Code, Landowner, Money }
 import ./schedule { Outlook, Schedule, Work }
 import ./state { State }
 
 // `work` is in date order. It includes what's still to be done from earlier years, so that nothing
 // falls between two plans.
 pub data Plan { year: Int, schedules: Map<Code, Schedule>, work: List<Work> }
+
+// What it costs to trim this circuit on a day, with visits to its stored spans that can't wait.
+pub spec fn price(state: State, id: Code, circuit: Circuit, today: Date, trim_on: Date) -> Int {
+  visits = state.spans.entries().sum(((span_id, span)) => {
+    due_on = forecast.span_due_date(state, span_id, span)
+    if span.circuit == id {
+      schedule.visit_cents(due_on, span.visit_cost, today, trim_on)
+    } else {
+      0
+    }
+  })
+
+  visits + schedule.lost_cents(circuit, trim_on)
+}
+
+pub spec fn is_cheapest(
+  state: State,
+  id: Code,
+  circuit: Circuit,
+  today: Date,
+  trim_on: Date,
+) -> Bool {
+  schedule.may_trim_on(circuit, today, trim_on) and every day: Date {
+    if schedule.may_trim_on(circuit, today, day) {
+      price(state, id, circuit, today, trim_on) <= price(state, id, circuit, today, day)
+    }
+  }
+}
 
 pub fn for_year(state: State, year: Int, today: Date) -> Plan {
   require year >= today.year
@@ -22,16 +50,47 @@ pub fn for_year(state: State, year: Int, today: Date) -> Plan {
   // No span is listed twice.
   claim every id: Code { result.work.count(work => work.span.id == id) <= 1 }
 
+  // Each circuit is trimmed on the day that's cheapest for the spans that are stored on it.
+  claim every (id, circuit) in state.circuits.entries() {
+    result.schedules.get(id) is some(planned)
+      and planned.circuit == circuit
+      and is_cheapest(state, id, circuit, today, planned.trim_on)
+  }
+
   outlooks = state.spans.all().to_list().map(((id, span)) => forecast.outlook(state, id, span))
   schedules = schedule_circuits(state, outlooks, today)
+  prove every (id, circuit) in state.circuits.entries() {
+    every day: Date {
+      price(state, id, circuit, today, day)
+        == schedule.price(circuit, outlooks.filter(span => span.circuit == id), today, day)
+    }
+  }
+
   Plan { year, work: work_list(outlooks, schedules, year, today), schedules }
 }
 
 fn schedule_circuits(state: State, outlooks: [Outlook], today: Date) -> Map<Code, Schedule> {
+  claim every (id, circuit) in state.circuits.entries() {
+    result.get(id) is some(planned)
+      and planned.is_best(circuit, outlooks.filter(span => span.circuit == id), today)
+  }
+
   by_circuit = outlooks.group_by(span => span.circuit)
-  Map.of(state.circuits.all().to_list(), ((id, circuit)) => {
-    (id, schedule.for_circuit(circuit, by_circuit.get(id) else [], today))
-  })
+  circuits = state.circuits.all().to_list()
+  prove circuits.all_distinct(row => row.0)
+  var schedules = Map<Code, Schedule>()
+  for at, (id, circuit) in circuits {
+    invariant every (done, stored) in circuits[..at] {
+      schedules.get(done) is some(planned)
+        and planned.is_best(stored, outlooks.filter(span => span.circuit == done), today)
+    }
+
+    spans = by_circuit.get(id) else []
+    prove identical(spans, outlooks.filter(span => span.circuit == id))
+    schedules[id] = schedule.for_circuit(circuit, spans, today)
+  }
+
+  schedules
 }
 
 fn work_list(
@@ -65,7 +124,7 @@ fn work_list(
     }
 
     planned = schedules.get(span.circuit) else panic("every span is on a circuit")
-    work = schedule.next_work(span, planned.trim_on(), planned.circuit.notice_days, today)
+    work = schedule.next_work(span, planned.trim_on, planned.circuit.notice_days, today)
     if work.on.year <= year { list.push(work) }
   }
 
@@ -76,7 +135,7 @@ fn work_list(
 // Returns what this year's visits and circuit trims cost. Earlier years' work isn't counted again.
 pub fn Plan.cost(self) -> Money {
   visits = @work.filter(work => work.method is :visit and work.on.year == @year)
-  trims = @schedules.values().filter(planned => planned.trim_on().year == @year)
+  trims = @schedules.values().filter(planned => planned.trim_on.year == @year)
   visits.sum(work => Money(work.span.visit_cost))
     + trims.sum(planned => Money(planned.circuit.trim_cost))
 }

@@ -11,9 +11,47 @@ pub data Outlook { id: Code, circuit: Code, due_on: Date?, visit_cost: Cost }
 // Work that's overdue, whether on a span or a whole circuit, is planned for today.
 fn Outlook.deadline(self, today: Date) -> Date? { @due_on.map(due => max(due, today)) }
 
-pub data Schedule { circuit: Circuit, comparison: Comparison }
+pub data Schedule { circuit: Circuit, comparison: Comparison, trim_on: Date }
+
+// A span needs a visit of its own if it's due before the trim, unless the trim is today.
+pub spec fn visit_cents(due_on: Date?, visit_cost: Cost, today: Date, trim_on: Date) -> Int {
+  if due_on is some(due) and due < trim_on and today < trim_on { visit_cost.units } else { 0 }
+}
+
+// The share of the trim's cost that's lost by doing it before the cycle ends.
+pub spec fn lost_cents(circuit: Circuit, trim_on: Date) -> Int {
+  ends = time.epoch_day(circuit.cycle_ends())
+  length = ends - time.epoch_day(circuit.last_trimmed_on)
+  if length < 1 {
+    0
+  } else {
+    circuit.trim_cost.units * max(ends - time.epoch_day(trim_on), 0) / length
+  }
+}
+
+// A trim is never in the past, and is never put off beyond the end of its cycle.
+pub spec fn may_trim_on(circuit: Circuit, today: Date, day: Date) -> Bool {
+  day == today or today < day <= circuit.cycle_ends()
+}
+
+pub spec fn price(circuit: Circuit, outlooks: [Outlook], today: Date, trim_on: Date) -> Int {
+  outlooks.sum(span => visit_cents(span.due_on, span.visit_cost, today, trim_on))
+    + lost_cents(circuit, trim_on)
+}
+
+pub spec fn Schedule.is_best(self, circuit: Circuit, outlooks: [Outlook], today: Date) -> Bool {
+  opaque
+
+  @circuit == circuit and may_trim_on(circuit, today, @trim_on) and every day: Date {
+    if may_trim_on(circuit, today, day) {
+      price(circuit, outlooks, today, @trim_on) <= price(circuit, outlooks, today, day)
+    }
+  }
+}
 
 pub fn for_circuit(circuit: Circuit, outlooks: [Outlook], today: Date) -> Schedule {
+  claim result.is_best(circuit, outlooks, today)
+
   cycle = Cycle {
     today: today.day_number(),
     scheduled: max(circuit.cycle_ends().day_number(), today.day_number()),
@@ -21,23 +59,67 @@ pub fn for_circuit(circuit: Circuit, outlooks: [Outlook], today: Date) -> Schedu
     trim_cost: circuit.trim_cost,
   }
 
-  visits = outlooks.filter_map(outlook => {
-    Visit { deadline: (try outlook.deadline(today)).day_number(), cost: outlook.visit_cost }
-  })
+  visits = possible_visits(outlooks, today)
 
-  Schedule { circuit, comparison: costs.compare(cycle, visits) }
+  prove every day: Date {
+    if may_trim_on(circuit, today, day) {
+      cycle.today <= time.epoch_day(day) <= cycle.scheduled
+        and costs.early_cents(cycle, time.epoch_day(day)) == lost_cents(circuit, day)
+    }
+  }
+
+  comparison = costs.compare(cycle, visits)
+  trim_day = comparison.chosen().trim_day
+  proof time.date_round_trip_from_day(trim_day)
+  Schedule { circuit, comparison, trim_on: Date.from_day_number(trim_day) }
 }
 
-pub fn Schedule.trim_on(self) -> Date { Date.from_day_number(@comparison.chosen().trim_day) }
+fn possible_visits(outlooks: [Outlook], today: Date) -> List<Visit> {
+  claim every day: Date {
+    costs.visits_cents(result, time.epoch_day(day))
+      == outlooks.sum(span => visit_cents(span.due_on, span.visit_cost, today, day))
+  }
+
+  var visits = List<Visit>()
+  for at, outlook in outlooks {
+    invariant every day: Date {
+      costs.visits_cents(visits, time.epoch_day(day))
+        == outlooks[..at].sum(span => visit_cents(span.due_on, span.visit_cost, today, day))
+    }
+
+    deadline = outlook.deadline(today) else continue
+    prove every day: Date {
+      (time.epoch_day(deadline) < time.epoch_day(day)) == (deadline < day)
+    } by {
+      time.epoch_day_is_monotonic(deadline, day)
+    }
+
+    visits.push(Visit { deadline: deadline.day_number(), cost: outlook.visit_cost })
+  }
+
+  visits
+}
 
 pub type Method = visit | circuit_trim
 pub Method is Json
 
 pub data Work { span: Outlook, method: Method, on: Date, notify_by: Date }
 
+// A span is trimmed with its circuit, unless it can't wait. Then it's visited on its due date, or
+// today if that has passed.
+pub spec fn Work.is_timed_for(self, trim_on: Date, notice_days: Int, today: Date) -> Bool {
+  is_right_day = if @span.due_on is some(due) and due < trim_on and today < trim_on {
+    @method is :visit and @on == if due < today { today } else { due }
+  } else {
+    @method is :circuit_trim and @on == trim_on
+  }
+
+  is_right_day and time.epoch_day(@on) - time.epoch_day(@notify_by) == notice_days
+}
+
 // Returns the next work on this span, in whichever year that falls.
 pub fn next_work(span: Outlook, trim_on: Date, notice_days: NoticeDays, today: Date) -> Work {
-  claim result.span == span
+  claim result.span == span and result.is_timed_for(trim_on, notice_days, today)
   claim if span.due_on is some(due) { result.on <= due or result.on <= today }
   claim match result.method {
     :circuit_trim => result.on == trim_on

@@ -21,12 +21,12 @@ test "an overdue span is visited today, though it's too late for notice" {
 
 test "a trim is never brought forward into the past" {
   today = date("2027-03-01")
-  expect for_circuit(north, [outlook("2025-06-01", 7_310.01)], today).trim_on() == today
-  expect for_circuit(north, [outlook("2025-06-01", 7_310)], today).trim_on() == date("2029-03-01")
+  expect for_circuit(north, [outlook("2025-06-01", 7_310.01)], today).trim_on == today
+  expect for_circuit(north, [outlook("2025-06-01", 7_310)], today).trim_on == date("2029-03-01")
 }
 
 test "a circuit whose cycle has ended is trimmed today, with no visits" {
   today = date("2030-01-01")
   late = for_circuit(north, [outlook("2025-06-01")], today)
-  expect late.trim_on() == today and late.comparison.chosen().total() == 0
+  expect late.trim_on == today and late.comparison.chosen().total() == 0
 }

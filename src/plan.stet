@@ -37,6 +37,17 @@ pub spec fn is_cheapest(
   }
 }
 
+// The work is for a stored span, and follows from its due date and its own circuit's trim.
+pub spec fn Plan.has_timed(self, work: Work, state: State, today: Date) -> Bool {
+  state.spans.row(work.span.id) is some(span)
+    and work.span.circuit == span.circuit
+    and work.span.visit_cost == span.visit_cost
+    and work.span.due_on == forecast.span_due_date(state, work.span.id, span)
+    and state.circuits.row(span.circuit) is some(circuit)
+    and @schedules.get(span.circuit) is some(planned)
+    and work.is_timed_for(planned.trim_on, circuit.notice_days, today)
+}
+
 pub fn for_year(state: State, year: Int, today: Date) -> Plan {
   require year >= today.year
 
@@ -57,6 +68,19 @@ pub fn for_year(state: State, year: Int, today: Date) -> Plan {
       and is_cheapest(state, id, circuit, today, planned.trim_on)
   }
 
+  claim every work in result.work { result.has_timed(work, state, today) }
+
+  // Nothing is planned for the past, or for a later year.
+  claim result.year == year
+    and every work in result.work { today <= work.on and work.on.year <= year }
+
+  // A circuit's trim takes in all of its spans, even those that are never due.
+  claim every (id, span) in state.spans.entries() {
+    if result.schedules.get(span.circuit) is some(planned) and planned.trim_on.year <= year {
+      any work in result.work { work.span.id == id }
+    }
+  }
+
   outlooks = state.spans.all().to_list().map(((id, span)) => forecast.outlook(state, id, span))
   schedules = schedule_circuits(state, outlooks, today)
   prove every (id, circuit) in state.circuits.entries() {
@@ -75,6 +99,10 @@ fn schedule_circuits(state: State, outlooks: [Outlook], today: Date) -> Map<Code
       and planned.is_best(circuit, outlooks.filter(span => span.circuit == id), today)
   }
 
+  claim every id, planned in result {
+    state.circuits.row(id) == planned.circuit and today <= planned.trim_on
+  }
+
   by_circuit = outlooks.group_by(span => span.circuit)
   circuits = state.circuits.all().to_list()
   prove circuits.all_distinct(row => row.0)
@@ -83,6 +111,10 @@ fn schedule_circuits(state: State, outlooks: [Outlook], today: Date) -> Map<Code
     invariant every (done, stored) in circuits[..at] {
       schedules.get(done) is some(planned)
         and planned.is_best(stored, outlooks.filter(span => span.circuit == done), today)
+    }
+
+    invariant every done, planned in schedules {
+      state.circuits.row(done) == planned.circuit and today <= planned.trim_on
     }
 
     spans = by_circuit.get(id) else []
@@ -113,8 +145,34 @@ fn work_list(
     result.count(work => work.span.id == id) <= outlooks.count(span => span.id == id)
   }
 
+  claim every work in result {
+    outlooks.has(work.span)
+      and work.on.year <= year
+      and schedules.get(work.span.circuit) is some(planned)
+      and work.is_timed_for(planned.trim_on, planned.circuit.notice_days, today)
+  }
+
+  claim every span in outlooks {
+    if schedules.get(span.circuit) is some(planned) and planned.trim_on.year <= year {
+      any work in result { work.span.id == span.id }
+    }
+  }
+
   var list = List<Work>()
   for at, span in outlooks {
+    invariant every work in list {
+      outlooks.has(work.span)
+        and work.on.year <= year
+        and schedules.get(work.span.circuit) is some(planned)
+        and work.is_timed_for(planned.trim_on, planned.circuit.notice_days, today)
+    }
+
+    invariant every done in outlooks[..at] {
+      if schedules.get(done.circuit) is some(planned) and planned.trim_on.year <= year {
+        any work in list { work.span.id == done.id }
+      }
+    }
+
     invariant every done in outlooks[..at] {
       if done.due_on is some(due) and due.year <= year {
         any work in list {

@@ -200,15 +200,42 @@ pub fn Plan.cost(self) -> Money {
 
 pub data Notice { work: Work, landowner_id: Code, landowner: Landowner }
 
+pub spec fn Notice.is_stored(self, state: State) -> Bool {
+  state.landowners.row((@work.span.id, @landowner_id)) == @landowner
+}
+
+// Every landowner who is stored on the work's span has a notice of it.
+pub spec fn tells_everyone(notices: [Notice], state: State, work: Work) -> Bool {
+  every landowner_id: Code {
+    if state.landowners.row((work.span.id, landowner_id)) is some(landowner) {
+      notices.has(Notice { work, landowner_id, landowner })
+    }
+  }
+}
+
 // Returns a notice for each landowner of each span in the plan, with the earliest deadline first.
 pub fn Plan.notices(self, state: State) -> List<Notice> {
-  var all_notices = @work.flat_map(work => {
-    state.landowners.all()
-      .under(work.span.id)
-      .to_list()
-      .map((((_, landowner_id), landowner)) => { Notice { work, landowner_id, landowner } })
-  })
+  claim every work in @work { tells_everyone(result, state, work) }
+  claim every notice in result { @work.has(notice.work) and notice.is_stored(state) }
+
+  var all_notices = List<Notice>()
+  for at, work in @work {
+    invariant every done in @work[..at] { tells_everyone(all_notices, state, done) }
+    invariant every notice in all_notices { @work.has(notice.work) and notice.is_stored(state) }
+
+    all_notices.append(notices_for(state, work))
+  }
 
   all_notices.sort_by(notice => notice.work.notify_by)
   all_notices
+}
+
+fn notices_for(state: State, work: Work) -> List<Notice> {
+  claim tells_everyone(result, state, work)
+  claim every notice in result { notice.work == work and notice.is_stored(state) }
+
+  state.landowners.all()
+    .under(work.span.id)
+    .to_list()
+    .map((((_, landowner_id), landowner)) => { Notice { work, landowner_id, landowner } })
 }

@@ -9,7 +9,7 @@ import ./calendar
 import ./circuits { ChoiceView }
 import ./forecast
 import ./landowners
-import ./network { Money }
+import ./network { Code, Money }
 import ./plan
 import ./schedule { Method, Work }
 import ./state { State, database }
@@ -66,25 +66,81 @@ data PlanView is Json {
   spans_without_trees: List<Text>,
 }
 
+spec fn WorkLine.shows(self, work: Work, today: Date) -> Bool {
+  @span == work.span.id
+    and @circuit == work.span.circuit
+    and @method == work.method
+    and @work_on == work.on
+    and @notify_by == work.notify_by
+    and @due_on == work.span.due_on
+    and @is_overdue == (work.span.due_on is some(due) and due <= today)
+}
+
+fn plan_view(state: State, year: Int, today: Date) -> PlanView {
+  require year >= today.year
+
+  // The reply has the plan's work, line for line, and each circuit's trim.
+  claim if plan.for_year(state, year, today) returns planned {
+    result.work.size == planned.work.size
+      and every at, line in result.work { line.shows(planned.work[at], today) }
+  }
+
+  claim every (id, circuit) in state.circuits.entries() {
+    any line in result.circuits {
+      line.id == id and plan.is_cheapest(state, id, circuit, today, line.comparison.value.trim_on)
+    }
+  }
+
+  // Whatever its landowners have said, a span that's due by the end of the year is listed in time,
+  // and is marked if it's overdue.
+  claim every (id, span) in state.spans.entries() {
+    if forecast.span_due_date(state, id, span) is some(due) and due.year <= year {
+      any line in result.work {
+        line.span == id
+          and line.is_overdue == (due <= today)
+          and today <= line.work_on
+          and (line.work_on <= due or line.work_on == today)
+      }
+    }
+  }
+
+  claim every id: Code { result.work.count(line => line.span == id) <= 1 }
+
+  planned = plan.for_year(state, year, today)
+  lines = planned.work.map(work => work_line(state, work, today))
+  prove every at, line in lines { line.shows(planned.work[at], today) }
+  prove every id: Code {
+    lines.count(line => line.span == id) == planned.work.count(work => work.span.id == id)
+  }
+
+  PlanView {
+    year,
+    as_of: today,
+    cost: planned.cost(),
+    circuits: planned.schedules.map((id, it) => CircuitLine {
+      id,
+      comparison: format.Flat(circuits.choice_view(it)),
+    }),
+    work: lines,
+    spans_without_trees: state.spans.all().keys().filter(id => state.trees.count_under(id) == 0),
+  }
+}
+
 fn show_plan(_: SignedIn<Text>, request: Request, year: time.Year) -> Response {
+  // What's sent is the view that the claims above describe, as it was made.
+  claim before http.json_of<PlanView>(_, sent) {
+    any plan_view(_, asked, as_of) returned view {
+      identical(sent, view) and asked == year and calendar.today returned as_of
+    }
+  }
+
+  claim if succeeds {
+    any http.json_of<PlanView>(_, _) returned reply { identical(reply, result) }
+  }
+
   today = calendar.today()
   refuse_past(year, today)
-  database.read(request, state => {
-    planned = plan.for_year(state, year, today)
-    view = PlanView {
-      year,
-      as_of: today,
-      cost: planned.cost(),
-      circuits: planned.schedules.map((id, it) => CircuitLine {
-        id,
-        comparison: format.Flat(circuits.choice_view(it)),
-      }),
-      work: planned.work.map(work => work_line(state, work, today)),
-      spans_without_trees: state.spans.all().keys().filter(id => state.trees.count_under(id) == 0),
-    }
-
-    http.json_of(200, view)
-  })
+  database.read(request, state => http.json_of(200, plan_view(state, year, today)))
 }
 
 data NoticeLine is Json {

@@ -9,8 +9,8 @@ import ./calendar
 import ./circuits { ChoiceView }
 import ./forecast
 import ./landowners
-import ./network { Code, Money }
-import ./plan
+import ./network { Code, Landowner, Money }
+import ./plan { Notice }
 import ./schedule { Method, Work }
 import ./state { State, database }
 
@@ -146,7 +146,7 @@ fn show_plan(_: SignedIn<Text>, request: Request, year: time.Year) -> Response {
 data NoticeLine is Json {
   notify_by: Date,
   work_on: Date,
-  span: Text,
+  span: Code,
   landowner: Text,
   name: Text,
   contact: Text,
@@ -161,23 +161,73 @@ data NoticeList is Json {
   spans_without_landowners: List<Text>,
 }
 
+spec fn NoticeLine.tells(self, landowner_id: Code, landowner: Landowner, work: Work) -> Bool {
+  @span == work.span.id
+    and @landowner == landowner_id
+    and @name == landowner.name
+    and @contact == landowner.contact
+    and @work_on == work.on
+    and @notify_by == work.notify_by
+}
+
+fn notice_line(state: State, notice: Notice) -> NoticeLine {
+  NoticeLine {
+    notify_by: notice.work.notify_by,
+    work_on: notice.work.on,
+    span: notice.work.span.id,
+    landowner: notice.landowner_id,
+    name: notice.landowner.name,
+    contact: notice.landowner.contact,
+    has_refused: state.refusals.has((notice.work.span.id, notice.landowner_id)),
+  }
+}
+
+fn notice_list(state: State, year: Int, today: Date) -> NoticeList {
+  require year >= today.year
+
+  // Every landowner of every span in the plan is listed, with the day of that work.
+  claim if plan.for_year(state, year, today) returns planned {
+    every work in planned.work {
+      every id: Code {
+        if state.landowners.row((work.span.id, id)) is some(landowner) {
+          any line in result.notices { line.tells(id, landowner, work) }
+        }
+      }
+    }
+  }
+
+  // Nobody is given less than their own circuit's notice period.
+  claim every line in result.notices {
+    state.spans.row(line.span) is some(span)
+      and state.circuits.row(span.circuit) is some(circuit)
+      and time.days_between(line.notify_by, line.work_on) == circuit.notice_days
+  }
+
+  planned = plan.for_year(state, year, today)
+  found = planned.notices(state)
+  notices = found.map(notice => notice_line(state, notice))
+  prove notices.size == found.size
+  prove every at, notice in found {
+    notices[at].tells(notice.landowner_id, notice.landowner, notice.work)
+  }
+
+  spans_without_landowners =
+    planned.work.map(work => "{work.span.id}").filter(id => state.landowners.count_under(id) == 0)
+  NoticeList { year, as_of: today, notices, spans_without_landowners }
+}
+
 fn list_notices(_: SignedIn<Text>, request: Request, year: time.Year) -> Response {
+  claim before http.json_of<NoticeList>(_, sent) {
+    any notice_list(_, asked, as_of) returned list {
+      identical(sent, list) and asked == year and calendar.today returned as_of
+    }
+  }
+
+  claim if succeeds {
+    any http.json_of<NoticeList>(_, _) returned reply { identical(reply, result) }
+  }
+
   today = calendar.today()
   refuse_past(year, today)
-  database.read(request, state => {
-    planned = plan.for_year(state, year, today)
-    notices = planned.notices(state).map(notice => NoticeLine {
-      notify_by: notice.work.notify_by,
-      work_on: notice.work.on,
-      span: notice.work.span.id,
-      landowner: notice.landowner_id,
-      name: notice.landowner.name,
-      contact: notice.landowner.contact,
-      has_refused: state.refusals.has((notice.work.span.id, notice.landowner_id)),
-    })
-
-    spans_without_landowners =
-      planned.work.map(work => "{work.span.id}").filter(id => state.landowners.count_under(id) == 0)
-    http.json_of(200, NoticeList { year, as_of: today, notices, spans_without_landowners })
-  })
+  database.read(request, state => http.json_of(200, notice_list(state, year, today)))
 }

@@ -85,7 +85,11 @@ pub fn overdue(state: State, today: Date) -> List<DueSpan> {
     }
   }
 
-  claim every listed in result { listed.due_on <= today }
+  claim every listed in result {
+    listed.due_on <= today
+      and state.spans.row(listed.id) is some(span)
+      and span_due_date(state, listed.id, span) == listed.due_on
+  }
 
   var found = state.spans.all().to_list().filter_map(((id, span)) => {
     due_on = try span_due_date(state, id, span)

@@ -28,6 +28,9 @@ data SpanView { id: Text, span: format.Flat<Span>, due_on: Date?, is_overdue: Bo
 SpanView is Json { writes_null = true }
 
 fn view(state: State, id: Code, span: Span, today: Date) -> SpanView {
+  claim result.due_on == forecast.span_due_date(state, id, span)
+  claim result.is_overdue == (result.due_on is some(due) and due <= today)
+
   due_on = forecast.span_due_date(state, id, span)
   SpanView { id, span: format.Flat(span), due_on, is_overdue: forecast.is_overdue(due_on, today) }
 }
@@ -77,12 +80,24 @@ fn show_span(_: SignedIn<Text>, request: Request, id: Code) -> SpanDetail {
   })
 }
 
-data OverdueLine is Json { span: Text, circuit: Text, due_on: Date, refused_by: List<Text> }
+data OverdueLine is Json { span: Code, circuit: Text, due_on: Date, refused_by: List<Text> }
 data OverdueList is Json { as_of: Date, spans: List<OverdueLine> }
 
-fn list_overdue(_: SignedIn<Text>, request: Request) -> OverdueList {
-  today = calendar.today()
-  database.read(request, state => OverdueList {
+fn overdue_list(state: State, today: Date) -> OverdueList {
+  // Whatever its landowners have said, a span is listed just when its due date has come.
+  claim every (id, span) in state.spans.entries() {
+    if forecast.span_due_date(state, id, span) is some(due) and due <= today {
+      any line in result.spans { line.span == id and line.due_on == due }
+    }
+  }
+
+  claim every line in result.spans {
+    line.due_on <= today
+      and state.spans.row(line.span) is some(span)
+      and forecast.span_due_date(state, line.span, span) == line.due_on
+  }
+
+  OverdueList {
     as_of: today,
     spans: forecast.overdue(state, today).map(it => OverdueLine {
       span: it.id,
@@ -90,7 +105,18 @@ fn list_overdue(_: SignedIn<Text>, request: Request) -> OverdueList {
       due_on: it.due_on,
       refused_by: landowners.refused_by(state, it.id),
     }),
-  })
+  }
+}
+
+fn list_overdue(_: SignedIn<Text>, request: Request) -> OverdueList {
+  claim if succeeds {
+    any overdue_list(_, as_of) returned list {
+      identical(result, list) and calendar.today returned as_of
+    }
+  }
+
+  today = calendar.today()
+  database.read(request, state => overdue_list(state, today))
 }
 
 fn put_span(caller: SignedIn<Text>, request: Request, id: Code, span: Span) -> Response {

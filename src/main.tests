@@ -4,7 +4,9 @@ import tasks
 import time { Date }
 import server/access_test { Customer }
 import server/request_search
-import server/scenarios { Reply, TestClient, anonymous, as_user, day, kill, start, wait }
+import server/scenarios {
+  Reply, TestClient, anonymous, as_user, day, kill, power_loss, start, wait,
+}
 import ./model { Model }
 
 const admin_settings: List<Text> = ["ADMIN_NAME=admin", "ADMIN_PASSWORD=admin password"]
@@ -460,7 +462,7 @@ type Step =
   | refuse(SpanId, OwnerId)
   | withdraw_refusal(SpanId, OwnerId)
   | wait(Days)
-  | crash
+  | crash(loses_power: Bool)
 
 type Steps = List<Step> where it.size <= 12
 
@@ -578,8 +580,8 @@ fn take_step(edit admin: TestClient, edit plain: Model, step: Step) {
       plain.today = model.add_days(plain.today, days)
       admin = log_in("admin")
     }
-    :crash => {
-      kill()
+    :crash(loses_power) => {
+      if loses_power { power_loss() } else { kill() }
       start([])
     }
   }

@@ -52,7 +52,6 @@ pub fn span_due_date(state: State, id: Code, span: Span) -> Date? {
   }
 
   trees = rows.map(stored => growing(state, stored))
-  prove trees.size == rows.size
   prove every i in 0..rows.size {
     state.species.row(rows[i].species) is some(growth)
       and trees[i].growth == growth

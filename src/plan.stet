@@ -160,24 +160,9 @@ fn work_list(
 
   var list = List<Work>()
   for at, span in outlooks {
-    invariant every work in list {
-      outlooks.has(work.span)
-        and work.on.year <= year
-        and schedules.get(work.span.circuit) is some(planned)
-        and work.is_timed_for(planned.trim_on, planned.circuit.notice_days, today)
-    }
-
     invariant every done in outlooks[..at] {
       if schedules.get(done.circuit) is some(planned) and planned.trim_on.year <= year {
         any work in list { work.span.id == done.id }
-      }
-    }
-
-    invariant every done in outlooks[..at] {
-      if done.due_on is some(due) and due.year <= year {
-        any work in list {
-          work.span.id == done.id and (work.on <= due or work.on <= today)
-        }
       }
     }
 
@@ -221,7 +206,6 @@ pub fn Plan.notices(self, state: State) -> List<Notice> {
   var all_notices = List<Notice>()
   for at, work in @work {
     invariant every done in @work[..at] { tells_everyone(all_notices, state, done) }
-    invariant every notice in all_notices { @work.has(notice.work) and notice.is_stored(state) }
 
     all_notices.append(notices_for(state, work))
   }

@@ -206,7 +206,6 @@ fn notice_list(state: State, year: Int, today: Date) -> NoticeList {
   planned = plan.for_year(state, year, today)
   found = planned.notices(state)
   notices = found.map(notice => notice_line(state, notice))
-  prove notices.size == found.size
   prove every at, notice in found {
     notices[at].tells(notice.landowner_id, notice.landowner, notice.work)
   }

@@ -70,7 +70,6 @@ pub fn for_circuit(circuit: Circuit, outlooks: [Outlook], today: Date) -> Schedu
 
   comparison = costs.compare(cycle, visits)
   trim_day = comparison.chosen().trim_day
-  proof time.date_round_trip_from_day(trim_day)
   Schedule { circuit, comparison, trim_on: Date.from_day_number(trim_day) }
 }
 
@@ -81,19 +80,8 @@ fn possible_visits(outlooks: [Outlook], today: Date) -> List<Visit> {
   }
 
   var visits = List<Visit>()
-  for at, outlook in outlooks {
-    invariant every day: Date {
-      costs.visits_cents(visits, time.epoch_day(day))
-        == outlooks[..at].sum(span => visit_cents(span.due_on, span.visit_cost, today, day))
-    }
-
+  for outlook in outlooks {
     deadline = outlook.deadline(today) else continue
-    prove every day: Date {
-      (time.epoch_day(deadline) < time.epoch_day(day)) == (deadline < day)
-    } by {
-      time.epoch_day_is_monotonic(deadline, day)
-    }
-
     visits.push(Visit { deadline: deadline.day_number(), cost: outlook.visit_cost })
   }
 

@@ -1,7 +1,9 @@
 #!/usr/bin/env python3
-"""Fills a server to its quotas, and times each report. It takes a few minutes.
+"""Fills a server to its quotas, and times each report. It takes about 15 minutes.
 
-Usage: slow/largest.py PROGRAM [PORT]
+Usage: slow/largest.py PROGRAM [PORT [READINGS]]
+
+Every tree gets READINGS readings, which is 20 unless it's given. With 1, it takes two minutes.
 """
 import http.client
 import json
@@ -14,6 +16,7 @@ from multiprocessing import Pool
 
 PROGRAM = os.path.abspath(sys.argv[1])
 PORT = int(sys.argv[2]) if len(sys.argv) > 2 else 8391
+READINGS = int(sys.argv[3]) if len(sys.argv) > 3 else 20
 PASSWORD = "a long password"
 CIRCUITS, SPANS, TREES, LANDOWNERS = 10_000, 100_000, 500_000, 200_000
 WORKERS = 32
@@ -38,9 +41,28 @@ class Client:
         assert reply.status == status, (method, path, reply.status, text[:200])
         return text
 
+    def post_all(self, path, bodies):
+        """Sends the requests together, since `call` is too slow for millions of them."""
+        head = f"POST {path} HTTP/1.1\r\nhost: 127.0.0.1\r\n"
+        head += "".join(f"{name}: {value}\r\n" for name, value in self.headers.items())
+        texts = [json.dumps(body) for body in bodies]
+        requests = [f"{head}content-length: {len(text)}\r\n\r\n{text}" for text in texts]
+        self.connection.sock.sendall("".join(requests).encode())
+        with self.connection.sock.makefile("rb") as replies:
+            for _ in texts:
+                status = replies.readline()
+                assert status.startswith(b"HTTP/1.1 201"), (path, status)
+                while (line := replies.readline()) != b"\r\n":
+                    if line.lower().startswith(b"content-length:"):
+                        size = int(line[15:])
+                replies.read(size)
 
-def reading(seed):
-    return {"kind": "cut", "on": "2024-06-01", "clearance_mm": seed * 7919 % 9000}
+
+def reading(seed, age=0):
+    """A tree is seen twice a year, and cut every fourth year. `age` counts back from the latest."""
+    return {"kind": "measurement" if age % 8 else "cut",
+            "on": f"{2024 - age // 2}-{'03' if age % 2 else '09'}-01",
+            "clearance_mm": (seed + age) * 7919 % 9000}
 
 
 def tree(seed):
@@ -71,8 +93,9 @@ def add_spans(token, worker):
         client.call("PUT", path, {**SPAN, "circuit": f"c{number if number < CIRCUITS else 0}"})
         for index in range(share(number, TREES, 500)):
             added = json.loads(client.call("POST", f"{path}/trees", tree(number + index), 201))
-            for seed in range(199 if number == 0 and index < 20 else 0):
-                client.call("POST", f"{path}/trees/{added['id']}/readings", reading(seed), 201)
+            # The first span's trees have all the readings that they may.
+            history = [reading(number, age) for age in range(1, 200 if number == 0 else READINGS)]
+            client.post_all(f"{path}/trees/{added['id']}/readings", history)
         for index in range(share(number, LANDOWNERS, 50)):
             client.call("PUT", f"{path}/landowners/o{index}", OWNER)
         client.call("PUT", f"{path}/landowners/o0/refusal", {"reason": LONG})
@@ -104,6 +127,11 @@ def check(client):
                  f"/spans/{span_id(0)}", "/overdue"]:
         timed(client, path)
 
+    for number, count in [(0, 200), (SPANS - 1, READINGS)]:
+        path = f"/spans/{span_id(number)}"
+        last = json.loads(client.call("GET", path))["trees"][-1]["id"]
+        assert len(json.loads(client.call("GET", f"{path}/trees/{last}"))["readings"]) == count
+
     work = timed(client, "/plans/9999")["work"]
     assert sorted(line["span"] for line in work) == [span_id(n) for n in range(SPANS)]
     assert len(timed(client, "/plans/9999/notices")["notices"]) == LANDOWNERS
@@ -113,7 +141,7 @@ def keep_busy(token, worker):
     """Four planners read reports while crews write."""
     client = Client(token)
     if worker < 4:
-        for path in ["/plans/9999", "/overdue", "/plans/9999/notices"]:
+        for path in ["/plans/9999", "/overdue", "/circuits/c0", "/plans/9999/notices"]:
             client.call("GET", path)
     else:
         for _ in range(1_000):

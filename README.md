@@ -55,26 +55,53 @@ the cycle that's given up.
 
 ## What's proved
 
-- A span's due date is the first day on which any of its trees reaches the limit, when each grows a
-  day at a time from its latest reading. Finding the span's trees and their rates, and the day on
-  which the extra growth ends, is only tested.
-- A new reading becomes the start of a tree's prediction, unless the tree has one with a later date.
-- Landowners and refusals can't change a due date, and every span whose due date has come is in
-  the overdue list.
-- Every span that's due by the end of the year is in the work list, by its due date or else by today,
-  and no span is in it twice.
-- Given a circuit's cycle and its spans' deadlines, no day from today to its scheduled trim costs
-  less than the chosen one. Gathering those is only tested.
-- No route leaves a span without its circuit, a tree without its span or growth rates, a landowner
+The numbers are those of the rules in NOTES.md.
+
+- **Due dates (1).** A span's due date is the first day on which any of the trees stored on it
+  reaches the limit. Each grows a day at a time from its latest reading, at its own species' rates,
+  and faster for that species' months after its latest cut.
+- **New readings (2).** A reading that's added to a tree becomes the start of its prediction, unless
+  the tree has one with a later date. An older measurement changes nothing. An older cut can still
+  move the end of the extra growth.
+- **Refusals (3).** Landowners and refusals can't change a due date. `GET /overdue` lists every span
+  whose due date has come, and no other. Each of those is in the plan too, marked as overdue.
+- **The work list (4).** `GET /plans/:year` lists every span that's due by the end of the year, and
+  every span of a circuit that's trimmed by then. It lists none twice, and no work for the past or
+  for a later year.
+- **The choice (5).** A span is trimmed with its circuit, unless it can't wait. Then it's visited on
+  its due date, or today if that has passed. Each circuit's trim in the plan is between today and its
+  scheduled day, and no day in that time costs less for the spans stored on it. Costs are counted as
+  NOTES.md says, with at most one visit for each span.
+- **Notices (6).** `GET /plans/:year/notices` has every landowner of every span in that year's plan,
+  with their name, their contact and the day of the work. Each deadline is their own circuit's
+  notice period before that day.
+- **Records (7).** No route alters or reorders a saved reading. A tree that stays loses at most one
+  in a change, and none if its species or label changes. No tree is removed along with its span.
+  No route leaves a span without its circuit, a tree without its span or growth rates, a landowner
   without their span or a refusal without its landowner. None changes a table for someone whom
-  src/access.stet doesn't allow to. These are also checked on every write, and the proofs trust the
-  store.
+  src/access.stet doesn't allow to. These are also checked on every write.
+
+The proofs of the three lists go from the stored rows to the record that the handler hands over to
+be sent as JSON. They're about requests that get an answer, and don't rule out a refusal, a panic or
+running out of time or memory. They trust the store and Stet's other libraries.
 
 ## What's only tested
 
-- That every landowner gets a deadline, by their circuit's notice period, and the plan's yearly cost.
-- The JSON that's sent, the time zone, logging in, and which role may do what.
+The server is compared with a plain model of the rules (src/model.tests), over generated writes,
+waits, crashes and power failures. That and the other tests cover:
+
+- That a valid request is accepted and saves what was sent, that a tree or a reading is only removed
+  by its own `DELETE`, and that each path leads to the right handler.
+- The plan's yearly cost, that a tie goes to the later day, the costs and the `choice` shown in a
+  comparison, and the trim day in `GET /circuits/:id`.
+- Who is shown as having refused, the spans listed as having no trees or landowners, the order of
+  each list, and that no overdue span or notice is listed twice.
+- The JSON's text, today's date in the time zone, logging in, and which role may do what.
 - That acknowledged readings survive crashes and disk faults, and aren't saved twice on a retry.
-- Size. `slow/largest.py tmp/main` fills a server with 100,000 spans and 500,000 trees. A plan then
-  takes about a second, and the server peaks at about 1.5 GB with four planners reading at once.
-  The quotas in NOTES.md are checked on every write.
+- Size. `slow/largest.py tmp/main` fills a server with 100,000 spans and 500,000 trees, each with 20
+  readings over ten years. One span's 500 trees have the full 200. A plan then takes just over a
+  second, and the server peaks at about 2.8 GB with four planners reading at once.
+
+The quotas in NOTES.md are checked on every write. A server with 200 readings on every tree hasn't
+been run. Scaled up from one trial of the plan alone on 100,000 such trees, it would need about
+14 GB, and a plan would take about 7 seconds.

@@ -280,6 +280,24 @@ fn lines_at(reply: Reply, list: Str, fields: [Str]) -> List<Text> {
   })
 }
 
+test "the pages of a circuit's spans show each one once, with its own due date" with scenarios {
+  with_circuit(admin => {
+    _ = add_span_due_in(admin, "s1", 2)
+    _ = add_span_due_in(admin, "s10", -1)
+    _ = put_span(admin, "s2")
+    _ = admin.put("/circuits/south", north)
+    _ = put_span(admin, "s11", "south")
+
+    fields = ["id", "due_on", "is_overdue"]
+    first = admin.get("/circuits/north/spans?limit=2")
+    expect lines_at(first, "items", fields) == ["s1 2027-05-01 false", "s10 2027-02-01 true"]
+
+    second = admin.get("/circuits/north/spans?limit=2&from={first.text_at("next")}")
+    expect lines_at(second, "items", fields) == ["s2 null false"]
+    expect second.json_at("next") == "null"
+  })
+}
+
 test "a refused span stays in its circuit's trim, overdue or not" with scenarios {
   with_circuit(admin => {
     _ = add_span_due_in(admin, "s1", -1, visit_cost: 9_000)
@@ -602,12 +620,22 @@ fn expect_same_reports(admin: TestClient, plain: Model) {
   forecast = plain.forecast()
   for id, trim_on in forecast.trims {
     expect admin.get("/circuits/{id}").text_at("comparison.trim_on") == "{trim_on}"
+    expect lines_at(admin.get("/circuits/{id}/spans"), "items", ["id", "due_on", "is_overdue"])
+      == forecast.jobs
+        .filter(job => job.circuit == id)
+        .map(job => "{job.span} {or_null(job.due_on)} {plain.is_overdue(job)}")
+        .sorted()
   }
 
   for job in forecast.jobs {
     reply = admin.get("/spans/{job.span}")
     expect reply.json_at("due_on") == json.encode(job.due_on)
     expect reply.json_at("is_overdue") == "{plain.is_overdue(job)}"
+    expect lines_at(reply, "trees", ["id", "due_on"]).sorted()
+      == plain.trees
+        .filter(tree => tree.span == job.span)
+        .map(tree => "{tree.id} {or_null(plain.tree_due(tree))}")
+        .sorted()
   }
 
   overdue = forecast.jobs

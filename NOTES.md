@@ -5,14 +5,34 @@
 1. **What does bringing a circuit forward cost?** The spec doesn't say. The circuit's trim would be
    paid for anyway, so only the part of its cycle that's lost is charged: the trim's cost, times the
    days gained, over the days in the cycle. The trim may move to any day on which a span is due,
-   with isolated visits for the spans due before it, and the cheapest day wins.
+   with isolated visits for the spans due before it, and the cheapest day wins. A span counts as
+   one visit even if it would regrow and need several, which favours visits. Counting more needs
+   the clearance that a cut is expected to leave.
 2. **What form does the extra growth after pruning take?** Here it's a percentage on top of the
    monthly rates, for a number of months after a tree's latest cut. Both are set for each species.
 3. **Should a refusal change the choice between visits and a circuit trim?** Here it doesn't. The
-   span is planned and costed as usual, and is marked with who refused.
+   span is planned and costed as usual, and is marked with who refused. So a whole circuit can be
+   brought forward for the sake of one span that the crew can't enter.
 4. **What if there's no time left to give notice?** Here the work isn't put off. The deadline for
-   the notice is shown as it falls, even if that's in the past.
+   the notice is shown as it falls, even if that's in the past. One overdue span can bring its whole
+   circuit forward to today, to save a little, and then no landowner on it can be told in time. The
+   alternative is to visit that span, and never bring a trim forward into its notice period.
 5. **Who uses one server?** Here it's one contractor, whose staff may all read everything.
+6. **Does a notice belong to the year of the work, or of its deadline?** Here it's the year of the
+   work. With 60 days' notice, work on 2028-01-11 has a deadline of 2027-11-12, which isn't in 2027's
+   notices. A planner who reads only that list misses it. The list could take in every deadline that
+   falls by the end of its year.
+7. **Should a plan look beyond each span's and circuit's next work?** Here it doesn't. A circuit on
+   a 12-month cycle that's trimmed in 2027 adds nothing to 2028's `cost`, so that isn't a budget.
+   And if a span is visited shortly before its circuit's trim, its landowners' deadline for that
+   trim appears only once the cut is recorded, when it may have passed.
+8. **Should a removal be kept on record?** Here any crew member can remove a tree, and its readings
+   go for good. If it made its span overdue, the span leaves the overdue list, and only the log says
+   who did it. The alternative is to mark the tree as felled.
+9. **How does an admin lose access?** Here they can't. Starting with a new `ADMIN_NAME` adds a second
+   admin, who can't remove or demote the first, even one who has left or whose password was stolen.
+10. **Are 200 readings enough for a tree?** That's 16 years of monthly ones. After that, even a cut
+    is refused, and the span stays overdue until an old reading is withdrawn.
 
 ## Rules that must always hold
 
@@ -32,7 +52,8 @@
 - A month's growth is spread evenly over its days, with no rounding. A reading counts from the start
   of its day.
 - A span is overdue from its due date on. One that was measured at the limit or inside it is due on
-  the day of that reading. One with no trees, or whose trees never get there, has no due date.
+  the day of that reading, so measuring it again makes it look less overdue. One with no trees, or
+  whose trees never get there, has no due date.
 - Of two readings on the same day, the one entered last wins. A reading can't be dated after today
   or before 1900. A wrong one can be withdrawn, unless it's the tree's only one.
 - A new growth rate or limit changes every prediction that uses it, at once.
@@ -49,7 +70,9 @@
 - A later year's plan also lists the work that's still to do before it. Its `cost` is just that
   year's visits and whole-circuit trims, at their full price.
 - The service gives deadlines for notices, but doesn't send them or record that they were sent.
-- A refusal stands until it's withdrawn or its landowner is removed.
+- A refusal stands until it's withdrawn or its landowner is removed, even if their name changes.
+- A span's id is unique across circuits. A `PUT` that names another circuit moves the span there,
+  with its trees and landowners.
 - A circuit with spans, or a span with trees or landowners, can't be removed. Nor can a species or
   an admin. Removing a tree removes its readings.
 - Ids have 1 to 40 lower-case letters, digits, hyphens or underscores, and names and other texts up

@@ -30,7 +30,7 @@ deployed, `HOSTS` lists the names that it answers to. In another shell:
 
 Bodies are JSON, with the fields above. You choose the ids of species, circuits, spans and
 landowners, and `PUT` adds or replaces one. All staff may read, and the admin may do everything.
-Send an `idempotency-key` header to make a write safe to retry.
+Send an `idempotency-key` header to make a write safe to retry for a day.
 
 | Route | Who writes | What it's for |
 |-|-|-|
@@ -53,6 +53,9 @@ circuit's `choice` is `visit_spans`, `bring_forward`, or `no_early_work` if ever
 the scheduled trim. Each option's `total` is its isolated visits, plus `early_cost` for the part of
 the cycle that's given up.
 
+Notices are listed under the year of the work, so a deadline in November for work in January is only
+in next year's list. That list has this year's notices too, so read it to see every deadline ahead.
+
 ## What's proved
 
 The numbers are those of the rules in NOTES.md.
@@ -74,16 +77,16 @@ The numbers are those of the rules in NOTES.md.
   NOTES.md says, with at most one visit for each span.
 - **Notices (6).** `GET /plans/:year/notices` has every landowner of every span in that year's plan,
   with their name, their contact and the day of the work. Each deadline is their own circuit's
-  notice period before that day.
+  notice period before that day, and may already have passed.
 - **Records (7).** No route alters or reorders a saved reading. A tree that stays loses at most one
   in a change, and none if its species or label changes. No tree is removed along with its span.
   No route leaves a span without its circuit, a tree without its span or growth rates, a landowner
   without their span or a refusal without its landowner. None changes a table for someone whom
   src/access.stet doesn't allow to. These are also checked on every write.
 
-The proofs of the three lists go from the stored rows to the record that the handler hands over to
-be sent as JSON. They're about requests that get an answer, and don't rule out a refusal, a panic or
-running out of time or memory. They trust the store and Stet's other libraries.
+The proofs of the three lists go from the rows that a handler passes in to the record that it hands
+over to be sent as JSON. They're about requests that get an answer, and don't rule out a refusal, a
+panic or running out of time or memory. They trust the store and Stet's other libraries.
 
 ## What's only tested
 
@@ -91,17 +94,19 @@ The server is compared with a plain model of the rules (src/model.tests), over g
 waits, crashes and power failures. That and the other tests cover:
 
 - That a valid request is accepted and saves what was sent, that a tree or a reading is only removed
-  by its own `DELETE`, and that each path leads to the right handler.
+  by its own `DELETE`, that each path leads to the right handler, and that it reads the saved data.
+- That the routes for a span, a tree and a circuit's spans show each due date beside the right one.
 - The plan's yearly cost, that a tie goes to the later day, the costs and the `choice` shown in a
   comparison, and the trim day in `GET /circuits/:id`.
 - Who is shown as having refused, the spans listed as having no trees or landowners, the order of
-  each list, and that no overdue span or notice is listed twice.
+  each list, that no overdue span or notice is listed twice, and that there's no notice for work
+  that isn't in the plan.
 - The JSON's text, today's date in the time zone, logging in, and which role may do what.
 - That acknowledged readings survive crashes and disk faults, and aren't saved twice on a retry.
 - Size. `slow/largest.py tmp/main` fills a server with 100,000 spans and 500,000 trees, each with 20
   readings over ten years. One span's 500 trees have the full 200. A plan then takes just over a
   second, and the server peaks at about 2.8 GB with four planners reading at once.
 
-The quotas in NOTES.md are checked on every write. A server with 200 readings on every tree hasn't
-been run. Scaled up from one trial of the plan alone on 100,000 such trees, it would need about
-14 GB, and a plan would take about 7 seconds.
+The quotas in NOTES.md are checked on every write. A server with 200 readings on all 500,000 trees
+was tried once, by hand, on four cores. It needed about 16 GB, took a minute to start, and took 4 to
+6 seconds for a report. Eight reports at once all got answers, but of sixteen, six timed out with 504.

@@ -56,6 +56,15 @@ the cycle that's given up.
 Notices are listed under the year of the work, so a deadline in November for work in January is only
 in next year's list. That list has this year's notices too, so read it to see every deadline ahead.
 
+## Limits
+
+- **The comparison favours visits.** It counts one visit for a span that can't wait, even if the span
+  would regrow and need several before its circuit's trim.
+- **A later year's `cost` isn't a budget.** A plan has only each span's and circuit's next work, so a
+  circuit on a 12-month cycle that's trimmed in 2027 adds nothing to 2028.
+- **A tree holds 200 readings,** which is 16 years of monthly ones. After that even a cut gets 409, and
+  an overdue span stays overdue until an old reading is withdrawn to make room.
+
 ## What's proved
 
 The numbers are those of the rules in NOTES.md.

@@ -5,7 +5,7 @@ import time { Date }
 import server/access_test { Customer }
 import server/request_search
 import server/scenarios {
-  Reply, TestClient, anonymous, as_user, day, kill, power_loss, start, wait,
+  Reply, TestClient, anonymous, as_user, day, kill, move_clock, power_loss, start, wait,
 }
 import ./model { Model }
 
@@ -356,6 +356,64 @@ test "each landowner's deadline follows the work, and their own circuit's notice
       "2027-05-02 2027-06-01 s10 berg false",
     ]
     expect reply.json_at("spans_without_landowners") == `["s2"]`
+  })
+}
+
+// This grows 1 mm a day, apart from a leap year's February.
+const even =
+  `{"monthly_mm":[31,28,31,30,31,30,31,31,30,31,30,31],"extra_percent":0,"extra_months":0}`
+
+// Runs a scene as the admin on 2027-01-06, on a server that knows the species called even.
+fn in_january(scene: fn(TestClient)) {
+  with_server(() => {
+    move_clock(day * -54)
+    admin = log_in("admin")
+    expect admin.put("/species/even", even).status() == 200
+    scene(admin)
+  })
+}
+
+// Adds or replaces a circuit with a 48-month cycle, and these spans of it.
+fn put_circuit(admin: TestClient, id: Str, trimmed_on: Str, spans: [Str], notice_days: Int = 60) {
+  cycle = json.object().put("name", id).put("last_trimmed_on", trimmed_on).put("cycle_months", 48)
+  body = cycle.put("trim_cost", 40_000).put("notice_days", notice_days).finish()
+  expect admin.put("/circuits/{id}", body).status() == 200
+  for span in spans { expect put_span(admin, span, id, 100).status() == 200 }
+}
+
+fn notices(client: TestClient, year: Int) -> List<Text> {
+  fields = ["landowner", "span", "work_on", "notify_by"]
+  lines_at(client.get("/plans/{year}/notices"), "notices", fields)
+}
+
+fn nobody_to_tell(client: TestClient, year: Int) -> Text {
+  client.get("/plans/{year}/notices").json_at("spans_without_landowners")
+}
+
+test "a deadline in November for a trim in January is in this year's notices" with scenarios {
+  in_january(admin => {
+    put_circuit(admin, "east", "2024-01-11", ["e-1", "e-2"])
+    _ = admin.put("/spans/e-1/landowners/a", farmer)
+
+    for year in [2027, 2028] {
+      expect notices(admin, year) == ["a e-1 2028-01-11 2027-11-12"]
+      expect nobody_to_tell(admin, year) == `["e-2"]`
+    }
+
+    planned = admin.get("/plans/2027")
+    expect planned.json_at("work") == "[]" and planned.json_at("cost") == "0.00"
+  })
+}
+
+test "a year's notices run to December 31, and no further" with scenarios {
+  in_january(admin => {
+    put_circuit(admin, "east", "2024-01-11", ["e-1", "e-2"], notice_days: 11)
+    _ = admin.put("/spans/e-1/landowners/a", farmer)
+    expect notices(admin, 2027) == ["a e-1 2028-01-11 2027-12-31"]
+
+    put_circuit(admin, "east", "2024-01-11", [], notice_days: 10)
+    expect notices(admin, 2027) == []
+    expect nobody_to_tell(admin, 2027) == "[]"
   })
 }
 

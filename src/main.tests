@@ -718,16 +718,22 @@ fn expect_same_reports(admin: TestClient, plain: Model) {
         + " {plain.is_overdue(job)} [{plain.refused_by(job.span).join(",")}]"
     })
 
-    notices = jobs.flat_map(job => plain.landowners(job.span).map(id => {
-      "{plain.notify_by(job)} {job.on} {job.span} {id} {plain.has_refused[(job.span, id)]}"
-    }))
-
-    listed = admin.get("/plans/{year}/notices")
-    expect lines_at(listed, "notices", ["notify_by", "work_on", "span", "landowner", "has_refused"])
-      == notices.sorted()
-    expect listed.json_at("spans_without_landowners")
-      == json.encode(jobs.map(job => job.span).filter(id => plain.landowners(id).is_empty()))
+    expect_same_notices(admin, plain, plain.to_announce(forecast, year), year)
   }
+}
+
+fn expect_same_notices(admin: TestClient, plain: Model, jobs: [model.Job], year: Int) {
+  lines = jobs.flat_map(job => plain.landowners(job.span).map(id => {
+    "{plain.notify_by(job)} {job.on} {job.span} {id} {plain.has_refused[(job.span, id)]}"
+  }))
+
+  listed = admin.get("/plans/{year}/notices")
+  expect lines_at(listed, "notices", ["notify_by", "work_on", "span", "landowner", "has_refused"])
+    == lines.sorted()
+
+  unowned = jobs.filter(job => plain.landowners(job.span).is_empty())
+  expect listed.json_at("spans_without_landowners")
+    == json.encode(unowned.sorted_by(job => (job.on, job.span[..])).map(job => job.span))
 }
 
 // s1 is overdue and refused, s10 is due next year, and s2 has no trees.

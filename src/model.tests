@@ -107,6 +107,11 @@ pub fn Model.notify_by(self, job: Job) -> Date {
   add_days(job.on, -@circuits[job.circuit].notice_days)
 }
 
+// Returns the jobs whose landowners have to be told by the end of the year.
+pub fn Model.to_announce(self, forecast: Forecast, year: Int) -> List<Job> {
+  forecast.jobs.filter(job => @notify_by(job) < Date { year: year + 1, month: 1, day: 1 })
+}
+
 pub fn Model.is_overdue(self, job: Job) -> Bool { job.due_on is some(due) and due <= @today }
 
 pub fn Model.landowners(self, span: Str) -> List<Text> {

@@ -15,8 +15,8 @@
 4. **Every span due within the year appears exactly once in the plan.**
 5. **The plan never leaves a span past its due date to save money.** Within that, it takes the
    cheapest choice.
-6. **Every landowner of a span in the plan has a deadline for notice,** a full notice period before
-   the work.
+6. **A year's notices have every deadline up to its end,** whichever year the work is in, and no
+   other. Each landowner's is a full notice period before their span's next work.
 7. **What a crew recorded isn't lost,** by a crash, or by the removal of its span or circuit, and
    only the right staff can change it.
 8. **Felling and then restoring a tree changes no reading and no due date.** Only an admin can erase

@@ -53,8 +53,7 @@ circuit's `choice` is `visit_spans`, `bring_forward`, or `no_early_work` if ever
 the scheduled trim. Each option's `total` is its isolated visits, plus `early_cost` for the part of
 the cycle that's given up.
 
-Notices are listed under the year of the work, so a deadline in November for work in January is only
-in next year's list. That list has this year's notices too, so read it to see every deadline ahead.
+A year's notices have every deadline up to 31 December, even if the work is in the next year.
 
 ## Limits
 

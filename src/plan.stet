@@ -6,8 +6,8 @@ import ./schedule { Outlook, Schedule, Work }
 import ./state { State }
 
 // `work` is in date order. It includes what's still to be done from earlier years, so that nothing
-// falls between two plans.
-pub data Plan { year: Int, schedules: Map<Code, Schedule>, work: List<Work> }
+// falls between two plans. `spans` has every span, even those with no work until a later year.
+pub data Plan { year: Int, spans: List<Outlook>, schedules: Map<Code, Schedule>, work: List<Work> }
 
 // What it costs to trim this circuit on a day, with visits to its stored spans that can't wait.
 pub spec fn price(state: State, id: Code, circuit: Circuit, today: Date, trim_on: Date) -> Int {
@@ -48,6 +48,13 @@ pub spec fn Plan.has_timed(self, work: Work, state: State, today: Date) -> Bool 
     and work.is_timed_for(planned.trim_on, circuit.notice_days, today)
 }
 
+// The same, in terms of the plan's own spans and circuits.
+pub spec fn Plan.foresees(self, work: Work, today: Date) -> Bool {
+  @spans.has(work.span)
+    and @schedules.get(work.span.circuit) is some(planned)
+    and work.is_timed_for(planned.trim_on, planned.circuit.notice_days, today)
+}
+
 pub fn for_year(state: State, year: Int, today: Date) -> Plan {
   require year >= today.year
 
@@ -69,6 +76,9 @@ pub fn for_year(state: State, year: Int, today: Date) -> Plan {
   }
 
   claim every work in result.work { result.has_timed(work, state, today) }
+  claim every work: Work {
+    result.foresees(work, today) == result.has_timed(work, state, today)
+  }
 
   // Nothing is planned for the past, or for a later year.
   claim result.year == year
@@ -90,7 +100,7 @@ pub fn for_year(state: State, year: Int, today: Date) -> Plan {
     }
   }
 
-  Plan { year, work: work_list(outlooks, schedules, year, today), schedules }
+  Plan { year, work: work_list(outlooks, schedules, year, today), spans: outlooks, schedules }
 }
 
 fn schedule_circuits(state: State, outlooks: [Outlook], today: Date) -> Map<Code, Schedule> {
@@ -183,6 +193,31 @@ pub fn Plan.cost(self) -> Money {
     + trims.sum(planned => Money(planned.circuit.trim_cost))
 }
 
+// Returns the work that landowners have to be told of by the end of the year, in date order. The
+// work itself may be in the next year.
+pub fn Plan.to_announce(self, today: Date) -> List<Work> {
+  claim every work in result { @foresees(work, today) and work.notify_by.year <= @year }
+  claim every work: Work {
+    if @foresees(work, today) and work.notify_by.year <= @year { result.has(work) }
+  }
+
+  var list = List<Work>()
+  for at, span in @spans {
+    invariant every work: Work {
+      if @spans[..at].has(work.span) and @foresees(work, today) and work.notify_by.year <= @year {
+        list.has(work)
+      }
+    }
+
+    planned = @schedules.get(span.circuit) else panic("every span is on a circuit")
+    work = schedule.next_work(span, planned.trim_on, planned.circuit.notice_days, today)
+    if work.notify_by.year <= @year { list.push(work) }
+  }
+
+  list.sort_by(work => work.on)
+  list
+}
+
 pub data Notice { work: Work, landowner_id: Code, landowner: Landowner }
 
 pub spec fn Notice.is_stored(self, state: State) -> Bool {
@@ -198,14 +233,14 @@ pub spec fn tells_everyone(notices: [Notice], state: State, work: Work) -> Bool 
   }
 }
 
-// Returns a notice for each landowner of each span in the plan, with the earliest deadline first.
-pub fn Plan.notices(self, state: State) -> List<Notice> {
-  claim every work in @work { tells_everyone(result, state, work) }
-  claim every notice in result { @work.has(notice.work) and notice.is_stored(state) }
+// Returns a notice of each piece of work for each of its landowners, the earliest deadline first.
+pub fn notices(state: State, announced: [Work]) -> List<Notice> {
+  claim every work in announced { tells_everyone(result, state, work) }
+  claim every notice in result { announced.has(notice.work) and notice.is_stored(state) }
 
   var all_notices = List<Notice>()
-  for at, work in @work {
-    invariant every done in @work[..at] { tells_everyone(all_notices, state, done) }
+  for at, work in announced {
+    invariant every done in announced[..at] { tells_everyone(all_notices, state, done) }
 
     all_notices.append(notices_for(state, work))
   }

@@ -157,7 +157,7 @@ data NoticeList is Json {
   year: Int,
   as_of: Date,
   notices: List<NoticeLine>,
-  // These are in the plan, but there's nobody on record to tell.
+  // These would have a notice, but there's nobody on record to tell.
   spans_without_landowners: List<Text>,
 }
 
@@ -228,14 +228,28 @@ fn notice_list(state: State, year: Int, today: Date) -> NoticeList {
   }
 
   planned = plan.for_year(state, year, today)
-  found = planned.notices(state)
+  announced = planned.to_announce(today)
+  prove every work: Work {
+    if planned.has_timed(work, state, today) and work.notify_by.year <= year { announced.has(work) }
+  }
+
+  prove every work in planned.work { announced.has(work) }
+  found = plan.notices(state, announced)
   notices = found.map(notice => notice_line(state, notice))
   prove every at, notice in found {
     notices[at].tells(notice.landowner_id, notice.landowner, notice.work)
   }
 
+  prove every work in announced {
+    every id: Code {
+      if state.landowners.row((work.span.id, id)) is some(landowner) {
+        any line in notices { line.tells(id, landowner, work) }
+      }
+    }
+  }
+
   spans_without_landowners =
-    planned.work.map(work => "{work.span.id}").filter(id => state.landowners.count_under(id) == 0)
+    announced.map(work => "{work.span.id}").filter(id => state.landowners.count_under(id) == 0)
   NoticeList { year, as_of: today, notices, spans_without_landowners }
 }
 

@@ -382,7 +382,7 @@ fn put_circuit(admin: TestClient, id: Str, trimmed_on: Str, spans: [Str], notice
 }
 
 fn notices(client: TestClient, year: Int) -> List<Text> {
-  fields = ["landowner", "span", "work_on", "notify_by"]
+  fields = ["landowner", "span", "method", "work_on", "notify_by"]
   lines_at(client.get("/plans/{year}/notices"), "notices", fields)
 }
 
@@ -396,7 +396,7 @@ test "a deadline in November for a trim in January is in this year's notices" wi
     _ = admin.put("/spans/e-1/landowners/a", farmer)
 
     for year in [2027, 2028] {
-      expect notices(admin, year) == ["a e-1 2028-01-11 2027-11-12"]
+      expect notices(admin, year) == ["a e-1 circuit_trim 2028-01-11 2027-11-12"]
       expect nobody_to_tell(admin, year) == `["e-2"]`
     }
 
@@ -409,7 +409,7 @@ test "a year's notices run to December 31, and no further" with scenarios {
   in_january(admin => {
     put_circuit(admin, "east", "2024-01-11", ["e-1", "e-2"], notice_days: 11)
     _ = admin.put("/spans/e-1/landowners/a", farmer)
-    expect notices(admin, 2027) == ["a e-1 2028-01-11 2027-12-31"]
+    expect notices(admin, 2027) == ["a e-1 circuit_trim 2028-01-11 2027-12-31"]
 
     put_circuit(admin, "east", "2024-01-11", [], notice_days: 10)
     expect notices(admin, 2027) == []
@@ -713,9 +713,8 @@ fn expect_same_reports(admin: TestClient, plain: Model) {
       "span", "circuit", "method", "work_on", "notify_by", "due_on", "is_overdue", "refused_by",
     ]
     expect lines_at(reply, "work", fields) == jobs.map(job => {
-      method = if job.is_visit { "visit" } else { "circuit_trim" }
-      "{job.span} {job.circuit} {method} {job.on} {plain.notify_by(job)} {or_null(job.due_on)}"
-        + " {plain.is_overdue(job)} [{plain.refused_by(job.span).join(",")}]"
+      "{job.span} {job.circuit} {job.method()} {job.on} {plain.notify_by(job)}"
+        + " {or_null(job.due_on)} {plain.is_overdue(job)} [{plain.refused_by(job.span).join(",")}]"
     })
 
     expect_same_notices(admin, plain, plain.to_announce(forecast, year), year)
@@ -724,12 +723,13 @@ fn expect_same_reports(admin: TestClient, plain: Model) {
 
 fn expect_same_notices(admin: TestClient, plain: Model, jobs: [model.Job], year: Int) {
   lines = jobs.flat_map(job => plain.landowners(job.span).map(id => {
-    "{plain.notify_by(job)} {job.on} {job.span} {id} {plain.has_refused[(job.span, id)]}"
+    "{plain.notify_by(job)} {job.on} {job.span} {id} {job.method()}"
+      + " {plain.has_refused[(job.span, id)]}"
   }))
 
   listed = admin.get("/plans/{year}/notices")
-  expect lines_at(listed, "notices", ["notify_by", "work_on", "span", "landowner", "has_refused"])
-    == lines.sorted()
+  fields = ["notify_by", "work_on", "span", "landowner", "method", "has_refused"]
+  expect lines_at(listed, "notices", fields) == lines.sorted()
 
   unowned = jobs.filter(job => plain.landowners(job.span).is_empty())
   expect listed.json_at("spans_without_landowners")

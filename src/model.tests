@@ -59,6 +59,10 @@ pub fn Model.tree_due(self, tree: Tree) -> Date? {
 
 pub data Job { span: Text, circuit: Text, due_on: Date?, is_visit: Bool, on: Date }
 
+pub fn Job.method(self) -> Text {
+  if @is_visit { "visit" } else { "circuit_trim" }
+}
+
 // `jobs` has the next work on every span, in whichever year that falls.
 pub data Forecast { trims: Map<Text, Date>, jobs: List<Job> }
 

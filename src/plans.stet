@@ -146,6 +146,7 @@ fn show_plan(_: SignedIn<Text>, request: Request, year: time.Year) -> Response {
 data NoticeLine is Json {
   notify_by: Date,
   work_on: Date,
+  method: Method,
   span: Code,
   landowner: Text,
   name: Text,
@@ -166,6 +167,7 @@ spec fn NoticeLine.tells(self, landowner_id: Code, landowner: Landowner, work: W
     and @landowner == landowner_id
     and @name == landowner.name
     and @contact == landowner.contact
+    and @method == work.method
     and @work_on == work.on
     and @notify_by == work.notify_by
 }
@@ -174,6 +176,7 @@ fn notice_line(state: State, notice: Notice) -> NoticeLine {
   NoticeLine {
     notify_by: notice.work.notify_by,
     work_on: notice.work.on,
+    method: notice.work.method,
     span: notice.work.span.id,
     landowner: notice.landowner_id,
     name: notice.landowner.name,

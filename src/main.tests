@@ -417,6 +417,43 @@ test "a year's notices run to December 31, and no further" with scenarios {
   })
 }
 
+// Adds a tree of the species called even, which was measured on 2027-01-01. Returns its path.
+fn add_even_tree(client: TestClient, span: Str, clearance_mm: Int) -> Text {
+  body = new_tree("2027-01-01", clearance_mm).replace("willow", "even")
+  "/spans/{span}/trees/{client.post("/spans/{span}/trees", body).text_at("id")}"
+}
+
+test "a visit doesn't hide the deadline for the trim that follows it" with scenarios {
+  in_january(admin => {
+    put_circuit(admin, "west", "2023-09-01", ["w-1"])
+    _ = admin.put("/spans/w-1/landowners/b", farmer)
+    _ = add_even_tree(admin, "w-1", 3_212)
+    expect notices(admin, 2027)
+      == ["b w-1 visit 2027-08-01 2027-06-02", "b w-1 circuit_trim 2027-09-01 2027-07-03"]
+
+    planned = admin.get("/plans/2027")
+    expect lines_at(planned, "work", ["span", "method"]) == ["w-1 visit"]
+    expect planned.json_at("cost") == "40100.00"
+
+    expect admin.delete("/spans/w-1/landowners/b").status() == 204
+    expect notices(admin, 2027) == []
+    expect nobody_to_tell(admin, 2027) == `["w-1"]`
+  })
+}
+
+test "a visit's deadline can be in one year's notices, and its trim's only in the next"
+    with scenarios {
+  in_january(admin => {
+    put_circuit(admin, "west", "2024-09-01", ["w-1"])
+    _ = admin.put("/spans/w-1/landowners/b", farmer)
+    _ = add_even_tree(admin, "w-1", 3_379)
+
+    visit = "b w-1 visit 2028-01-15 2027-11-16"
+    expect notices(admin, 2027) == [visit]
+    expect notices(admin, 2028) == [visit, "b w-1 circuit_trim 2028-09-01 2028-07-03"]
+  })
+}
+
 fn measure(client: TestClient, path: Str, i: Int) -> Reply {
   client.with_header("idempotency-key", "key-{i}")
     .post("{path}/readings", reading("measurement", "2027-02-01", 7_770 + i))

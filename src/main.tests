@@ -768,9 +768,12 @@ fn expect_same_notices(admin: TestClient, plain: Model, jobs: [model.Job], year:
   fields = ["notify_by", "work_on", "span", "landowner", "method", "has_refused"]
   expect lines_at(listed, "notices", fields) == lines.sorted()
 
-  unowned = jobs.filter(job => plain.landowners(job.span).is_empty())
-  expect listed.json_at("spans_without_landowners")
-    == json.encode(unowned.sorted_by(job => (job.on, job.span[..])).map(job => job.span))
+  unowned = plain.spans.keys().filter_map(span => {
+    first_work = try jobs.filter(job => job.span == span).map(job => job.on).min()
+    if plain.landowners(span).is_empty() { (first_work, span) } else { none }
+  })
+
+  expect listed.json_at("spans_without_landowners") == json.encode(unowned.sorted().map(it => it.1))
 }
 
 // s1 is overdue and refused, s10 is due next year, and s2 has no trees.

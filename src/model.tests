@@ -111,9 +111,12 @@ pub fn Model.notify_by(self, job: Job) -> Date {
   add_days(job.on, -@circuits[job.circuit].notice_days)
 }
 
-// Returns the jobs whose landowners have to be told by the end of the year.
+// Returns the jobs whose landowners have to be told by the end of the year. Every span is in its
+// circuit's trim, whether or not it's visited first.
 pub fn Model.to_announce(self, forecast: Forecast, year: Int) -> List<Job> {
-  forecast.jobs.filter(job => @notify_by(job) < Date { year: year + 1, month: 1, day: 1 })
+  visits = forecast.jobs.filter(job => job.is_visit)
+  trims = forecast.jobs.map(job => Job { ..job, is_visit: false, on: forecast.trims[job.circuit] })
+  (visits + trims).filter(job => @notify_by(job) < Date { year: year + 1, month: 1, day: 1 })
 }
 
 pub fn Model.is_overdue(self, job: Job) -> Bool { job.due_on is some(due) and due <= @today }

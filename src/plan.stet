@@ -37,15 +37,27 @@ pub spec fn is_cheapest(
   }
 }
 
+spec fn is_stored_span(outlook: Outlook, state: State) -> Bool {
+  state.spans.row(outlook.id) is some(span)
+    and outlook.circuit == span.circuit
+    and outlook.visit_cost == span.visit_cost
+    and outlook.due_on == forecast.span_due_date(state, outlook.id, span)
+}
+
 // The work is for a stored span, and follows from its due date and its own circuit's trim.
 pub spec fn Plan.has_timed(self, work: Work, state: State, today: Date) -> Bool {
-  state.spans.row(work.span.id) is some(span)
-    and work.span.circuit == span.circuit
-    and work.span.visit_cost == span.visit_cost
-    and work.span.due_on == forecast.span_due_date(state, work.span.id, span)
-    and state.circuits.row(span.circuit) is some(circuit)
-    and @schedules.get(span.circuit) is some(planned)
+  is_stored_span(work.span, state)
+    and state.circuits.row(work.span.circuit) is some(circuit)
+    and @schedules.get(work.span.circuit) is some(planned)
     and work.is_timed_for(planned.trim_on, circuit.notice_days, today)
+}
+
+// The work is a stored span's next visit, or its part in its circuit's next trim, in any year.
+pub spec fn Plan.needs_notice(self, work: Work, state: State, today: Date) -> Bool {
+  is_stored_span(work.span, state)
+    and state.circuits.row(work.span.circuit) is some(circuit)
+    and @schedules.get(work.span.circuit) is some(planned)
+    and work.is_visit_or_trim(planned.trim_on, circuit.notice_days, today)
 }
 
 // The same, in terms of the plan's own spans and circuits.

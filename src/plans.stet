@@ -188,10 +188,11 @@ fn notice_line(state: State, notice: Notice) -> NoticeLine {
 fn notice_list(state: State, year: Int, today: Date) -> NoticeList {
   require year >= today.year
 
-  // No landowner's deadline up to the end of the year is missing, whichever year the work is in.
+  // No landowner's deadline up to the end of the year is missing, for their span's next visit or for
+  // its circuit's next trim, whichever year the work is in.
   claim if plan.for_year(state, year, today) returns planned {
     every work: Work {
-      if planned.has_timed(work, state, today) and work.notify_by.year <= year {
+      if planned.needs_notice(work, state, today) and work.notify_by.year <= year {
         every id: Code {
           if state.landowners.row((work.span.id, id)) is some(landowner) {
             any line in result.notices { line.tells(id, landowner, work) }
@@ -205,7 +206,7 @@ fn notice_list(state: State, year: Int, today: Date) -> NoticeList {
   claim if plan.for_year(state, year, today) returns planned {
     every line in result.notices {
       line.notify_by.year <= year and any notice: Notice {
-        planned.has_timed(notice.work, state, today)
+        planned.needs_notice(notice.work, state, today)
           and notice.is_stored(state)
           and line.tells(notice.landowner_id, notice.landowner, notice.work)
       }

@@ -105,6 +105,14 @@ pub spec fn Work.is_timed_for(self, trim_on: Date, notice_days: Int, today: Date
   is_right_day and time.epoch_day(@on) - time.epoch_day(@notify_by) == notice_days
 }
 
+// A circuit's trim crosses every span's land, even if the span has a visit first.
+pub spec fn Work.is_visit_or_trim(self, trim_on: Date, notice_days: Int, today: Date) -> Bool {
+  is_trim = @method is :circuit_trim
+    and @on == trim_on
+    and time.epoch_day(@on) - time.epoch_day(@notify_by) == notice_days
+  is_trim or @is_timed_for(trim_on, notice_days, today)
+}
+
 // Returns the next work on this span, in whichever year that falls.
 pub fn next_work(span: Outlook, trim_on: Date, notice_days: NoticeDays, today: Date) -> Work {
   claim result.span == span and result.is_timed_for(trim_on, notice_days, today)

@@ -15,8 +15,9 @@
 4. **Every span due within the year appears exactly once in the plan.**
 5. **The plan never leaves a span past its due date to save money.** Within that, it takes the
    cheapest choice.
-6. **A year's notices have every deadline up to its end,** whichever year the work is in, and no
-   other. Each landowner's is a full notice period before their span's next work.
+6. **A year's notices have every deadline, up to its end, for a span's next visit and its circuit's
+   next trim,** whichever year the work is in, and no other. Each is a full notice period before the
+   work.
 7. **What a crew recorded isn't lost,** by a crash, or by the removal of its span or circuit, and
    only the right staff can change it.
 8. **Felling and then restoring a tree changes no reading and no due date.** Only an admin can erase
@@ -61,6 +62,8 @@
 - A circuit's trim lists all of its spans, due or not, apart from those that need a visit first.
 - A later year's plan also lists the work that's still to do before it. Its `cost` is just that
   year's visits and whole-circuit trims, at their full price.
+- Notices go by deadline, then day of work, span and landowner. `spans_without_landowners` has each
+  span once that would have a notice if it had a landowner, by the day of its first work and then id.
 - The service gives deadlines for notices, but doesn't send them or record that they were sent.
 - A refusal stands until it's withdrawn or its landowner is removed, even if their name changes.
 - A span's id is unique across circuits. A `PUT` that names another circuit moves the span there,

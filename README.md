@@ -45,7 +45,7 @@ Send an `idempotency-key` header to make a write safe to retry for a day.
 | `PUT`, `DELETE …/landowners/:id/refusal` | crew, planner | A refusal, with its `reason` |
 | `GET /overdue` | | Every span that has reached its limit, and who has refused |
 | `GET /plans/:year` | | The work list, its cost, each circuit's choice, and the spans with no trees on record |
-| `GET /plans/:year/notices` | | Each landowner's deadline, and the planned spans with no landowner on record |
+| `GET /plans/:year/notices` | | Each landowner's deadlines, and the spans that would have one but have no landowner on record |
 | `GET /healthz` | | Needs no login |
 
 The lists of species, circuits and spans come in pages: pass a reply's `next` as `?from=`. A
@@ -53,7 +53,8 @@ circuit's `choice` is `visit_spans`, `bring_forward`, or `no_early_work` if ever
 the scheduled trim. Each option's `total` is its isolated visits, plus `early_cost` for the part of
 the cycle that's given up.
 
-A year's notices have every deadline up to 31 December, even if the work is in the next year.
+A year's notices have every deadline up to 31 December, even if the work is in the next year. The
+landowners of a visited span get two: one whose `method` is `visit`, and one for the `circuit_trim`.
 
 ## Limits
 
@@ -83,9 +84,10 @@ The numbers are those of the rules in NOTES.md.
   its due date, or today if that has passed. Each circuit's trim in the plan is between today and its
   scheduled day, and no day in that time costs less for the spans stored on it. Costs are counted as
   NOTES.md says, with at most one visit for each span.
-- **Notices (6).** `GET /plans/:year/notices` has every landowner of every span in that year's plan,
-  with their name, their contact and the day of the work. Each deadline is their own circuit's
-  notice period before that day, and may already have passed.
+- **Notices (6).** `GET /plans/:year/notices` has a notice to every landowner for their span's next
+  visit and for its circuit's next trim, if the deadline is by the end of that year. It has no other.
+  Each gives their name, their contact, and the method and day of the work. Its deadline is their own
+  circuit's notice period before that day, and may already have passed.
 - **Records (7).** No route alters or reorders a saved reading. A tree that stays loses at most one
   in a change, and none if its species or label changes. No tree is removed along with its span.
   No route leaves a span without its circuit, a tree without its span or growth rates, a landowner
@@ -107,8 +109,7 @@ waits, crashes and power failures. That and the other tests cover:
 - The plan's yearly cost, that a tie goes to the later day, the costs and the `choice` shown in a
   comparison, and the trim day in `GET /circuits/:id`.
 - Who is shown as having refused, the spans listed as having no trees or landowners, the order of
-  each list, that no overdue span or notice is listed twice, and that there's no notice for work
-  that isn't in the plan.
+  each list, and that no overdue span or notice is listed twice.
 - The JSON's text, today's date in the time zone, logging in, and which role may do what.
 - That acknowledged readings survive crashes and disk faults, and aren't saved twice on a retry.
 - Size. `slow/largest.py tmp/main` fills a server with 100,000 spans and 500,000 trees, each with 20

@@ -325,7 +325,7 @@ test "notices cover a span with no due date, and work that's carried from an ear
     for span in ["s1", "s2"] { _ = admin.put("/spans/{span}/landowners/berg", farmer) }
 
     expect lines_at(admin.get("/plans/2029/notices"), "notices", ["notify_by", "work_on", "span"])
-      == ["2027-05-02 2027-06-01 s1", "2029-01-30 2029-03-01 s2"]
+      == ["2027-05-02 2027-06-01 s1", "2029-01-30 2029-03-01 s1", "2029-01-30 2029-03-01 s2"]
   })
 }
 
@@ -451,6 +451,28 @@ test "a visit's deadline can be in one year's notices, and its trim's only in th
     visit = "b w-1 visit 2028-01-15 2027-11-16"
     expect notices(admin, 2027) == [visit]
     expect notices(admin, 2028) == [visit, "b w-1 circuit_trim 2028-09-01 2028-07-03"]
+  })
+}
+
+test "notices with one deadline go by day of work, and unowned spans by their first work"
+    with scenarios {
+  in_january(admin => {
+    put_circuit(admin, "west", "2023-09-01", ["a", "c", "d"])
+    put_circuit(admin, "east", "2023-08-31", ["b", "e"], notice_days: 59)
+    _ = add_even_tree(admin, "d", 3_212)
+    expect nobody_to_tell(admin, 2027) == `["d","b","e","a","c"]`
+
+    for (span, id) in [("d", "x"), ("a", "y"), ("a", "x"), ("e", "x")] {
+      _ = admin.put("/spans/{span}/landowners/{id}", farmer)
+    }
+
+    expect notices(admin, 2027) == [
+      "x d visit 2027-08-01 2027-06-02",
+      "x e circuit_trim 2027-08-31 2027-07-03",
+      "x a circuit_trim 2027-09-01 2027-07-03",
+      "y a circuit_trim 2027-09-01 2027-07-03",
+      "x d circuit_trim 2027-09-01 2027-07-03",
+    ]
   })
 }
 

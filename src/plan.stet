@@ -64,7 +64,7 @@ pub spec fn Plan.needs_notice(self, work: Work, state: State, today: Date) -> Bo
 pub spec fn Plan.foresees(self, work: Work, today: Date) -> Bool {
   @spans.has(work.span)
     and @schedules.get(work.span.circuit) is some(planned)
-    and work.is_timed_for(planned.trim_on, planned.circuit.notice_days, today)
+    and work.is_visit_or_trim(planned.trim_on, planned.circuit.notice_days, today)
 }
 
 pub fn for_year(state: State, year: Int, today: Date) -> Plan {
@@ -89,7 +89,7 @@ pub fn for_year(state: State, year: Int, today: Date) -> Plan {
 
   claim every work in result.work { result.has_timed(work, state, today) }
   claim every work: Work {
-    result.foresees(work, today) == result.has_timed(work, state, today)
+    result.foresees(work, today) == result.needs_notice(work, state, today)
   }
 
   // Nothing is planned for the past, or for a later year.
@@ -206,7 +206,7 @@ pub fn Plan.cost(self) -> Money {
 }
 
 // Returns the work that landowners have to be told of by the end of the year, in date order. The
-// work itself may be in the next year.
+// work itself may be in the next year. Unlike the work list, this has a visited span's trim too.
 pub fn Plan.to_announce(self, today: Date) -> List<Work> {
   claim every work in result { @foresees(work, today) and work.notify_by.year <= @year }
   claim every work: Work {
@@ -222,8 +222,10 @@ pub fn Plan.to_announce(self, today: Date) -> List<Work> {
     }
 
     planned = @schedules.get(span.circuit) else panic("every span is on a circuit")
-    work = schedule.next_work(span, planned.trim_on, planned.circuit.notice_days, today)
-    if work.notify_by.year <= @year { list.push(work) }
+    next = schedule.next_work(span, planned.trim_on, planned.circuit.notice_days, today)
+    trim = schedule.work_on(span, :circuit_trim, planned.trim_on, planned.circuit.notice_days)
+    if next.method is :visit and next.notify_by.year <= @year { list.push(next) }
+    if trim.notify_by.year <= @year { list.push(trim) }
   }
 
   list.sort_by(work => work.on)

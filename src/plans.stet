@@ -188,8 +188,8 @@ fn notice_line(state: State, notice: Notice) -> NoticeLine {
 fn notice_list(state: State, year: Int, today: Date) -> NoticeList {
   require year >= today.year
 
-  // No landowner's deadline up to the end of the year is missing, for their span's next visit or for
-  // its circuit's next trim, whichever year the work is in.
+  // No landowner's deadline up to the end of the year is missing, for their span's next visit or
+  // for its circuit's next trim, whichever year the work is in.
   claim if plan.for_year(state, year, today) returns planned {
     every work: Work {
       if planned.needs_notice(work, state, today) and work.notify_by.year <= year {
@@ -234,7 +234,9 @@ fn notice_list(state: State, year: Int, today: Date) -> NoticeList {
   planned = plan.for_year(state, year, today)
   announced = planned.to_announce(today)
   prove every work: Work {
-    if planned.has_timed(work, state, today) and work.notify_by.year <= year { announced.has(work) }
+    if planned.needs_notice(work, state, today) and work.notify_by.year <= year {
+      announced.has(work)
+    }
   }
 
   prove every work in planned.work { announced.has(work) }
@@ -252,9 +254,11 @@ fn notice_list(state: State, year: Int, today: Date) -> NoticeList {
     }
   }
 
-  spans_without_landowners =
+  // A Set keeps each span once, at the place of its first work.
+  unowned = Set.of(
     announced.map(work => "{work.span.id}").filter(id => state.landowners.count_under(id) == 0)
-  NoticeList { year, as_of: today, notices, spans_without_landowners }
+  )
+  NoticeList { year, as_of: today, notices, spans_without_landowners: unowned.keys() }
 }
 
 fn list_notices(_: SignedIn<Text>, request: Request, year: time.Year) -> Response {

@@ -124,12 +124,14 @@ pub fn next_work(span: Outlook, trim_on: Date, notice_days: NoticeDays, today: D
 
   claim time.days_between(result.notify_by, result.on) == notice_days
 
-  (method, on) = if span.deadline(today) is some(deadline) and deadline < trim_on {
-    (Method.visit, deadline)
+  if span.deadline(today) is some(deadline) and deadline < trim_on {
+    work_on(span, :visit, deadline, notice_days)
   } else {
-    (Method.circuit_trim, trim_on)
+    work_on(span, :circuit_trim, trim_on, notice_days)
   }
+}
 
+pub fn work_on(span: Outlook, method: Method, on: Date, notice_days: NoticeDays) -> Work {
   notify_by = on.plus_days(-notice_days) else panic("work isn't planned for the year 0")
   Work { span, method, on, notify_by }
 }

@@ -38,13 +38,13 @@ Send an `idempotency-key` header to make a write safe to retry for a day.
 | `GET`, `POST /staff`; `PUT`, `DELETE /staff/:id` | admin | Accounts, with a `name`, a `password` and a `role`: crew, forester or planner. `PUT` takes a `role`. Only the admin may list them |
 | `GET /species`; `PUT /species/:id` | forester | Growth from January to December, and the extra after a cut |
 | `GET /circuits`; `GET`, `PUT`, `DELETE /circuits/:id` | planner | A circuit, and the comparison of its costs |
-| `GET /circuits/:id/spans`; `GET`, `PUT`, `DELETE /spans/:id` | planner | A span, with its due date, trees and landowners |
-| `POST /spans/:span/trees`; `GET`, `PUT`, `DELETE …/trees/:id` | crew, forester | `PUT` corrects a `species` and `label`, and `DELETE` is for a felled tree |
+| `GET /circuits/:id/spans`; `GET`, `PUT`, `DELETE /spans/:id` | planner | A span, with its due date, `trees`, `felled_trees` and landowners |
+| `POST /spans/:span/trees`; `GET`, `PUT`, `DELETE …/trees/:id` | crew, forester | `PUT` corrects a `species` and `label`, and `DELETE` marks the tree as felled, with `felled_on` and `felled_by` |
 | `POST …/trees/:id/readings`; `DELETE …/readings/:reading` | crew, forester | A `measurement`, or a `cut` with the clearance that it left |
 | `PUT`, `DELETE /spans/:span/landowners/:id` | planner | Whom to notify |
 | `PUT`, `DELETE …/landowners/:id/refusal` | crew, planner | A refusal, with its `reason` |
 | `GET /overdue` | | Every span that has reached its limit, and who has refused |
-| `GET /plans/:year` | | The work list, its cost, each circuit's choice, and the spans with no trees on record |
+| `GET /plans/:year` | | The work list, its cost, each circuit's choice, and the spans with no standing trees on record |
 | `GET /plans/:year/notices` | | Each landowner's deadlines, and the spans that would have one but have no landowner on record |
 | `GET /healthz` | | Needs no login |
 

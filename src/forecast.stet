@@ -10,9 +10,10 @@ fn growing(state: State, stored: Tree) -> Growing {
   Growing { growth, baseline: stored.baseline(growth) }
 }
 
-// Whether this tree is at the limit as the day begins, at its own species' rates.
+// Whether this tree is standing, and is at the limit as the day begins, at its own species' rates.
 pub spec fn has_reached(state: State, stored: Tree, limit_mm: Int, day: Date) -> Bool {
-  state.species.row(stored.species) is some(growth)
+  stored.felled is none
+    and state.species.row(stored.species) is some(growth)
     and growth.has_reached(stored.baseline(growth), limit_mm, day)
 }
 
@@ -21,12 +22,13 @@ pub fn tree_due_date(state: State, stored: Tree, span: Span) -> Date? {
     (result is some(due) and due <= day) == has_reached(state, stored, span.limit_mm, day)
   }
 
+  if stored.felled is not none { return none }
   Growing { growth, baseline } = growing(state, stored)
   growth.due_date(baseline, span.limit_mm)
 }
 
 pub fn span_due_date(state: State, id: Code, span: Span) -> Date? {
-  // No tree that's stored on this span reaches the limit before the due date.
+  // No tree that's standing on this span reaches the limit before the due date.
   claim every tree_id: Text {
     if state.trees.row((id, tree_id)) is some(stored) {
       every day: Date {
@@ -42,13 +44,15 @@ pub fn span_due_date(state: State, id: Code, span: Span) -> Date? {
     }
   }
 
-  rows = state.trees.all().under(id).values()
+  var rows = state.trees.all().under(id).values()
+  rows.retain(stored => stored.felled is none)
   prove every tree_id: Text {
-    if state.trees.row((id, tree_id)) is some(stored) { rows.has(stored) }
+    if state.trees.row((id, tree_id)) is some(stored) and stored.felled is none { rows.has(stored) }
   }
 
   prove every stored in rows {
-    any (key, row) in state.trees.entries() { key.0 == id and row == stored }
+    stored.felled is none
+      and any (key, row) in state.trees.entries() { key.0 == id and row == stored }
   }
 
   trees = rows.map(stored => growing(state, stored))
@@ -59,6 +63,14 @@ pub fn span_due_date(state: State, id: Code, span: Span) -> Date? {
   }
 
   tree.span_due_date(trees, span.limit_mm)
+}
+
+pub fn has_standing_tree(state: State, span: Code) -> Bool {
+  for row in state.trees.all().under(span) {
+    if row.value().felled is none { return true }
+  }
+
+  false
 }
 
 pub fn outlook(state: State, id: Code, span: Span) -> Outlook {

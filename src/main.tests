@@ -476,6 +476,54 @@ test "notices with one deadline go by day of work, and unowned spans by their fi
   })
 }
 
+// Runs a scene in which crew1 has felled the only tree of the span w-2, which was overdue. It's
+// given the admin, the tree's path and the tree as it stood.
+fn after_felling(scene: fn(TestClient, Str, Reply)) {
+  in_january(admin => {
+    put_circuit(admin, "west", "2024-09-01", ["w-2"])
+    path = add_even_tree(admin, "w-2", 2_900)
+    stood = admin.get(path)
+    expect admin.get("/overdue").text_at("spans.0.span") == "w-2"
+
+    _ = hire(admin, "crew1", "crew")
+    expect log_in("crew1").delete(path).status() == 204
+    start([])
+    scene(admin, path, stood)
+  })
+}
+
+test "a felled tree isn't planned for, but keeps its readings and who felled it" with scenarios {
+  after_felling((admin, path, stood) => {
+    expect admin.get("/overdue").json_at("spans") == "[]"
+    expect admin.get("/plans/2027").json_at("spans_without_trees") == `["w-2"]`
+    expect stood.json_at("felled_on") == "null" and stood.json_at("felled_by") == "null"
+
+    felled = admin.get(path)
+    expect felled.json_at("readings") == stood.json_at("readings")
+    expect felled.text_at("felled_on") == "2027-01-06" and felled.text_at("felled_by") == "crew1"
+    expect felled.json_at("due_on") == "null"
+
+    span = admin.get("/spans/w-2")
+    expect span.json_at("trees") == "[]"
+    fields = ["id", "species", "label", "due_on", "latest.clearance_mm", "felled_on", "felled_by"]
+    expect lines_at(span, "felled_trees", fields)
+      == ["{stood.text_at("id")} even by the gate null 2900 2027-01-06 crew1"]
+  })
+}
+
+test "a felled tree can't be changed, and keeps its span from being removed" with scenarios {
+  after_felling((admin, path, stood) => {
+    felled = admin.get(path)
+    expect admin.post("{path}/readings", reading("cut", "2027-01-06", 9_000)).status() == 409
+    expect admin.put(path, `{"species":"even","label":"by the barn"}`).status() == 409
+    expect admin.delete(path).status() == 409
+    expect admin.delete("{path}/readings/{stood.text_at("readings.0.id")}").text_at("error")
+      == "felled"
+    expect admin.delete("/spans/w-2").status() == 409
+    expect admin.get(path).body == felled.body
+  })
+}
+
 fn measure(client: TestClient, path: Str, i: Int) -> Reply {
   client.with_header("idempotency-key", "key-{i}")
     .post("{path}/readings", reading("measurement", "2027-02-01", 7_770 + i))
@@ -668,25 +716,32 @@ fn take_step(edit admin: TestClient, edit plain: Model, step: Step) {
     :correct_tree(pick, species) => if not plain.trees.is_empty() {
       edit tree = plain.trees[pick % plain.trees.size]
       body = json.object().put("species", species.name).put("label", "corrected").finish()
-      expect admin.put(tree_path(tree), body).status() == 200
-      tree.species = species.name
+      if answers(admin.put(tree_path(tree), body), tree.felled_on is none, 200, 409) {
+        tree.species = species.name
+      }
     }
     :fell_tree(pick) => if not plain.trees.is_empty() {
-      expect admin.delete(tree_path(plain.trees.remove(pick % plain.trees.size))).status() == 204
+      edit tree = plain.trees[pick % plain.trees.size]
+      if answers(admin.delete(tree_path(tree)), tree.felled_on is none, 204, 409) {
+        tree.felled_on = plain.today
+      }
     }
     :add_reading(pick, seen) => if not plain.trees.is_empty() {
       sent = seen.reading(plain.today)
       edit tree = plain.trees[pick % plain.trees.size]
       body = reading(sent.kind, "{sent.on}", sent.clearance_mm)
-      id = admin.post("{tree_path(tree)}/readings", body)
-        .text_at("readings.{tree.readings.size}.id")
-      tree.readings.push(model.Reading { ..sent, id })
+      reply = admin.post("{tree_path(tree)}/readings", body)
+      if answers(reply, tree.felled_on is none, 201, 409) {
+        id = reply.text_at("readings.{tree.readings.size}.id")
+        tree.readings.push(model.Reading { ..sent, id })
+      }
     }
     :withdraw_reading(pick, which) => if not plain.trees.is_empty() {
       edit tree = plain.trees[pick % plain.trees.size]
       at = which % tree.readings.size
       reply = admin.delete("{tree_path(tree)}/readings/{tree.readings[at].id}")
-      if answers(reply, tree.readings.size > 1, 204, 409) { _ = tree.readings.remove(at) }
+      is_allowed = tree.felled_on is none and tree.readings.size > 1
+      if answers(reply, is_allowed, 204, 409) { _ = tree.readings.remove(at) }
     }
     :set_landowner(span, id) => {
       reply = admin.put("/spans/{span.name}/landowners/{id.name}", farmer)
@@ -728,6 +783,7 @@ fn expect_same_trees(admin: TestClient, plain: Model) {
   for tree in plain.trees {
     reply = admin.get(tree_path(tree))
     expect reply.json_at("due_on") == json.encode(plain.tree_due(tree))
+    expect reply.json_at("felled_on") == json.encode(tree.felled_on)
     expect lines_at(reply, "readings", ["id", "kind", "on", "clearance_mm"])
       == tree.readings.map(it => "{it.id} {it.kind} {it.on} {it.clearance_mm}")
   }
@@ -748,11 +804,15 @@ fn expect_same_reports(admin: TestClient, plain: Model) {
     reply = admin.get("/spans/{job.span}")
     expect reply.json_at("due_on") == json.encode(job.due_on)
     expect reply.json_at("is_overdue") == "{plain.is_overdue(job)}"
+
+    on_span = plain.trees.filter(tree => tree.span == job.span)
     expect lines_at(reply, "trees", ["id", "due_on"]).sorted()
-      == plain.trees
-        .filter(tree => tree.span == job.span)
+      == on_span
+        .filter(tree => tree.felled_on is none)
         .map(tree => "{tree.id} {or_null(plain.tree_due(tree))}")
         .sorted()
+    expect lines_at(reply, "felled_trees", ["id", "due_on", "felled_on", "felled_by"]).sorted()
+      == on_span.filter_map(tree => "{tree.id} null {try tree.felled_on} admin").sorted()
   }
 
   overdue = forecast.jobs
@@ -765,6 +825,7 @@ fn expect_same_reports(admin: TestClient, plain: Model) {
     jobs = forecast.jobs.filter(job => job.on.year <= year).sorted_by(job => (job.on, job.span[..]))
     reply = admin.get("/plans/{year}")
     expect reply.json_at("cost") == "{plain.cost(forecast, year)}.00"
+    expect reply.json_at("spans_without_trees") == json.encode(plain.spans_without_trees())
     expect lines_at(reply, "circuits", ["id", "trim_on"])
       == forecast.trims.map((id, on) => "{id} {on}").sorted()
 

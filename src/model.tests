@@ -23,7 +23,14 @@ pub data Span is Json {
 }
 
 pub data Reading { id: Text, kind: Text, on: Date, clearance_mm: Int }
-pub data Tree { span: Text, id: Text, species: Text, readings: List<Reading> }
+
+pub data Tree {
+  span: Text,
+  id: Text,
+  species: Text,
+  readings: List<Reading>,
+  felled_on: Date? = none,
+}
 
 pub data Model {
   today: Date,
@@ -39,6 +46,7 @@ fn add_months(day: Date, months: Int) -> Date { day.plus_months(months) else pan
 
 // Grows the tree a day at a time, in fractions of a millimetre that every month divides.
 pub fn Model.tree_due(self, tree: Tree) -> Date? {
+  if tree.felled_on is not none { return none }
   species = @species[tree.species]
   by_date = tree.readings.sorted_by(reading => reading.on)
   latest = by_date[by_date.size - 1]
@@ -120,6 +128,10 @@ pub fn Model.to_announce(self, forecast: Forecast, year: Int) -> List<Job> {
 }
 
 pub fn Model.is_overdue(self, job: Job) -> Bool { job.due_on is some(due) and due <= @today }
+
+pub fn Model.spans_without_trees(self) -> List<Text> {
+  @spans.keys().filter(id => not @trees.any(it => it.span == id and it.felled_on is none)).sorted()
+}
 
 pub fn Model.landowners(self, span: Str) -> List<Text> {
   @has_refused.keys().filter(key => key.0 == span).map(key => key.1).sorted()

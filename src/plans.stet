@@ -122,7 +122,9 @@ fn plan_view(state: State, year: Int, today: Date) -> PlanView {
       comparison: format.Flat(circuits.choice_view(it)),
     }),
     work: lines,
-    spans_without_trees: state.spans.all().keys().filter(id => state.trees.count_under(id) == 0),
+    spans_without_trees: state.spans.all()
+      .keys()
+      .filter(id => not forecast.has_standing_tree(state, id)),
   }
 }
 

@@ -54,9 +54,12 @@ fn list_spans(
 data TreeLine { id: Text, species: Text, label: Text, due_on: Date?, latest: ReadingView }
 TreeLine is Json { writes_null = true }
 
+data FelledLine is Json { line: format.Flat<TreeLine>, felled_on: Date, felled_by: Text }
+
 data SpanDetail is Json {
   summary: format.Flat<SpanView>,
   trees: List<TreeLine>,
+  felled_trees: List<FelledLine>,
   landowners: List<LandownerView>,
 }
 
@@ -64,17 +67,31 @@ fn show_span(_: SignedIn<Text>, request: Request, id: Code) -> SpanDetail {
   today = calendar.today()
   database.read(request, state => {
     span = error.found(state.spans.get(id))
-    lines = state.trees.all().under(id).to_list().map((((_, tree_id), stored)) => TreeLine {
-      id: tree_id,
-      species: stored.species,
-      label: stored.label,
-      due_on: forecast.tree_due_date(state, stored, span),
-      latest: trees.reading_view(stored.latest()),
-    })
+    var standing = List<TreeLine>(), felled_trees = List<FelledLine>()
+    for ((_, tree_id), stored) in state.trees.all().under(id).to_list() {
+      line = TreeLine {
+        id: tree_id,
+        species: stored.species,
+        label: stored.label,
+        due_on: forecast.tree_due_date(state, stored, span),
+        latest: trees.reading_view(stored.latest()),
+      }
+
+      if stored.felled is some(felled) {
+        felled_trees.push(FelledLine {
+          line: format.Flat(line),
+          felled_on: felled.on,
+          felled_by: felled.by,
+        })
+      } else {
+        standing.push(line)
+      }
+    }
 
     SpanDetail {
       summary: format.Flat(view(state, id, span, today)),
-      trees: lines,
+      trees: standing,
+      felled_trees,
       landowners: landowners.of_span(state, id),
     }
   })

@@ -96,6 +96,16 @@ pub State is saved_state.Stored {
     kept_history = tx.keeps_rule("what a crew recorded is only removed on purpose", has_history)
     proved require kept_history
 
+    is_intact = trees.all_changes(before.trees, (_, old_row, new_row) => {
+      match (old_row, new_row) {
+        (some(was), some(now)) => keeps_felled_record(was, now)
+        else => true
+      }
+    })
+
+    kept_felled = tx.keeps_rule("a felled tree is kept as it stood", is_intact)
+    proved require kept_felled
+
     guard_quotas(before, after, edit tx)
   }
 }
@@ -112,6 +122,15 @@ fn withdraws_one_reading(was: Tree, now: Tree) -> Bool {
     and any at in 0..was.readings.size {
       now.readings[..at] == was.readings[..at] and now.readings[at..] == was.readings[at + 1..]
     }
+}
+
+// Felling or restoring a tree changes nothing else about it, and nothing changes in between.
+fn keeps_felled_record(was: Tree, now: Tree) -> Bool {
+  match (was.felled, now.felled) {
+    (none, none) => true
+    (some(_), some(_)) => now == was
+    else => now == Tree { ..was, felled: now.felled }
+  }
 }
 
 // A request may go over one of these, and then gets 409 with its message.

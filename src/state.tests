@@ -1,7 +1,7 @@
 // These break each rule in `State.rules` on purpose. The routes never do, so nothing else would
 // notice if a rule were weakened.
 import ./samples { date, north, steady }
-import ./tree { Reading }
+import ./tree { Felling, Reading }
 
 const span = Span { circuit: "north", from_pole: "a", to_pole: "b", limit_mm: 3_000, visit_cost: 1 }
 const owner = Landowner { name: "Ola Berg", contact: "ola@example.com" }
@@ -28,8 +28,12 @@ fn with_readings(ids: Str) -> Tree {
   }
 }
 
-// The spans s1 and s4 each have a tree, and s2 has a landowner who has refused. Each role's name is
-// a member's id.
+fn felled(tree: Tree, by: Str = "cal") -> Tree {
+  Tree { ..tree, felled: Felling { on: date("2027-01-06"), by } }
+}
+
+// The spans s1 and s4 each have a standing tree, s5 has a felled one, and s2 has a landowner who
+// has refused. Each role's name is a member's id.
 fn is_allowed(user_id: Str, make_edit: fn(edit State)) -> Bool {
   var before = State {}
   for role in Role.all { before.roles.put(role.name, role) }
@@ -40,6 +44,8 @@ fn is_allowed(user_id: Str, make_edit: fn(edit State)) -> Bool {
   before.trees.put(("s1", "t"), willow())
   before.spans.put("s4", span)
   before.trees.put(("s4", "t"), with_readings("abc"))
+  before.spans.put("s5", span)
+  before.trees.put(("s5", "t"), felled(with_readings("abc")))
   before.landowners.put(("s2", "berg"), owner)
   before.refusals.put(("s2", "berg"), refusal())
 
@@ -77,13 +83,14 @@ test "no row is removed while another belongs to it" {
   expect who_may(state => state.circuits.remove("north")) == ""
   expect who_may(state => state.spans.remove("s1")) == ""
   expect who_may(state => state.spans.remove("s2")) == ""
+  expect who_may(state => state.spans.remove("s5")) == ""
   expect who_may(state => state.landowners.remove(("s2", "berg"))) == ""
 }
 
-fn may_become(tree: Tree) -> Bool {
+fn may_become(tree: Tree, on_span: Code = "s4") -> Bool {
   is_allowed("admin", state => {
     state.species.put("oak", steady)
-    state.trees.put(("s4", "t"), tree)
+    state.trees.put((on_span, "t"), tree)
   })
 }
 
@@ -102,6 +109,22 @@ test "a correction can't lose a reading" {
   expect may_become(Tree { ..with_readings(ids), species: "oak" }) == keeps_all
 }
 
+test "a tree can't be changed as it's felled, while it's felled or as it's restored" {
+  same = with_readings("abc")
+  expect may_become(felled(same)) and may_become(same, "s5")
+  expect not may_become(felled(same, by: "someone else"), "s5")
+
+  other = each(
+    with_readings("abcd"),
+    with_readings("ab"),
+    Tree { ..same, label: "renamed" },
+    Tree { ..same, species: "oak" },
+  )
+  expect not may_become(felled(other))
+  expect not may_become(felled(other), "s5")
+  expect not may_become(other, "s5")
+}
+
 test "a span can't take its trees with it" {
   expect who_may(state => {
     state.trees.remove(("s1", "t"))
@@ -116,6 +139,10 @@ test "a span's and a tree's quotas can be reached, but not passed" {
   expect is_allowed(
     "admin",
     state => for i in 0..500 + over { state.trees.put(("s2", "{i}"), willow()) },
+  ) == fits
+  expect is_allowed(
+    "admin",
+    state => for i in 0..499 + over { state.trees.put(("s5", "{i}"), willow()) },
   ) == fits
   expect is_allowed(
     "admin",

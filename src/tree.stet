@@ -17,8 +17,12 @@ pub data Reading {
   recorded_by: Text,
 }
 
+// When a tree was said to be gone, and the name of who said so.
+pub data Felling { on: Date, by: Text }
+
 // The readings are in the order that they were entered, which may not be that of their dates.
-pub data Tree { species: Code, label: Label, readings: List<Reading> } where readings.size > 0
+pub data Tree { species: Code, label: Label, readings: List<Reading>, felled: Felling? = none }
+  where readings.size > 0
 
 // Returns the position of the reading with the latest date. On the same day, the last entry wins.
 fn Tree.latest_at(self) -> Int {

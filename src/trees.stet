@@ -11,13 +11,13 @@ import ./forecast
 import ./growth { Millimetres }
 import ./network { Code, Label }
 import ./state { State, database }
-import ./tree { Reading, ReadingKind, Tree }
+import ./tree { Felling, Reading, ReadingKind, Tree }
 
 pub fn add_routes(edit router: http.Router<Text>) {
   router.write("POST /spans/:span/trees", add_tree)
   router.read("GET /spans/:span/trees/:id", show_tree)
   router.write("PUT /spans/:span/trees/:id", correct_tree)
-  router.write("DELETE /spans/:span/trees/:id", delete_tree)
+  router.write("DELETE /spans/:span/trees/:id", fell_tree)
   router.write("POST /spans/:span/trees/:id/readings", add_reading)
   router.write("DELETE /spans/:span/trees/:id/readings/:reading", withdraw_reading)
 }
@@ -35,7 +35,16 @@ pub fn reading_view(reading: Reading) -> ReadingView {
   ReadingView { id, kind, on, clearance_mm, recorded_by }
 }
 
-data TreeView { id: Text, species: Text, label: Text, due_on: Date?, readings: List<ReadingView> }
+data TreeView {
+  id: Text,
+  species: Text,
+  label: Text,
+  due_on: Date?,
+  felled_on: Date?,
+  felled_by: Text?,
+  readings: List<ReadingView>,
+}
+
 TreeView is Json { writes_null = true }
 
 fn view(state: State, span: Code, id: Str) -> TreeView {
@@ -49,6 +58,8 @@ fn view(state: State, span: Code, id: Str) -> TreeView {
       stored,
       state.spans.get(span) else panic("every tree is on a span"),
     ),
+    felled_on: stored.felled?.on,
+    felled_by: stored.felled?.by,
     readings: stored.readings.map(reading_view),
   }
 }
@@ -59,19 +70,30 @@ fn show_tree(_: SignedIn<Text>, request: Request, span: Code, id: Str) -> TreeVi
 
 data NewReading is Json { kind: ReadingKind, on: RecordDate, clearance_mm: Millimetres }
 
+fn caller_name(tx: Tx) -> Text {
+  member = tx.members.get(tx.user_id) else panic("a removed member's writes are refused")
+  member.name
+}
+
 fn NewReading.stamped(self, edit tx: Tx) -> Reading {
-  recorder = tx.members.get(tx.user_id) else panic("a removed member's writes are refused")
   Reading {
     id: tx.new_id(),
     kind: @kind,
     on: @on,
     clearance_mm: @clearance_mm,
-    recorded_by: recorder.name,
+    recorded_by: caller_name(tx),
   }
 }
 
 fn check_species(state: State, species: Code) {
   _ = error.check_field("species", state.species.get(species), "has no growth rates yet")
+}
+
+// Returns the tree that a write is about to change. A felled one is kept as it was.
+fn standing_tree(state: State, span: Code, id: Str) -> Tree {
+  stored = error.found(state.trees.get((span, id)))
+  if stored.felled is not none { fail error.conflict("the tree is felled", code: "felled") }
+  stored
 }
 
 data NewTree is Json { species: Code, label: Label, reading: NewReading }
@@ -100,19 +122,21 @@ fn correct_tree(
 ) -> Response {
   database.write(request, caller, (state, tx) => {
     access.permit(state, tx, :record_trees)
-    stored = error.found(state.trees.get((span, id)))
+    stored = standing_tree(state, span, id)
     check_species(state, sent.species)
     state.trees.put((span, id), Tree { ..stored, species: sent.species, label: sent.label })
     http.json_of(200, view(state, span, id))
   })
 }
 
-// This is for a tree that was felled, or entered by mistake.
-fn delete_tree(caller: SignedIn<Text>, request: Request, span: Code, id: Str) -> Response {
+// The tree's record stays, to show what was measured and who said that it was gone.
+fn fell_tree(caller: SignedIn<Text>, request: Request, span: Code, id: Str) -> Response {
+  today = calendar.today()
   database.write(request, caller, (state, tx) => {
     access.permit(state, tx, :record_trees)
-    _ = error.found(state.trees.get((span, id)))
-    state.trees.remove((span, id))
+    stored = standing_tree(state, span, id)
+    felled = Felling { on: today, by: caller_name(tx) }
+    state.trees.put((span, id), Tree { ..stored, felled })
     http.empty(204)
   })
 }
@@ -127,7 +151,7 @@ fn add_reading(
   calendar.refuse_future(sent.on, calendar.today())
   database.write(request, caller, (state, tx) => {
     access.permit(state, tx, :record_trees)
-    var stored = error.found(state.trees.get((span, id)))
+    var stored = standing_tree(state, span, id)
     stored.record(sent.stamped(edit tx))
     state.trees.put((span, id), stored)
     http.json_of(201, view(state, span, id))
@@ -144,7 +168,7 @@ fn withdraw_reading(
 ) -> Response {
   database.write(request, caller, (state, tx) => {
     access.permit(state, tx, :record_trees)
-    stored = error.found(state.trees.get((span, id)))
+    stored = standing_tree(state, span, id)
     at = error.found(stored.readings.find_where(it => it.id == reading))
     if stored.readings.size == 1 {
       fail error.conflict("a tree needs a reading", code: "last_reading")

@@ -40,6 +40,7 @@ Send an `idempotency-key` header to make a write safe to retry for a day.
 | `GET /circuits`; `GET`, `PUT`, `DELETE /circuits/:id` | planner | A circuit, and the comparison of its costs |
 | `GET /circuits/:id/spans`; `GET`, `PUT`, `DELETE /spans/:id` | planner | A span, with its due date, `trees`, `felled_trees` and landowners |
 | `POST /spans/:span/trees`; `GET`, `PUT`, `DELETE …/trees/:id` | crew, forester | `PUT` corrects a `species` and `label`, and `DELETE` marks the tree as felled, with `felled_on` and `felled_by` |
+| `POST …/trees/:id/restore` | crew, forester | Undoes a felling |
 | `POST …/trees/:id/readings`; `DELETE …/readings/:reading` | crew, forester | A `measurement`, or a `cut` with the clearance that it left |
 | `PUT`, `DELETE /spans/:span/landowners/:id` | planner | Whom to notify |
 | `PUT`, `DELETE …/landowners/:id/refusal` | crew, planner | A refusal, with its `reason` |

@@ -524,6 +524,20 @@ test "a felled tree can't be changed, and keeps its span from being removed" wit
   })
 }
 
+test "crew or a forester can restore a felled tree, which then stands as before" with scenarios {
+  role = each("crew", "forester")
+  after_felling((admin, path, stood) => {
+    for name in [role, "planner"] { _ = hire(admin, name, name) }
+    expect log_in("planner").post("{path}/restore", "").status() == 403
+
+    restored = log_in(role).post("{path}/restore", "")
+    expect restored.status() == 200 and restored.body == stood.body
+    expect lines_at(admin.get("/overdue"), "spans", ["span", "due_on"]) == ["w-2 2027-01-01"]
+    expect log_in(role).post("{path}/restore", "").status() == 409
+    expect admin.post("/spans/w-2/trees/unknown/restore", "").status() == 404
+  })
+}
+
 fn measure(client: TestClient, path: Str, i: Int) -> Reply {
   client.with_header("idempotency-key", "key-{i}")
     .post("{path}/readings", reading("measurement", "2027-02-01", 7_770 + i))
@@ -583,6 +597,9 @@ fn set_up_staff(name: Str) -> Customer {
   path = add_span_due_in(admin, name, -1)
   _ = crew.post("{path}/readings", reading("cut", "2026-02-01", 4_000))
   _ = crew.put(path, `{"species":"willow","label":"by the barn"}`)
+  _ = crew.delete(path)
+  _ = forester.post("{path}/restore", "")
+  _ = crew.delete(add_span_due_in(admin, "felled-{name}", -1))
   _ = planner.put("/spans/{name}/landowners/berg", farmer)
   _ = crew.put("/spans/{name}/landowners/berg/refusal", no_entry)
   for report in ["/plans/2027", "/plans/2027/notices"] { _ = planner.get(report) }
@@ -638,6 +655,7 @@ type Step =
   | add_tree(SpanId, SpeciesId, Seen)
   | correct_tree(Pick, SpeciesId)
   | fell_tree(Pick)
+  | restore_tree(Pick)
   | add_reading(Pick, Seen)
   | withdraw_reading(tree: Pick, reading: Pick)
   | set_landowner(SpanId, OwnerId)
@@ -725,6 +743,11 @@ fn take_step(edit admin: TestClient, edit plain: Model, step: Step) {
       if answers(admin.delete(tree_path(tree)), tree.felled_on is none, 204, 409) {
         tree.felled_on = plain.today
       }
+    }
+    :restore_tree(pick) => if not plain.trees.is_empty() {
+      edit tree = plain.trees[pick % plain.trees.size]
+      reply = admin.post("{tree_path(tree)}/restore", "")
+      if answers(reply, tree.felled_on is not none, 200, 409) { tree.felled_on = none }
     }
     :add_reading(pick, seen) => if not plain.trees.is_empty() {
       sent = seen.reading(plain.today)
@@ -859,7 +882,7 @@ fn expect_same_notices(admin: TestClient, plain: Model, jobs: [model.Job], year:
   expect listed.json_at("spans_without_landowners") == json.encode(unowned.sorted().map(it => it.1))
 }
 
-// s1 is overdue and refused, s10 is due next year, and s2 has no trees.
+// s1 is overdue and refused, s10 is due next year and has a felled tree too, and s2 has no trees.
 const opening: List<Step> = [
   :set_growth(:willow, :steady),
   :set_growth(:poplar, :summer),
@@ -872,6 +895,8 @@ const opening: List<Step> = [
   :add_tree(:s10, :poplar, Seen { is_cut: true, days_ago: 200, clearance_mm: 5_500 }),
   :add_reading(0, Seen { is_cut: true, days_ago: 120, clearance_mm: 3_500 }),
   :add_reading(1, Seen { is_cut: false, days_ago: 10, clearance_mm: 5_400 }),
+  :add_tree(:s10, :willow, Seen { is_cut: false, days_ago: 5, clearance_mm: 3_200 }),
+  :fell_tree(2),
   :set_landowner(:s1, :berg),
   :set_landowner(:s1, :lund),
   :set_landowner(:s2, :berg),

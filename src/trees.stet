@@ -18,6 +18,7 @@ pub fn add_routes(edit router: http.Router<Text>) {
   router.read("GET /spans/:span/trees/:id", show_tree)
   router.write("PUT /spans/:span/trees/:id", correct_tree)
   router.write("DELETE /spans/:span/trees/:id", fell_tree)
+  router.write("POST /spans/:span/trees/:id/restore", restore_tree)
   router.write("POST /spans/:span/trees/:id/readings", add_reading)
   router.write("DELETE /spans/:span/trees/:id/readings/:reading", withdraw_reading)
 }
@@ -96,6 +97,15 @@ fn standing_tree(state: State, span: Code, id: Str) -> Tree {
   stored
 }
 
+fn felled_tree(state: State, span: Code, id: Str) -> Tree {
+  stored = error.found(state.trees.get((span, id)))
+  if stored.felled is none {
+    fail error.conflict("the tree isn't felled", code: "standing")
+  }
+
+  stored
+}
+
 data NewTree is Json { species: Code, label: Label, reading: NewReading }
 
 fn add_tree(caller: SignedIn<Text>, request: Request, span: Code, sent: NewTree) -> Response {
@@ -138,6 +148,16 @@ fn fell_tree(caller: SignedIn<Text>, request: Request, span: Code, id: Str) -> R
     felled = Felling { on: today, by: caller_name(tx) }
     state.trees.put((span, id), Tree { ..stored, felled })
     http.empty(204)
+  })
+}
+
+// This is for a tree that was marked as felled by mistake.
+fn restore_tree(caller: SignedIn<Text>, request: Request, span: Code, id: Str) -> Response {
+  database.write(request, caller, (state, tx) => {
+    access.permit(state, tx, :record_trees)
+    stored = felled_tree(state, span, id)
+    state.trees.put((span, id), Tree { ..stored, felled: none })
+    http.json_of(200, view(state, span, id))
   })
 }
 

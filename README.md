@@ -41,6 +41,7 @@ Send an `idempotency-key` header to make a write safe to retry for a day.
 | `GET /circuits/:id/spans`; `GET`, `PUT`, `DELETE /spans/:id` | planner | A span, with its due date, `trees`, `felled_trees` and landowners |
 | `POST /spans/:span/trees`; `GET`, `PUT`, `DELETE …/trees/:id` | crew, forester | `PUT` corrects a `species` and `label`, and `DELETE` marks the tree as felled, with `felled_on` and `felled_by` |
 | `POST …/trees/:id/restore` | crew, forester | Undoes a felling |
+| `DELETE …/trees/:id/record` | admin | Erases a felled tree and its readings for good |
 | `POST …/trees/:id/readings`; `DELETE …/readings/:reading` | crew, forester | A `measurement`, or a `cut` with the clearance that it left |
 | `PUT`, `DELETE /spans/:span/landowners/:id` | planner | Whom to notify |
 | `PUT`, `DELETE …/landowners/:id/refusal` | crew, planner | A refusal, with its `reason` |

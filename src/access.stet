@@ -10,7 +10,13 @@ pub Role is Json
 
 pub const admin_rank = 1
 
-pub type Action = set_growth | record_trees | record_refusals | manage_network | manage_staff
+pub type Action =
+  | set_growth
+  | record_trees
+  | erase_trees
+  | record_refusals
+  | manage_network
+  | manage_staff
 
 table may(role: Role, action: Action) -> Bool {
   :crew     | :record_trees or :record_refusals   => true
@@ -20,6 +26,8 @@ table may(role: Role, action: Action) -> Bool {
 }
 
 pub fn allows(state: State, tx: Tx, action: Action) -> Bool {
+  claim if action is :erase_trees { result == (tx.role >= admin_rank) }
+
   tx.role >= admin_rank or (state.roles.get(tx.user_id) is some(role) and may(role, action))
 }
 

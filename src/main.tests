@@ -534,7 +534,34 @@ test "crew or a forester can restore a felled tree, which then stands as before"
     expect restored.status() == 200 and restored.body == stood.body
     expect lines_at(admin.get("/overdue"), "spans", ["span", "due_on"]) == ["w-2 2027-01-01"]
     expect log_in(role).post("{path}/restore", "").status() == 409
+    expect admin.delete("{path}/record").status() == 409
     expect admin.post("/spans/w-2/trees/unknown/restore", "").status() == 404
+  })
+}
+
+test "only an admin can erase a felled tree, which frees its span" with scenarios {
+  after_felling((admin, path, _) => {
+    for role in ["forester", "planner"] { _ = hire(admin, role, role) }
+    for name in ["crew1", "forester", "planner"] {
+      expect log_in(name).delete("{path}/record").status() == 403
+    }
+
+    expect admin.delete("{path}/record").status() == 204
+    expect admin.get(path).status() == 404
+    expect admin.delete("{path}/record").status() == 404
+    expect admin.delete("/spans/w-2").status() == 204
+  })
+}
+
+test "when a tree is erased as it's restored, only one succeeds" with scenarios {
+  set_time_limit(5m)
+  after_felling((admin, path, stood) => {
+    statuses = simulate(only: [], () => tasks.map_index(2, i => {
+      reply = if i == 0 { admin.delete("{path}/record") } else { admin.post("{path}/restore", "") }
+      reply.status()
+    }))
+
+    expect statuses == [204, 404] or (statuses == [409, 200] and admin.get(path).body == stood.body)
   })
 }
 
@@ -611,6 +638,8 @@ fn set_up_staff(name: Str) -> Customer {
         crew,
         "PUT DELETE /species/:id /circuits/:id /spans/:id /spans/:span/landowners/:id /staff/:id",
       ),
+      (crew, "DELETE /spans/:span/trees/:id/record"),
+      (forester, "DELETE /spans/:span/trees/:id/record"),
       (forester, "PUT DELETE /circuits/:id /spans/:id /spans/:span/landowners/* /staff/:id"),
       (planner, "POST PUT DELETE /species/:id /spans/:span/trees/* /staff/*"),
     ],
@@ -656,6 +685,7 @@ type Step =
   | correct_tree(Pick, SpeciesId)
   | fell_tree(Pick)
   | restore_tree(Pick)
+  | erase_tree(Pick)
   | add_reading(Pick, Seen)
   | withdraw_reading(tree: Pick, reading: Pick)
   | set_landowner(SpanId, OwnerId)
@@ -748,6 +778,13 @@ fn take_step(edit admin: TestClient, edit plain: Model, step: Step) {
       edit tree = plain.trees[pick % plain.trees.size]
       reply = admin.post("{tree_path(tree)}/restore", "")
       if answers(reply, tree.felled_on is not none, 200, 409) { tree.felled_on = none }
+    }
+    :erase_tree(pick) => if not plain.trees.is_empty() {
+      at = pick % plain.trees.size
+      reply = admin.delete("{tree_path(plain.trees[at])}/record")
+      if answers(reply, plain.trees[at].felled_on is not none, 204, 409) {
+        _ = plain.trees.remove(at)
+      }
     }
     :add_reading(pick, seen) => if not plain.trees.is_empty() {
       sent = seen.reading(plain.today)

@@ -88,7 +88,7 @@ pub State is saved_state.Stored {
       match (old_row, new_row) {
         (none, _) => true
         (some(was), some(now)) => keeps_readings(was, now) or withdraws_one_reading(was, now)
-        // A felled tree can be removed, but not along with its span.
+        // A tree can be erased, but not along with its span.
         (some(_), none) => spans.has(span) or not before.spans.has(span)
       }
     })
@@ -105,6 +105,17 @@ pub State is saved_state.Stored {
 
     kept_felled = tx.keeps_rule("a felled tree is kept as it stood", is_intact)
     proved require kept_felled
+
+    may_erase = access.allows(before, tx, :erase_trees)
+    is_erased_rightly = trees.all_changes(before.trees, (_, old_row, new_row) => {
+      match (old_row, new_row) {
+        (some(was), none) => may_erase and was.felled is not none
+        else => true
+      }
+    })
+
+    kept_trees = tx.keeps_rule("only an admin erases a tree, once it's felled", is_erased_rightly)
+    proved require kept_trees
 
     guard_quotas(before, after, edit tx)
   }

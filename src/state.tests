@@ -66,7 +66,7 @@ test "only the right staff change each table" {
   expect who_may(state => state.circuits.put("south", north)) == "planner admin"
   expect who_may(state => state.spans.put("s3", span)) == "planner admin"
   expect who_may(state => state.landowners.put(("s1", "moe"), owner)) == "planner admin"
-  expect who_may(state => state.trees.remove(("s1", "t"))) == "crew forester admin"
+  expect who_may(state => state.trees.put(("s1", "t"), felled(willow()))) == "crew forester admin"
   expect who_may(state => state.refusals.remove(("s2", "berg"))) == "crew planner admin"
 }
 
@@ -125,10 +125,16 @@ test "a tree can't be changed as it's felled, while it's felled or as it's resto
   expect not may_become(other, "s5")
 }
 
+test "only an admin can erase a tree, and only a felled one" {
+  expect who_may(state => state.trees.remove(("s5", "t"))) == "admin"
+  expect who_may(state => state.trees.remove(("s1", "t"))) == ""
+}
+
 test "a span can't take its trees with it" {
+  id: Code = each("s1", "s5")
   expect who_may(state => {
-    state.trees.remove(("s1", "t"))
-    state.spans.remove("s1")
+    state.trees.remove((id, "t"))
+    state.spans.remove(id)
   }) == ""
 }
 

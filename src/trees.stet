@@ -19,6 +19,7 @@ pub fn add_routes(edit router: http.Router<Text>) {
   router.write("PUT /spans/:span/trees/:id", correct_tree)
   router.write("DELETE /spans/:span/trees/:id", fell_tree)
   router.write("POST /spans/:span/trees/:id/restore", restore_tree)
+  router.write("DELETE /spans/:span/trees/:id/record", erase_tree)
   router.write("POST /spans/:span/trees/:id/readings", add_reading)
   router.write("DELETE /spans/:span/trees/:id/readings/:reading", withdraw_reading)
 }
@@ -158,6 +159,15 @@ fn restore_tree(caller: SignedIn<Text>, request: Request, span: Code, id: Str) -
     stored = felled_tree(state, span, id)
     state.trees.put((span, id), Tree { ..stored, felled: none })
     http.json_of(200, view(state, span, id))
+  })
+}
+
+fn erase_tree(caller: SignedIn<Text>, request: Request, span: Code, id: Str) -> Response {
+  database.write(request, caller, (state, tx) => {
+    access.permit(state, tx, :erase_trees)
+    _ = felled_tree(state, span, id)
+    state.trees.remove((span, id))
+    http.empty(204)
   })
 }
 

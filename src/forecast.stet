@@ -45,14 +45,19 @@ pub fn span_due_date(state: State, id: Code, span: Span) -> Date? {
   }
 
   var rows = state.trees.all().under(id).values()
-  rows.retain(stored => stored.felled is none)
   prove every tree_id: Text {
-    if state.trees.row((id, tree_id)) is some(stored) and stored.felled is none { rows.has(stored) }
+    if state.trees.row((id, tree_id)) is some(stored) { rows.has(stored) }
   }
 
   prove every stored in rows {
-    stored.felled is none
-      and any (key, row) in state.trees.entries() { key.0 == id and row == stored }
+    any (key, row) in state.trees.entries() { key.0 == id and row == stored }
+  }
+
+  spec all_rows = rows
+  rows.retain(stored => stored.felled is none)
+  prove every stored in rows { stored.felled is none and all_rows.has(stored) }
+  prove every stored in all_rows {
+    if stored.felled is none { rows.has(stored) }
   }
 
   trees = rows.map(stored => growing(state, stored))

@@ -26,16 +26,19 @@ deployed, `HOSTS` lists the names that it answers to. In another shell:
     api GET /plans/$(date +%Y)
     api GET /plans/$(date +%Y)/notices
 
+To replace an admin who has left, or whose password was stolen, restart with an `ADMIN_NAME` that has
+never been used. That adds another admin, who can remove any earlier one by `DELETE /staff/:id`.
+
 ## Routes
 
 Bodies are JSON, with the fields above. You choose the ids of species, circuits, spans and
-landowners, and `PUT` adds or replaces one. All staff may read, and the admin may do everything.
+landowners, and `PUT` adds or replaces one. All staff may read, and an admin may do everything.
 Send an `idempotency-key` header to make a write safe to retry for a day.
 
 | Route | Who writes | What it's for |
 |-|-|-|
 | `POST /login`, `POST /logout`, `PUT /password` | anyone | The last takes `old_password` and `password` |
-| `GET`, `POST /staff`; `PUT`, `DELETE /staff/:id` | admin | Accounts, with a `name`, a `password` and a `role`: crew, forester or planner. `PUT` takes a `role`. Only the admin may list them |
+| `GET`, `POST /staff`; `PUT`, `DELETE /staff/:id` | admin | Accounts, with a `name`, a `password` and a `role`: crew, forester or planner. `PUT` takes a `role`. Only an admin may list them |
 | `GET /species`; `PUT /species/:id` | forester | Growth from January to December, and the extra after a cut |
 | `GET /circuits`; `GET`, `PUT`, `DELETE /circuits/:id` | planner | A circuit, and the comparison of its costs |
 | `GET /circuits/:id/spans`; `GET`, `PUT`, `DELETE /spans/:id` | planner | A span, with its due date, `trees`, `felled_trees` and landowners |

@@ -8,6 +8,7 @@ import ./state { State }
 pub type Role = crew | forester | planner
 pub Role is Json
 
+// This is the first admin's rank. Each one who's added later has a higher one.
 pub const admin_rank = 1
 
 pub type Action =

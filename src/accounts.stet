@@ -3,7 +3,7 @@ import error
 import json { Json }
 import server/account
 import server/http { Anyone, NoLimit, Request, Response, SignedIn, Staff }
-import server/members
+import server/members { Member }
 import server/verbs { Verbs }
 import ./access { Role }
 import ./state { database }
@@ -22,9 +22,21 @@ pub fn add_routes(edit router: http.Router<Text>) {
   })
 }
 
+// A new admin outranks everyone who's already here, and so may remove any earlier admin.
+pub fn next_admin_rank() -> Int {
+  highest = database.members().list().items.map(member => member.role).max() else 0
+  max(highest + 1, access.admin_rank)
+}
+
+// Every admin is shown with the same role, whenever they were added.
+fn member_reply(member: Member) -> Response {
+  Member { ..member, role: min(member.role, access.admin_rank) }.to_response()
+}
+
 // server/members limits the rate of logins itself.
 fn log_in(_: Anyone<NoLimit>, request: Request) -> Response {
-  members.log_in_by_name(request, database)
+  login = members.login_in(request, "name")
+  members.log_in(request, login, database, (_, member) => member_reply(member))
 }
 
 fn log_out(caller: SignedIn<Text>, request: Request) -> Response {
@@ -40,7 +52,7 @@ fn change_password(caller: SignedIn<Text>, request: Request, sent: NewPassword) 
     sent.old_password,
     sent.password,
     database,
-    (_, member) => member.to_response(),
+    (_, member) => member_reply(member),
   )
 }
 
@@ -77,6 +89,7 @@ fn add_staff(admin: Staff<Text>, request: Request, sent: NewStaff) -> Response {
 
 data NewRole is Json { role: Role }
 
+// An admin has no row in `roles`, and so can't be demoted.
 fn set_role(admin: Staff<Text>, request: Request, id: Str, sent: NewRole) -> Response {
   database.write(request, admin, (state, tx) => {
     access.permit(state, tx, :manage_staff)
@@ -86,11 +99,11 @@ fn set_role(admin: Staff<Text>, request: Request, id: Str, sent: NewRole) -> Res
   })
 }
 
-// An admin has no row in `roles`, so the last one can't be removed.
+// `as_staff` gives 403 unless the caller outranks the member, so the latest admin always stays.
 fn remove_staff(admin: Staff<Text>, request: Request, id: Str) -> Response {
   database.write(request, admin, (state, tx) => {
     access.permit(state, tx, :manage_staff)
-    _ = error.found(state.roles.get(id))
+    _ = error.found(tx.members.get(id))
     members.remove_account(edit tx, id, members.as_staff(admin), database)
     state.roles.remove(id)
     http.empty(204)

@@ -13,10 +13,11 @@ const admin_settings: List<Text> = ["ADMIN_NAME=admin", "ADMIN_PASSWORD=admin pa
 
 fn with_server(scene: fn()) { scenarios.run(main, settings: admin_settings, scene) }
 
-fn log_in(name: Str) -> TestClient {
-  as_user(name)
-    .with_login(anonymous().post("/login", "name={name}&password={name}+password", :form))
+fn try_login(name: Str) -> Reply {
+  anonymous().post("/login", "name={name}&password={name}+password", :form)
 }
+
+fn log_in(name: Str) -> TestClient { as_user(name).with_login(try_login(name)) }
 
 // Returns the new member's id.
 fn hire(admin: TestClient, name: Str, role: Str) -> Text {
@@ -51,7 +52,87 @@ test "only a forester sets growth rates, and a change of role applies at once" w
     expect admin.get("/staff").int_at("staff.size") == 2
     expect admin.delete("/staff/{id}").status() == 204
     expect fay.get("/species").status() == 401
-    expect admin.delete("/staff/{admin.get("/staff").text_at("staff.0.id")}").status() == 404
+    expect admin.delete("/staff/{admin.get("/staff").text_at("staff.0.id")}").status() == 403
+  })
+}
+
+fn start_with_admin(name: Str) {
+  start(["ADMIN_NAME={name}", "ADMIN_PASSWORD={name} password"])
+}
+
+fn staff_path(name: Str) -> Text { "/staff/{try_login(name).text_at("id")}" }
+
+test "an admin can remove an earlier one for good, but not themselves or a later one"
+    with scenarios {
+  scenarios.run(main, autostart: false, () => {
+    // Starting with an earlier admin's name again doesn't make them the latest.
+    for name in ["first", "second", "first"] { start_with_admin(name) }
+    (first, second) = (log_in("first"), log_in("second"))
+    expect first.delete(staff_path("second")).status() == 403
+    expect first.delete(staff_path("first")).status() == 403
+    expect second.delete(staff_path("second")).status() == 403
+    expect second.put(staff_path("first"), `{"role":"crew"}`).status() == 404
+
+    path = staff_path("first")
+    expect second.delete(path).status() == 204
+    expect second.delete(path).status() == 404
+    expect first.get("/species").status() == 401
+    expect try_login("first").status() == 401
+
+    power_loss()
+    start_with_admin(each("first", "First"))
+    expect first.get("/species").status() == 401
+    expect try_login("first").status() == 401
+    _ = hire(second, "cal", "crew")
+    expect lines_at(second.get("/staff"), "staff", ["name", "role"]) == ["second admin", "cal crew"]
+  })
+}
+
+test "a later admin is shown with the same role as the first" with scenarios {
+  with_server(() => {
+    _ = hire(log_in("admin"), "cal", "crew")
+    start_with_admin("second")
+    expect ["cal", "admin", "second"].map(name => try_login(name).int_at("role")) == [0, 1, 1]
+
+    change = `{"old_password":"second password","password":"a new password"}`
+    expect log_in("second").put("/password", change).int_at("role") == 1
+  })
+}
+
+// Adds the admins called ann and bo as earlier releases did, at one rank.
+fn add_old_admins() {
+  with saved_state.Store = database.open() {
+    members.add_admin_from_env("ANN", "ANN_PASSWORD", database, 1)
+    members.add_admin_from_env("BO", "BO_PASSWORD", database, 1)
+    database.close()
+  }
+}
+
+fn main_on_old_admins() -> u8 {
+  add_old_admins() catch e { panic("the old admins weren't added: {e}") }
+  main()
+}
+
+test "admins from an earlier release can't remove each other, and a new one can remove them"
+    with scenarios {
+  old_admins = ["ANN=ann", "ANN_PASSWORD=ann password", "BO=bo", "BO_PASSWORD=bo password"]
+  scenarios.run(main_on_old_admins, settings: old_admins, () => {
+    start_with_admin("cy")
+    expect log_in("ann").delete(staff_path("bo")).status() == 403
+    expect log_in("bo").delete(staff_path("ann")).status() == 403
+    for name in ["ann", "bo"] { expect log_in("cy").delete(staff_path(name)).status() == 204 }
+  })
+}
+
+test "when every admin tries to remove every admin at once, just the latest is left"
+    with scenarios {
+  set_time_limit(5m)
+  with_server(() => {
+    names = ["admin", "second", "third"]
+    for name in names[1..] { start_with_admin(name) }
+    (admins, paths) = (names.map(name => log_in(name)), names.map(name => staff_path(name)))
+    _ = simulate(only: [], () => tasks.map_index(9, i => admins[i / 3].delete(paths[i % 3])))
+    expect lines_at(admins[2].get("/staff"), "staff", ["name", "role"]) == ["third admin"]
   })
 }
 

@@ -118,9 +118,11 @@ waits, crashes and power failures. That and the other tests cover:
 - The JSON's text, today's date in the time zone, logging in, and which role may do what.
 - That acknowledged readings survive crashes and disk faults, and aren't saved twice on a retry.
 - Size. `slow/largest.py tmp/main` fills a server with 100,000 spans and 500,000 trees, each with 20
-  readings over ten years. One span's 500 trees have the full 200. A plan then takes just over a
-  second, and the server peaks at about 2.8 GB with four planners reading at once.
+  readings over ten years. One span's 500 trees have the full 200. A plan then takes about 1.5 s.
+  The largest list of notices, with 400,000 lines and 390 MB, takes about 4 s. The server peaks at
+  about 5.8 GB with four planners reading at once.
 
 The quotas in NOTES.md are checked on every write. A server with 200 readings on all 500,000 trees
 was tried once, by hand, on four cores. It needed about 16 GB, took a minute to start, and took 4 to
 6 seconds for a report. Eight reports at once all got answers, but of sixteen, six timed out with 504.
+That was with at most one notice for each landowner, and there can now be two.

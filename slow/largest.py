@@ -24,7 +24,8 @@ LONG = "x" * 200
 CIRCUIT = {"name": LONG, "last_trimmed_on": "2024-01-01", "cycle_months": 600,
            "trim_cost": 1_000_000_000, "notice_days": 365}
 SPAN = {"circuit": "c0", "from_pole": LONG, "to_pole": LONG, "limit_mm": 3000, "visit_cost": 400}
-OWNER = {"name": LONG, "contact": LONG}
+QUOTES = '"' * 200  # JSON escapes each one, which doubles the size of the notices
+OWNER = {"name": QUOTES, "contact": QUOTES}
 
 
 class Client:
@@ -134,7 +135,32 @@ def check(client):
 
     work = timed(client, "/plans/9999")["work"]
     assert sorted(line["span"] for line in work) == [span_id(n) for n in range(SPANS)]
-    assert len(timed(client, "/plans/9999/notices")["notices"]) == LANDOWNERS
+
+    # A visited span's landowners are told of its circuit's trim too.
+    visited = [int(line["span"]) for line in work if line["method"] == "visit"]
+    count = LANDOWNERS + sum(share(number, LANDOWNERS, 50) for number in visited)
+    assert len(timed(client, "/plans/9999/notices")["notices"]) == count
+    print(f"{count} notices", flush=True)
+
+
+def check_felling(client):
+    """Fells the largest span's trees, which count toward the quota until one is erased."""
+    path = f"/spans/{span_id(0)}"
+    stood = client.call("GET", path)
+    trees = [f"{path}/trees/{line['id']}" for line in json.loads(stood)["trees"]]
+    for tree_path in trees:
+        client.call("DELETE", tree_path, status=204)
+    assert len(timed(client, path)["felled_trees"]) == 500
+    assert timed(client, "/plans/9999")["spans_without_trees"] == [span_id(0)]
+    client.call("POST", f"/spans/{span_id(1)}/trees", tree(0), 409)
+
+    for tree_path in trees:
+        client.call("POST", f"{tree_path}/restore")
+    assert client.call("GET", path) == stood
+
+    client.call("DELETE", trees[0], status=204)
+    client.call("DELETE", f"{trees[0]}/record", status=204)
+    client.call("POST", f"/spans/{span_id(1)}/trees", tree(0), 201)
 
 
 def keep_busy(token, worker):
@@ -164,6 +190,7 @@ def main():
             server.wait()
             server = start(folder)
             check(Client(token))
+            check_felling(Client(token))
             with Pool(WORKERS) as pool:
                 pool.starmap(keep_busy, [(token, worker) for worker in range(WORKERS)], 1)
 

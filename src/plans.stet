@@ -15,9 +15,11 @@ import ./schedule { Method, Work }
 import ./state { State, database }
 
 pub fn add_routes(edit router: http.Router<Text>) {
-  // A plan is sent whole, so that it's all from one moment. At the quotas that's over 100 MB, which
+  // A plan is sent whole, so that it's all from one moment. At the quotas that's over 200 MB, which
   // is why these encode their replies inside the read, where it doesn't hold up other requests.
-  router.with(http.Options { memory: 1 << 30, time_limit: 60s }, group => {
+  // Even so, handing over the largest list of notices can take more than the usual 250 ms of CPU
+  // time.
+  router.with(http.Options { memory: 1 << 30, cpu: 1s, time_limit: 60s }, group => {
     group.read("GET /plans/:year", show_plan)
     group.read("GET /plans/:year/notices", list_notices)
   })

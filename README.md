@@ -74,9 +74,9 @@ landowners of a visited span get two: one whose `method` is `visit`, and one for
 
 The numbers are those of the rules in NOTES.md.
 
-- **Due dates (1).** A span's due date is the first day on which any of the trees stored on it
+- **Due dates (1).** A span's due date is the first day on which any of the trees standing on it
   reaches the limit. Each grows a day at a time from its latest reading, at its own species' rates,
-  and faster for that species' months after its latest cut.
+  and faster for that species' months after its latest cut. A felled tree has no due date.
 - **New readings (2).** A reading that's added to a tree becomes the start of its prediction, unless
   the tree has one with a later date. An older measurement changes nothing. An older cut can still
   move the end of the extra growth.
@@ -98,6 +98,10 @@ The numbers are those of the rules in NOTES.md.
   No route leaves a span without its circuit, a tree without its span or growth rates, a landowner
   without their span or a refusal without its landowner. None changes a table for someone whom
   src/access.stet doesn't allow to. These are also checked on every write.
+- **Felled trees (8).** No route changes a tree's readings, species or label as it's felled, while
+  it's felled or as it's restored. So at the same rates and limit, a restored tree is due when it was
+  before. No route erases a standing tree, or erases a felled one for anyone but an admin. These are
+  checked on every write too.
 
 The proofs of the three lists go from the rows that a handler passes in to the record that it hands
 over to be sent as JSON. They're about requests that get an answer, and don't rule out a refusal, a
@@ -108,13 +112,17 @@ panic or running out of time or memory. They trust the store and Stet's other li
 The server is compared with a plain model of the rules (src/model.tests), over generated writes,
 waits, crashes and power failures. That and the other tests cover:
 
-- That a valid request is accepted and saves what was sent, that a tree or a reading is only removed
-  by its own `DELETE`, that each path leads to the right handler, and that it reads the saved data.
+- That a valid request is accepted and saves what was sent, that a tree or a reading is only felled,
+  restored or removed by its own route, that each path leads to the right handler, and that it reads
+  the saved data.
+- The day and the name that are saved for a felling, and the list of `felled_trees`.
+- That there's always an admin (9), who may remove whom, and that a removed admin stays out. This
+  rests on the ranks in server/members, and package.stet forbids the calls that go round those.
 - That the routes for a span, a tree and a circuit's spans show each due date beside the right one.
 - The plan's yearly cost, that a tie goes to the later day, the costs and the `choice` shown in a
   comparison, and the trim day in `GET /circuits/:id`.
-- Who is shown as having refused, the spans listed as having no trees or landowners, the order of
-  each list, and that no overdue span or notice is listed twice.
+- Who is shown as having refused, the spans listed as having no standing trees or no landowners, the
+  order of each list, and that no overdue span or notice is listed twice.
 - The JSON's text, today's date in the time zone, logging in, and which role may do what.
 - That acknowledged readings survive crashes and disk faults, and aren't saved twice on a retry.
 - Size. `slow/largest.py tmp/main` fills a server with 100,000 spans and 500,000 trees, each with 20

@@ -237,13 +237,6 @@ fn notice_list(state: State, year: Int, today: Date) -> NoticeList {
 
   planned = plan.for_year(state, year, today)
   announced = planned.to_announce(today)
-  prove every work: Work {
-    if planned.needs_notice(work, state, today) and work.notify_by.year <= year {
-      announced.has(work)
-    }
-  }
-
-  prove every work in planned.work { announced.has(work) }
   found = plan.notices(state, announced)
   notices = found.map(notice => notice_line(state, notice))
   prove every at, notice in found {

@@ -2,9 +2,10 @@
 
 ## Open questions about the spec
 
-1. **Should a withdrawn reading, or a felling that was undone, stay on record?** Here neither does.
-   A crew member can still clear an overdue span by withdrawing the reading that made it so, unless
-   it's the tree's only one. And restoring a tree forgets who felled it. Only the log has those.
+1. **If a span moves to a circuit that's trimmed on the same day, have its landowners been told?**
+   Here they have. A record has a method and a day but no circuit, and both still match.
+2. **Should a `short` notice stay `short` once its booked day has passed?** Here it needn't. The work
+   is then planned for today, so `notify_by` moves with it, and in time the notice becomes `sent`.
 
 ## Rules that must always hold
 
@@ -13,8 +14,9 @@
 2. **A new measurement replaces the prediction.** An older one that's entered late doesn't.
 3. **A landowner's refusal never hides an overdue span.**
 4. **Every span due within the year appears exactly once in the plan.**
-5. **The plan never leaves a span past its due date to save money.** Within that, it takes the
-   cheapest choice.
+5. **The plan never leaves a span past its due date to save money.** Within that, a trim that
+   isn't booked is on the cheapest day that's allowed. It's only brought forward to a day at least
+   `notice_days` away.
 6. **A year's notices have every deadline, up to its end, for a span's next visit and its circuit's
    next trim,** whichever year the work is in, and no other. Each is a full notice period before the
    work.
@@ -23,6 +25,10 @@
 8. **Felling and then restoring a tree changes no reading and no due date.** Only an admin can erase
    a tree, and only once it's felled.
 9. **There's always an admin.** An admin can only be removed by one who was added later.
+10. **A booking never delays a span past its due date, or hides it.** If it's overdue, it's planned
+    for today.
+11. **A booked trim doesn't move** until a planner changes it or its day has passed.
+12. **Nobody is shown as told of work that they weren't told of.**
 
 ## Other rules
 
@@ -36,6 +42,7 @@
   trees, or whose trees never get there, has no due date.
 - Of two readings on the same day, the one entered last wins. A reading can't be dated after today
   or before 1900. A wrong one can be withdrawn, unless it's the tree's only one.
+- A withdrawn reading, or a felling that was undone, stays off the record.
 - A new growth rate or limit changes every prediction that uses it, at once.
 - A tree can't be recorded until its species has growth rates.
 - A felled tree keeps its readings, with the day that it was marked as felled and the name of who
@@ -47,14 +54,26 @@
   only a recorded cut or measurement does.
 - Bringing a trim forward costs the part of its cycle that's lost: the trim's cost, times the days
   gained, over the days in the cycle. That's `early_cost`, and is rounded down to a cent. The trim may
-  move to any day on which a span is due, with visits for the spans due before it. The cheapest day
-  wins, and a tie goes to the later one.
+  move to any day by which a span needs work, if that's at least `notice_days` away, with visits for
+  the spans that need it sooner. The cheapest day wins, and a tie goes to the later one. If there's
+  no such day before the scheduled trim, `bring_forward` is null.
 - The comparison covers the time up to the scheduled trim, even beyond this year. It counts one
   visit for each span that can't wait, even if the span would regrow and need several.
 - A refusal doesn't change the choice between visits and a trim. The span is planned and costed as
   usual, and is marked with who refused.
-- Work isn't put off when there's no time left to give notice, and a trim may be brought forward
-  into its notice period. The deadline is shown as it falls, even if that's in the past.
+- A visit, or a scheduled or booked trim, isn't put off when there's no time left to give notice. The
+  deadline is shown as it falls, even if that's in the past.
+- A trim or a visit can be booked for any day from today to the end of 2999, which replaces any
+  booking that it had. Once that day has passed, the work is planned for today.
+- A booked trim is on its day whatever it costs, even after the cycle ends, and the spans that can't
+  wait get visits. The `booked` quote prices it, with an `early_cost` that's never negative. The other
+  two quotes ignore the trim's booking.
+- A booked span needs work by its booked day or its due date, whichever is sooner, and a trim by then
+  takes the visit's place. A work line's `booked_on` is the booking for its own method.
+- A trim's booking ends when `last_trimmed_on` is changed to a date no earlier than the day when the
+  booking was made. A visit's ends when a cut with such a date is recorded on the span, even as a new
+  tree's first reading. Withdrawing the cut doesn't bring the booking back. Otherwise a booking stays
+  with its circuit or span, and is removed with it.
 - A plan is worked out afresh on each request, so there's none for a past year. It lists each span's
   next work only, and a span comes back once its cuts are recorded. Overdue work is planned for today.
 - A plan has only each circuit's next trim, so one on a 12-month cycle that's trimmed in 2027 adds
@@ -64,7 +83,15 @@
   year's visits and whole-circuit trims, at their full price.
 - Notices go by deadline, then day of work, span and landowner. `spans_without_landowners` has each
   span once that would have a notice if it had a landowner, by the day of its first work and then id.
-- The service gives deadlines for notices, but doesn't send them or record that they were sent.
+- The service doesn't send notices. A planner records that everyone who's now a landowner on a circuit
+  or a span was told of its booked work. `work_on` gets 409 unless it's the booked day, and `sent_on`
+  is from 1900 to today. Someone who was already told of that method and day keeps their `sent_on`,
+  and `recorded` counts the others.
+- A landowner keeps their latest record for each method, until it's forgotten or they're removed.
+- A notice's `sent_on` is null unless the landowner's record has its method and day of work. If that
+  work's booked day has passed, the booked day counts instead. Its `status` is `sent` if it was sent by
+  `notify_by`, `short` if later, `missed` if it's unsent and `notify_by` is before today, or else
+  `unsent`. Sent notices stay listed.
 - A refusal stands until it's withdrawn or its landowner is removed, even if their name changes.
 - A span's id is unique across circuits. A `PUT` that names another circuit moves the span there,
   with its trees and landowners.

@@ -69,6 +69,9 @@ landowners of a visited span get two: one whose `method` is `visit`, and one for
   circuit on a 12-month cycle that's trimmed in 2027 adds nothing to 2028.
 - **A tree holds 200 readings,** which is 16 years of monthly ones. After that even a cut gets 409, and
   an overdue span stays overdue until an old reading is withdrawn to make room.
+- **Withdrawn readings and undone fellings stay off the record.** Crew can clear an overdue span by
+  withdrawing the reading that made it so, unless it's the tree's only one, and restoring a tree
+  forgets who felled it. Only the log shows that either was done.
 
 ## What's proved
 

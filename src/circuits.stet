@@ -61,7 +61,7 @@ pub ChoiceView is Json { writes_null = true }
 
 pub fn choice_view(planned: Schedule) -> ChoiceView {
   comparison = planned.comparison
-  choice: Choice = if comparison.forward is none {
+  choice: Choice = if comparison.can_all_wait {
     :no_early_work
   } else if comparison.chosen() == comparison.scheduled {
     :visit_spans

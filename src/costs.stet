@@ -2,11 +2,17 @@
 part proofs/costs
 
 import time { DayNumber }
-import ./network { Cost, Money }
+import ./network { Cost, Money, NoticeDays }
 
-// A circuit's next trim, which may be moved to any day from `today` to `scheduled`.
-pub data Cycle { today: DayNumber, scheduled: DayNumber, length_days: Int, trim_cost: Cost }
-  where today <= scheduled and length_days >= 1
+// A circuit's next trim, which may be brought forward to any day that's at least `notice_days`
+// away.
+pub data Cycle {
+  today: DayNumber,
+  notice_days: NoticeDays,
+  scheduled: DayNumber,
+  length_days: Int,
+  trim_cost: Cost,
+} where today <= scheduled and length_days >= 1
 
 // A span that needs a visit of its own, unless the circuit is trimmed by its deadline.
 pub data Visit { deadline: DayNumber, cost: Cost }
@@ -16,8 +22,9 @@ pub data Quote { trim_day: DayNumber, visits_cost: Money, early_cost: Money }
 
 pub fn Quote.total(self) -> Money { @visits_cost + @early_cost }
 
-// `forward` is the cheapest earlier trim, and is none if every span can wait for the scheduled one.
-pub data Comparison { scheduled: Quote, forward: Quote? }
+// `forward` is the cheapest earlier trim that leaves time for notice. It's none if no span needs
+// work from the end of the notice period until before the scheduled trim.
+pub data Comparison { scheduled: Quote, forward: Quote?, can_all_wait: Bool }
 
 // The schedule only changes if that saves money.
 pub fn Comparison.chosen(self) -> Quote {
@@ -46,7 +53,7 @@ pub spec fn is_right(quote: Quote, cycle: Cycle, visits: [Visit]) -> Bool {
 }
 
 pub spec fn beats_days(quote: Quote, cycle: Cycle, visits: [Visit], last: Int) -> Bool {
-  every day in cycle.today..=last {
+  every day in cycle.today + cycle.notice_days..=last {
     quote.visits_cost.units + quote.early_cost.units
       <= visits_cents(visits, day) + early_cents(cycle, day)
   }
@@ -56,27 +63,37 @@ pub fn compare(cycle: Cycle, visits: [Visit]) -> Comparison {
   require visits.all(visit => visit.deadline >= cycle.today)
 
   claim result.scheduled.trim_day == cycle.scheduled and is_right(result.scheduled, cycle, visits)
-  claim if result.forward is some(quote) { is_right(quote, cycle, visits) }
+  claim if result.forward is some(quote) {
+    is_right(quote, cycle, visits) and quote.trim_day >= cycle.today + cycle.notice_days
+  }
 
-  // No other day for the trim would cost less.
+  claim (result.forward is none) == every visit in visits {
+    visit.deadline < cycle.today + cycle.notice_days or visit.deadline >= cycle.scheduled
+  }
+
+  claim result.can_all_wait == every visit in visits { visit.deadline >= cycle.scheduled }
+
+  // No other day that leaves time for notice would cost less.
   claim beats_days(result.chosen(), cycle, visits, cycle.scheduled)
 
   // Waiting is cheaper until the next deadline, so only the deadlines are worth quoting for.
   in_order = visits.sorted_by(visit => visit.deadline)
   proof order_is_ignored(visits, in_order)
+  earliest = Int(cycle.today) + cycle.notice_days
   var forward: Quote? = none, visits_cost: Money = 0, at: Size = 0
   while at < in_order.size and in_order[at].deadline < cycle.scheduled {
     invariant at <= in_order.size
       and visits_cost.units == in_order[..at].sum(visit => visit.cost.units)
-    invariant (forward is none) == (at == 0)
+    invariant (forward is none) == (at == 0 or in_order[at - 1].deadline < earliest)
+    invariant at == 0 or in_order[at - 1].deadline < cycle.scheduled
     invariant if forward is some(best) {
-      in_order[at - 1].deadline < cycle.scheduled
+      best.trim_day >= earliest
         and is_right(best, cycle, in_order)
         and beats_days(best, cycle, in_order, in_order[at - 1].deadline)
     }
 
     Visit { deadline, cost } = in_order[at]
-    if at == 0 or in_order[at - 1].deadline < deadline {
+    if deadline >= earliest and (at == 0 or in_order[at - 1].deadline < deadline) {
       proof waiting_is_cheaper(cycle, in_order, at, deadline)
       quote = Quote { trim_day: deadline, visits_cost, early_cost: cycle.early_cost(deadline) }
       if quote.total() <= (forward else quote).total() { forward = quote }
@@ -87,5 +104,6 @@ pub fn compare(cycle: Cycle, visits: [Visit]) -> Comparison {
   }
 
   proof waiting_is_cheaper(cycle, in_order, at, cycle.scheduled)
-  Comparison { scheduled: Quote { trim_day: cycle.scheduled, visits_cost, early_cost: 0 }, forward }
+  scheduled = Quote { trim_day: cycle.scheduled, visits_cost, early_cost: 0 }
+  Comparison { scheduled, forward, can_all_wait: at == 0 }
 }

@@ -381,6 +381,7 @@ test "the pages of a circuit's spans show each one once, with its own due date" 
 
 test "a refused span stays in its circuit's trim, overdue or not" with scenarios {
   with_circuit(admin => {
+    _ = admin.put("/circuits/north", north.replace(":30}", ":0}"))
     _ = add_span_due_in(admin, "s1", -1, visit_cost: 9_000)
     _ = add_span_due_in(admin, "s2", 4)
     _ = put_span(admin, "s3")
@@ -643,6 +644,76 @@ test "when a tree is erased as it's restored, only one succeeds" with scenarios 
     }))
 
     expect statuses == [204, 404] or (statuses == [409, 200] and admin.get(path).body == stood.body)
+  })
+}
+
+fn put_main(client: TestClient, trimmed_on: Str = "2024-01-07", notice_days: Int = 30) {
+  cycle = json.object().put("name", "Main").put("last_trimmed_on", trimmed_on)
+  body = cycle.put("cycle_months", 48).put("trim_cost", 1_461).put("notice_days", notice_days)
+  expect client.put("/circuits/main", body.finish()).status() == 200
+}
+
+// Runs a scene as a planner on 2027-01-07. The circuit called main is scheduled for 2028-01-07, and
+// each day that it's brought forward costs 1. Its spans a, b and c are due today, on February 6 and
+// on March 8. The landowner x is on b, and y is on c.
+fn on_main(scene: fn(TestClient)) {
+  in_january(admin => {
+    for role in ["planner", "crew"] { _ = hire(admin, role, role) }
+    move_clock(day)
+    (planner, crew) = (log_in("planner"), log_in("crew"))
+    put_main(planner)
+    for (span, clearance_mm) in [("a", 3_000), ("b", 3_030), ("c", 3_060)] {
+      expect put_span(planner, span, "main", 200).status() == 200
+      tree = new_tree("2027-01-07", clearance_mm).replace("willow", "even")
+      expect crew.post("/spans/{span}/trees", tree).status() == 201
+    }
+
+    for path in ["b/landowners/x", "c/landowners/y"] {
+      expect planner.put("/spans/{path}", farmer).status() == 200
+    }
+
+    scene(planner)
+  })
+}
+
+fn choice(client: TestClient) -> Text { client.get("/circuits/main").text_at("comparison.choice") }
+
+fn quote(client: TestClient, option: Str) -> Text {
+  reply = client.get("/circuits/main")
+  if reply.json_at("comparison.{option}") == "null" { return "null" }
+  ["trim_on", "visits_cost", "early_cost", "total"]
+    .map(field => reply.json_at("comparison.{option}.{field}").replace(`"`, "").replace(".00", ""))
+    .join(" ")
+}
+
+// Returns 2027's work, and then its cost.
+fn this_year(client: TestClient) -> List<Text> {
+  reply = client.get("/plans/2027")
+  lines_at(reply, "work", ["span", "method", "work_on"]) + [reply.json_at("cost")]
+}
+
+const unbooked_plan: List<Text> = [
+  "a visit 2027-01-07",
+  "b circuit_trim 2027-02-06",
+  "c circuit_trim 2027-02-06",
+  "1661.00",
+]
+
+test "a trim is only brought forward to a day that leaves time for notice" with scenarios {
+  on_main(planner => {
+    expect choice(planner) == "bring_forward"
+    expect quote(planner, "bring_forward") == "2027-02-06 200 335 535"
+    expect quote(planner, "visit_spans") == "2028-01-07 600 0 600"
+    expect this_year(planner) == unbooked_plan
+
+    for (notice_days, chosen, forward) in [
+      (31, "visit_spans", "2027-03-08 400 305 705"),
+      (61, "visit_spans", "null"),
+      (0, "bring_forward", "2027-01-07 0 365 365"),
+    ] {
+      put_main(planner, notice_days: notice_days)
+      expect choice(planner) == chosen and quote(planner, "bring_forward") == forward
+    }
   })
 }
 

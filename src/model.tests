@@ -89,7 +89,8 @@ pub fn Model.forecast(self) -> Forecast {
   Forecast { trims, jobs }
 }
 
-// Prices every day up to the scheduled one, and returns the last of the cheapest.
+// Prices the scheduled day and each earlier one that leaves time for notice, and returns the last
+// of the cheapest.
 fn Model.cheapest_trim(self, id: Str, due_dates: Map<Text, Date?>) -> Date {
   circuit = @circuits[id]
   ends = add_months(circuit.last_trimmed_on, circuit.cycle_months)
@@ -105,7 +106,7 @@ fn Model.cheapest_trim(self, id: Str, due_dates: Map<Text, Date?>) -> Date {
       + visits.sum(((due_in, cost)) => if due_in < wait { cost * 100 } else { 0 })
   })
 
-  cheapest = cents.min()
+  cheapest = cents[min(circuit.notice_days, days_left)..].min()
   add_days(@today, cents.find_last_where(it => it == cheapest) else panic("no day is cheapest"))
 }
 

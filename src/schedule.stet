@@ -29,9 +29,12 @@ pub spec fn lost_cents(circuit: Circuit, trim_on: Date) -> Int {
   }
 }
 
-// A trim is never in the past, and is never put off beyond the end of its cycle.
+// A trim is at the end of its cycle, or today if that has passed. It's only brought forward to a
+// day that leaves time for notice.
 pub spec fn may_trim_on(circuit: Circuit, today: Date, day: Date) -> Bool {
-  day == today or today < day <= circuit.cycle_ends()
+  day == (if circuit.cycle_ends() < today { today } else { circuit.cycle_ends() })
+    or (time.epoch_day(day) - time.epoch_day(today) >= circuit.notice_days
+      and day <= circuit.cycle_ends())
 }
 
 pub spec fn price(circuit: Circuit, outlooks: [Outlook], today: Date, trim_on: Date) -> Int {
@@ -54,6 +57,7 @@ pub fn for_circuit(circuit: Circuit, outlooks: [Outlook], today: Date) -> Schedu
 
   cycle = Cycle {
     today: today.day_number(),
+    notice_days: circuit.notice_days,
     scheduled: max(circuit.cycle_ends().day_number(), today.day_number()),
     length_days: time.days_between(circuit.last_trimmed_on, circuit.cycle_ends()),
     trim_cost: circuit.trim_cost,

@@ -48,20 +48,23 @@ fn quote_view(quote: Quote) -> QuoteView {
   }
 }
 
-type Choice = no_early_work | visit_spans | bring_forward
+type Choice = no_early_work | visit_spans | bring_forward | booked
 
 pub data ChoiceView {
   choice: Choice,
   trim_on: Date,
   visit_spans: QuoteView,
   bring_forward: QuoteView?,
+  booked: QuoteView?,
 }
 
 pub ChoiceView is Json { writes_null = true }
 
 pub fn choice_view(planned: Schedule) -> ChoiceView {
   comparison = planned.comparison
-  choice: Choice = if comparison.can_all_wait {
+  choice: Choice = if planned.booked is not none {
+    :booked
+  } else if comparison.can_all_wait {
     :no_early_work
   } else if comparison.chosen() == comparison.scheduled {
     :visit_spans
@@ -74,10 +77,12 @@ pub fn choice_view(planned: Schedule) -> ChoiceView {
     trim_on: planned.trim_on,
     visit_spans: quote_view(comparison.scheduled),
     bring_forward: comparison.forward.map(quote_view),
+    booked: planned.booked.map(quote_view),
   }
 }
 
-data CircuitDetail is Json { summary: format.Flat<CircuitView>, comparison: ChoiceView }
+data CircuitDetail { summary: format.Flat<CircuitView>, booked_on: Date?, comparison: ChoiceView }
+CircuitDetail is Json { writes_null = true }
 
 fn show_circuit(_: SignedIn<Text>, request: Request, id: Code) -> CircuitDetail {
   today = calendar.today()
@@ -85,8 +90,9 @@ fn show_circuit(_: SignedIn<Text>, request: Request, id: Code) -> CircuitDetail 
     circuit = error.found(state.circuits.get(id))
     spans = state.spans.all_with_key(it => it.circuit, id).to_list()
     outlooks = spans.map(((code, span)) => forecast.outlook(state, code, span))
-    comparison = choice_view(schedule.for_circuit(circuit, outlooks, today))
-    CircuitDetail { summary: format.Flat(view(id, circuit)), comparison }
+    booked_on = state.booked_trim(id)
+    comparison = choice_view(schedule.for_circuit(circuit, booked_on, outlooks, today))
+    CircuitDetail { summary: format.Flat(view(id, circuit)), booked_on, comparison }
   })
 }
 
@@ -94,6 +100,12 @@ fn put_circuit(caller: SignedIn<Text>, request: Request, id: Code, circuit: Circ
   calendar.refuse_future(circuit.last_trimmed_on, calendar.today())
   database.write(request, caller, (state, tx) => {
     access.permit(state, tx, :manage_network)
+    if state.trim_bookings.get(id) is some(booking)
+        and state.circuits.get(id)?.last_trimmed_on != circuit.last_trimmed_on
+        and booking.is_ended_by(circuit.last_trimmed_on) {
+      state.trim_bookings.remove(id)
+    }
+
     state.circuits.put(id, circuit)
     http.json_of(200, view(id, circuit))
   })
@@ -107,6 +119,7 @@ fn delete_circuit(caller: SignedIn<Text>, request: Request, id: Code) -> Respons
       fail error.conflict("the circuit still has spans", code: "in_use")
     }
 
+    state.trim_bookings.remove(id)
     state.circuits.remove(id)
     http.empty(204)
   })

@@ -32,9 +32,9 @@ pub fn Comparison.chosen(self) -> Quote {
 }
 
 // The trim would be paid for anyway, so this is just the share of the cycle that's given up,
-// rounded down to a cent.
+// rounded down to a cent. A late trim earns nothing back.
 fn Cycle.early_cost(self, trim_day: DayNumber) -> Money {
-  Money.units(@trim_cost.units * (@scheduled - trim_day) / @length_days)
+  Money.units(@trim_cost.units * max(@scheduled - trim_day, 0) / @length_days)
 }
 
 // The claims price a trim on any day in these terms.
@@ -43,7 +43,7 @@ pub spec fn visits_cents(visits: [Visit], trim_day: Int) -> Int {
 }
 
 pub spec fn early_cents(cycle: Cycle, trim_day: Int) -> Int {
-  cycle.trim_cost.units * (cycle.scheduled - trim_day) / cycle.length_days
+  cycle.trim_cost.units * max(cycle.scheduled - trim_day, 0) / cycle.length_days
 }
 
 pub spec fn is_right(quote: Quote, cycle: Cycle, visits: [Visit]) -> Bool {
@@ -57,6 +57,19 @@ pub spec fn beats_days(quote: Quote, cycle: Cycle, visits: [Visit], last: Int) -
     quote.visits_cost.units + quote.early_cost.units
       <= visits_cents(visits, day) + early_cents(cycle, day)
   }
+}
+
+// Prices a trim whose day is already fixed, which may be after the scheduled one.
+pub fn quote_for(cycle: Cycle, visits: [Visit], trim_day: DayNumber) -> Quote {
+  claim result.trim_day == trim_day and result.visits_cost.units == visits_cents(visits, trim_day)
+  claim result.early_cost.units == early_cents(cycle, trim_day) and result.early_cost.units >= 0
+
+  var visits_cost: Money = 0
+  for visit in visits {
+    if visit.deadline < trim_day { visits_cost += visit.cost }
+  }
+
+  Quote { trim_day, visits_cost, early_cost: cycle.early_cost(trim_day) }
 }
 
 pub fn compare(cycle: Cycle, visits: [Visit]) -> Comparison {

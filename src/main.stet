@@ -13,6 +13,7 @@ import server/members
 import server/saved_state
 import ./access
 import ./accounts
+import ./bookings
 import ./circuits
 import ./landowners
 import ./plans
@@ -28,6 +29,7 @@ fn add_routes(edit router: http.Router<Text>) {
   spans.add_routes(edit router)
   trees.add_routes(edit router)
   landowners.add_routes(edit router)
+  bookings.add_routes(edit router)
   plans.add_routes(edit router)
   router.health("/healthz", () => true)
 }

@@ -337,7 +337,7 @@ test "the plan lists a refused span until it's cut" with scenarios {
 
     listed = admin.get("/plans/2027")
     expect listed.json_at("work")
-      == `[{"span":"s1","circuit":"north","method":"visit","work_on":"2027-03-01","notify_by":"2027-01-30","due_on":"2027-02-01","is_overdue":true,"refused_by":["berg"]}]`
+      == `[{"span":"s1","circuit":"north","method":"visit","work_on":"2027-03-01","booked_on":null,"notify_by":"2027-01-30","due_on":"2027-02-01","is_overdue":true,"refused_by":["berg"]}]`
     expect listed.json_at("cost") == "500.00"
     expect listed.text_at("circuits.0.choice") == "visit_spans"
     expect listed.json_at("spans_without_trees") == `["s3"]`
@@ -689,13 +689,13 @@ fn quote(client: TestClient, option: Str) -> Text {
 // Returns 2027's work, and then its cost.
 fn this_year(client: TestClient) -> List<Text> {
   reply = client.get("/plans/2027")
-  lines_at(reply, "work", ["span", "method", "work_on"]) + [reply.json_at("cost")]
+  lines_at(reply, "work", ["span", "method", "work_on", "booked_on"]) + [reply.json_at("cost")]
 }
 
 const unbooked_plan: List<Text> = [
-  "a visit 2027-01-07",
-  "b circuit_trim 2027-02-06",
-  "c circuit_trim 2027-02-06",
+  "a visit 2027-01-07 null",
+  "b circuit_trim 2027-02-06 null",
+  "c circuit_trim 2027-02-06 null",
   "1661.00",
 ]
 
@@ -704,6 +704,7 @@ test "a trim is only brought forward to a day that leaves time for notice" with 
     expect choice(planner) == "bring_forward"
     expect quote(planner, "bring_forward") == "2027-02-06 200 335 535"
     expect quote(planner, "visit_spans") == "2028-01-07 600 0 600"
+    expect quote(planner, "booked") == "null"
     expect this_year(planner) == unbooked_plan
 
     for (notice_days, chosen, forward) in [
@@ -714,6 +715,95 @@ test "a trim is only brought forward to a day that leaves time for notice" with 
       put_main(planner, notice_days: notice_days)
       expect choice(planner) == chosen and quote(planner, "bring_forward") == forward
     }
+  })
+}
+
+// `path` is a circuit's or a span's.
+fn try_booking(client: TestClient, path: Str, on: Str) -> Reply {
+  client.put("{path}/booking", json.object().put("on", on).finish())
+}
+
+fn book(client: TestClient, path: Str, on: Str) {
+  reply = try_booking(client, path, on)
+  expect reply.status() == 200 and reply.text_at("booked_on") == on
+}
+
+fn booked_on(client: TestClient, path: Str) -> Text {
+  client.get(path).json_at("booked_on").replace(`"`, "")
+}
+
+// Crew add a reading to the span's first tree.
+fn record(span: Str, kind: Str, on: Str, clearance_mm: Int) {
+  crew = log_in("crew")
+  tree = "/spans/{span}/trees/{crew.get("/spans/{span}").text_at("trees.0.id")}"
+  expect crew.post("{tree}/readings", reading(kind, on, clearance_mm)).status() == 201
+}
+
+test "a planner can book any day from today to the end of 2999" with scenarios {
+  path = "/circuits/main"
+  on_main(planner => {
+    expect try_booking(log_in("crew"), path, "2027-03-01").status() == 403
+    expect try_booking(planner, "{path}-2", "2027-03-01").status() == 404
+    for on in ["2027-01-06", "3000-01-01"] { expect try_booking(planner, path, on).status() == 400 }
+    expect booked_on(planner, path) == "null"
+
+    for on in ["2027-01-07", "2999-12-31"] {
+      book(planner, path, on)
+      expect booked_on(planner, path) == on
+    }
+
+    expect log_in("crew").delete("{path}/booking").status() == 403
+  })
+}
+
+test "a booked trim stays on its day, and the spans that can't wait get visits" with scenarios {
+  on_main(planner => {
+    book(planner, "/circuits/main", "2027-03-01")
+    start([])
+    expect choice(planner) == "booked" and quote(planner, "booked") == "2027-03-01 400 312 712"
+    expect quote(planner, "bring_forward") == "2027-02-06 200 335 535"
+    expect quote(planner, "visit_spans") == "2028-01-07 600 0 600"
+
+    visits: List<Text> = ["a visit 2027-01-07 null", "b visit 2027-02-06 null"]
+    expect this_year(planner) == visits + ["c circuit_trim 2027-03-01 2027-03-01", "1861.00"]
+
+    record("c", "measurement", "2027-01-07", 3_010)
+    expect this_year(planner) == [visits[0], "c visit 2027-01-17 null", visits[1], "2061.00"]
+    expect planner.get("/plans/2027").text_at("circuits.0.trim_on") == "2027-03-01"
+  })
+}
+
+test "a trim can be booked for after its cycle or for today, and cancelled" with scenarios {
+  on_main(planner => {
+    book(planner, "/circuits/main", "2028-02-01")
+    expect quote(planner, "booked") == "2028-02-01 600 0 600"
+    expect this_year(planner)
+      == ["a visit 2027-01-07 null", "b visit 2027-02-06 null", "c visit 2027-03-08 null", "600.00"]
+
+    book(planner, "/circuits/main", "2027-01-07")
+    expect this_year(planner)
+      == ["a", "b", "c"].map(span => "{span} circuit_trim 2027-01-07 2027-01-07") + ["1461.00"]
+    expect planner.get("/plans/2027").json_at("work.0.is_overdue") == "true"
+
+    expect planner.delete("/circuits/main/booking").status() == 204
+    expect planner.delete("/circuits/main/booking").status() == 404
+    expect this_year(planner) == unbooked_plan
+  })
+}
+
+test "a trim's booking ends when the last trim is changed to the day it was made, or later"
+    with scenarios {
+  on_main(planner => {
+    book(planner, "/circuits/main", "2027-03-01")
+    put_main(planner, "2027-01-06")
+    expect booked_on(planner, "/circuits/main") == "2027-03-01"
+    put_main(planner, "2027-01-07")
+    expect booked_on(planner, "/circuits/main") == "null"
+
+    // The next trim is booked on the day of the last, which an edit then leaves as it is.
+    book(planner, "/circuits/main", "2031-01-07")
+    put_main(planner, "2027-01-07", notice_days: 60)
+    expect choice(planner) == "booked"
   })
 }
 
@@ -772,6 +862,7 @@ fn set_up_staff(name: Str) -> Customer {
   _ = forester.put("/species/willow", willow)
   _ = planner.put("/circuits/north", north)
   _ = planner.put("/circuits/empty-{name}", north)
+  for id in ["north", "empty-{name}"] { book(planner, "/circuits/{id}", "2027-04-01") }
   _ = put_span(planner, "bare-{name}")
   path = add_span_due_in(admin, name, -1)
   _ = crew.post("{path}/readings", reading("cut", "2026-02-01", 4_000))
@@ -790,6 +881,8 @@ fn set_up_staff(name: Str) -> Customer {
         crew,
         "PUT DELETE /species/:id /circuits/:id /spans/:id /spans/:span/landowners/:id /staff/:id",
       ),
+      (crew, "PUT DELETE /circuits/:id/booking"),
+      (forester, "PUT DELETE /circuits/:id/booking"),
       (crew, "DELETE /spans/:span/trees/:id/record"),
       (forester, "DELETE /spans/:span/trees/:id/record"),
       (forester, "PUT DELETE /circuits/:id /spans/:id /spans/:span/landowners/* /staff/:id"),
@@ -822,6 +915,7 @@ table Rates | monthly_mm: List<Int>                                        | ext
 }
 
 type Days = Int where 0 <= it <= 365
+type Ahead = Int where -1 <= it <= 1_200
 type Months = Int where 1 <= it <= 36
 type Price = Int where 0 <= it <= 5_000
 type Clearance = Int where 2_500 <= it <= 5_500
@@ -844,6 +938,8 @@ type Step =
   | remove_landowner(SpanId, OwnerId)
   | refuse(SpanId, OwnerId)
   | withdraw_refusal(SpanId, OwnerId)
+  | book_trim(CircuitId, days_ahead: Ahead)
+  | cancel_trim(CircuitId)
   | wait(Days)
   | crash(loses_power: Bool)
 
@@ -879,6 +975,12 @@ fn take_step(edit admin: TestClient, edit plain: Model, step: Step) {
       last_trimmed_on = model.add_days(plain.today, -days_ago)
       circuit = model.Circuit { last_trimmed_on, cycle_months, trim_cost, notice_days }
       expect admin.put("/circuits/{id.name}", json.encode(circuit)).status() == 200
+      if plain.trim_bookings.get(id.name) is some(booking)
+          and last_trimmed_on != plain.circuits[id.name].last_trimmed_on
+          and not (last_trimmed_on < booking.made_on) {
+        _ = plain.trim_bookings.swap_remove(id.name)
+      }
+
       plain.circuits[id.name] = circuit
     }
     :set_span(id, circuit, limit_mm, visit_cost) => {
@@ -890,7 +992,10 @@ fn take_step(edit admin: TestClient, edit plain: Model, step: Step) {
       is_used = plain.spans.any((_, span) => span.circuit == id.name)
       status = if is_used { 409 } else if plain.circuits.has(id.name) { 204 } else { 404 }
       expect admin.delete("/circuits/{id.name}").status() == status
-      if status == 204 { _ = plain.circuits.swap_remove(id.name) }
+      if status == 204 {
+        _ = plain.circuits.swap_remove(id.name)
+        _ = plain.trim_bookings.swap_remove(id.name)
+      }
     }
     :remove_span(id) => {
       is_used =
@@ -977,6 +1082,18 @@ fn take_step(edit admin: TestClient, edit plain: Model, step: Step) {
         plain.has_refused[(span.name, id.name)] = false
       }
     }
+    :book_trim(id, days_ahead) => {
+      on = model.add_days(plain.today, days_ahead)
+      reply = try_booking(admin, "/circuits/{id.name}", "{on}")
+      refusal = if days_ahead < 0 { 400 } else { 404 }
+      if answers(reply, days_ahead >= 0 and plain.circuits.has(id.name), 200, refusal) {
+        plain.trim_bookings[id.name] = model.Booking { on, made_on: plain.today }
+      }
+    }
+    :cancel_trim(id) => {
+      was_there = plain.trim_bookings.swap_remove(id.name) is not none
+      _ = answers(admin.delete("/circuits/{id.name}/booking"), was_there, 204, 404)
+    }
     :wait(days) => {
       wait(day * days)
       plain.today = model.add_days(plain.today, days)
@@ -1004,7 +1121,9 @@ fn expect_same_trees(admin: TestClient, plain: Model) {
 fn expect_same_reports(admin: TestClient, plain: Model) {
   forecast = plain.forecast()
   for id, trim_on in forecast.trims {
-    expect admin.get("/circuits/{id}").text_at("comparison.trim_on") == "{trim_on}"
+    reply = admin.get("/circuits/{id}")
+    expect reply.text_at("comparison.trim_on") == "{trim_on}"
+    expect reply.json_at("booked_on") == json.encode(plain.trim_bookings.get(id)?.on)
     expect lines_at(admin.get("/circuits/{id}/spans"), "items", ["id", "due_on", "is_overdue"])
       == forecast.jobs
         .filter(job => job.circuit == id)
@@ -1043,10 +1162,12 @@ fn expect_same_reports(admin: TestClient, plain: Model) {
 
     fields = [
       "span", "circuit", "method", "work_on", "notify_by", "due_on", "is_overdue", "refused_by",
+      "booked_on",
     ]
     expect lines_at(reply, "work", fields) == jobs.map(job => {
       "{job.span} {job.circuit} {job.method()} {job.on} {plain.notify_by(job)}"
         + " {or_null(job.due_on)} {plain.is_overdue(job)} [{plain.refused_by(job.span).join(",")}]"
+        + " {or_null(plain.booked_on(job))}"
     })
 
     expect_same_notices(admin, plain, plain.to_announce(forecast, year), year)
@@ -1072,6 +1193,7 @@ fn expect_same_notices(admin: TestClient, plain: Model, jobs: [model.Job], year:
 }
 
 // s1 is overdue and refused, s10 is due next year and has a felled tree too, and s2 has no trees.
+// The south circuit's trim is booked.
 const opening: List<Step> = [
   :set_growth(:willow, :steady),
   :set_growth(:poplar, :summer),
@@ -1090,6 +1212,7 @@ const opening: List<Step> = [
   :set_landowner(:s1, :lund),
   :set_landowner(:s2, :berg),
   :refuse(:s1, :lund),
+  :book_trim(:south, 100),
 ]
 
 test "every report agrees with a plain model, after each step" (steps: Steps) with scenarios {

@@ -32,6 +32,8 @@ pub data Tree {
   felled_on: Date? = none,
 }
 
+pub data Booking { on: Date, made_on: Date }
+
 pub data Model {
   today: Date,
   species: Map<Text, Species> = Map(),
@@ -39,6 +41,7 @@ pub data Model {
   spans: Map<Text, Span> = Map(),
   trees: List<Tree> = [],
   has_refused: Map<(Text, Text), Bool> = Map(),  // for every landowner, by span and id
+  trim_bookings: Map<Text, Booking> = Map(),
 }
 
 pub fn add_days(day: Date, days: Int) -> Date { day.plus_days(days) else panic("not a date") }
@@ -79,7 +82,10 @@ pub fn Model.forecast(self) -> Forecast {
     (id, @trees.filter(tree => tree.span == id).filter_map(tree => @tree_due(tree)).min())
   })
 
-  trims = Map.of(@circuits.keys(), id => (id, @cheapest_trim(id, due_dates)))
+  trims = Map.of(@circuits.keys(), id => {
+    (id, max(@trim_bookings.get(id)?.on else @cheapest_trim(id, due_dates), @today))
+  })
+
   jobs = @spans.map((id, span) => {
     (due_on, trim_on) = (due_dates[id], trims[span.circuit])
     on = min(max(due_on else trim_on, @today), trim_on)
@@ -114,6 +120,10 @@ pub fn Model.cost(self, forecast: Forecast, year: Int) -> Int {
   visits = forecast.jobs.filter(job => job.is_visit and job.on.year == year)
   trims = forecast.trims.keys().filter(id => forecast.trims[id].year == year)
   visits.sum(job => @spans[job.span].visit_cost) + trims.sum(id => @circuits[id].trim_cost)
+}
+
+pub fn Model.booked_on(self, job: Job) -> Date? {
+  if job.is_visit { none } else { @trim_bookings.get(job.circuit)?.on }
 }
 
 pub fn Model.notify_by(self, job: Job) -> Date {

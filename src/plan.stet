@@ -23,17 +23,25 @@ pub spec fn price(state: State, id: Code, circuit: Circuit, today: Date, trim_on
   visits + schedule.lost_cents(circuit, trim_on)
 }
 
-pub spec fn is_cheapest(
+spec fn is_cheapest(state: State, id: Code, circuit: Circuit, today: Date, trim_on: Date) -> Bool {
+  schedule.may_trim_on(circuit, today, trim_on) and every day: Date {
+    if schedule.may_trim_on(circuit, today, day) {
+      price(state, id, circuit, today, trim_on) <= price(state, id, circuit, today, day)
+    }
+  }
+}
+
+// A booked trim is on its day, or today if that has passed. Any other is on the cheapest day.
+pub spec fn is_trim_day(
   state: State,
   id: Code,
   circuit: Circuit,
   today: Date,
   trim_on: Date,
 ) -> Bool {
-  schedule.may_trim_on(circuit, today, trim_on) and every day: Date {
-    if schedule.may_trim_on(circuit, today, day) {
-      price(state, id, circuit, today, trim_on) <= price(state, id, circuit, today, day)
-    }
+  match state.trim_bookings.row(id) {
+    some(booking) => trim_on == if booking.on < today { today } else { booking.on }
+    none => is_cheapest(state, id, circuit, today, trim_on)
   }
 }
 
@@ -80,11 +88,11 @@ pub fn for_year(state: State, year: Int, today: Date) -> Plan {
   // No span is listed twice.
   claim every id: Code { result.work.count(work => work.span.id == id) <= 1 }
 
-  // Each circuit is trimmed on the day that's cheapest for the spans that are stored on it.
+  // Each circuit is trimmed on its booked day, or else the cheapest for the spans stored on it.
   claim every (id, circuit) in state.circuits.entries() {
     result.schedules.get(id) is some(planned)
       and planned.circuit == circuit
-      and is_cheapest(state, id, circuit, today, planned.trim_on)
+      and is_trim_day(state, id, circuit, today, planned.trim_on)
   }
 
   claim every work in result.work { result.has_timed(work, state, today) }
@@ -118,7 +126,12 @@ pub fn for_year(state: State, year: Int, today: Date) -> Plan {
 fn schedule_circuits(state: State, outlooks: [Outlook], today: Date) -> Map<Code, Schedule> {
   claim every (id, circuit) in state.circuits.entries() {
     result.get(id) is some(planned)
-      and planned.is_best(circuit, outlooks.filter(span => span.circuit == id), today)
+      and planned.is_best(
+        circuit,
+        state.booked_trim(id),
+        outlooks.filter(span => span.circuit == id),
+        today,
+      )
   }
 
   claim every id, planned in result {
@@ -132,7 +145,12 @@ fn schedule_circuits(state: State, outlooks: [Outlook], today: Date) -> Map<Code
   for at, (id, circuit) in circuits {
     invariant every (done, stored) in circuits[..at] {
       schedules.get(done) is some(planned)
-        and planned.is_best(stored, outlooks.filter(span => span.circuit == done), today)
+        and planned.is_best(
+          stored,
+          state.booked_trim(done),
+          outlooks.filter(span => span.circuit == done),
+          today,
+        )
     }
 
     invariant every done, planned in schedules {
@@ -141,7 +159,7 @@ fn schedule_circuits(state: State, outlooks: [Outlook], today: Date) -> Map<Code
 
     spans = by_circuit.get(id) else []
     prove identical(spans, outlooks.filter(span => span.circuit == id))
-    schedules[id] = schedule.for_circuit(circuit, spans, today)
+    schedules[id] = schedule.for_circuit(circuit, state.booked_trim(id), spans, today)
   }
 
   schedules
@@ -195,6 +213,14 @@ fn work_list(
 
   list.sort_by(work => work.on)
   list
+}
+
+// Returns the day that's booked for work of this method, which needn't be the day that it's on.
+pub fn booked_on(state: State, work: Work) -> Date? {
+  match work.method {
+    :visit => none
+    :circuit_trim => state.booked_trim(work.span.circuit)
+  }
 }
 
 // Returns what this year's visits and circuit trims cost. Earlier years' work isn't counted again.

@@ -35,6 +35,7 @@ data WorkLine {
   circuit: Text,
   method: Method,
   work_on: Date,
+  booked_on: Date?,
   notify_by: Date,
   due_on: Date?,
   is_overdue: Bool,
@@ -49,6 +50,7 @@ fn work_line(state: State, work: Work, today: Date) -> WorkLine {
     circuit: work.span.circuit,
     method: work.method,
     work_on: work.on,
+    booked_on: plan.booked_on(state, work),
     notify_by: work.notify_by,
     due_on: work.span.due_on,
     is_overdue: forecast.is_overdue(work.span.due_on, today),
@@ -89,7 +91,7 @@ fn plan_view(state: State, year: Int, today: Date) -> PlanView {
 
   claim every (id, circuit) in state.circuits.entries() {
     any line in result.circuits {
-      line.id == id and plan.is_cheapest(state, id, circuit, today, line.comparison.value.trim_on)
+      line.id == id and plan.is_trim_day(state, id, circuit, today, line.comparison.value.trim_on)
     }
   }
 

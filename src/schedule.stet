@@ -1,7 +1,7 @@
 // When each span of a circuit is to be trimmed, and when its landowners have to be told.
 import json { Json }
 import time { Date }
-import ./costs { Comparison, Cycle, Visit }
+import ./costs { Comparison, Cycle, Quote, Visit }
 import ./network { Circuit, Code, Cost, NoticeDays }
 
 // All that planning knows about a span. It has nothing about landowners, so that a refusal can't
@@ -11,7 +11,8 @@ pub data Outlook { id: Code, circuit: Code, due_on: Date?, visit_cost: Cost }
 // Work that's overdue, whether on a span or a whole circuit, is planned for today.
 fn Outlook.deadline(self, today: Date) -> Date? { @due_on.map(due => max(due, today)) }
 
-pub data Schedule { circuit: Circuit, comparison: Comparison, trim_on: Date }
+// `comparison` ignores the trim's booking, which `booked` prices.
+pub data Schedule { circuit: Circuit, comparison: Comparison, booked: Quote?, trim_on: Date }
 
 // A span needs a visit of its own if it's due before the trim, unless the trim is today.
 pub spec fn visit_cents(due_on: Date?, visit_cost: Cost, today: Date, trim_on: Date) -> Int {
@@ -42,8 +43,19 @@ pub spec fn price(circuit: Circuit, outlooks: [Outlook], today: Date, trim_on: D
     + lost_cents(circuit, trim_on)
 }
 
-pub spec fn Schedule.is_best(self, circuit: Circuit, outlooks: [Outlook], today: Date) -> Bool {
+// A booked trim is on its day, or today if that has passed. Any other is on the cheapest day.
+pub spec fn Schedule.is_best(
+  self,
+  circuit: Circuit,
+  booked_on: Date?,
+  outlooks: [Outlook],
+  today: Date,
+) -> Bool {
   opaque
+
+  if booked_on is some(booked) {
+    return @circuit == circuit and @trim_on == if booked < today { today } else { booked }
+  }
 
   @circuit == circuit and may_trim_on(circuit, today, @trim_on) and every day: Date {
     if may_trim_on(circuit, today, day) {
@@ -52,8 +64,13 @@ pub spec fn Schedule.is_best(self, circuit: Circuit, outlooks: [Outlook], today:
   }
 }
 
-pub fn for_circuit(circuit: Circuit, outlooks: [Outlook], today: Date) -> Schedule {
-  claim result.is_best(circuit, outlooks, today)
+pub fn for_circuit(
+  circuit: Circuit,
+  booked_on: Date?,
+  outlooks: [Outlook],
+  today: Date,
+) -> Schedule {
+  claim result.is_best(circuit, booked_on, outlooks, today)
 
   cycle = Cycle {
     today: today.day_number(),
@@ -73,8 +90,9 @@ pub fn for_circuit(circuit: Circuit, outlooks: [Outlook], today: Date) -> Schedu
   }
 
   comparison = costs.compare(cycle, visits)
-  trim_day = comparison.chosen().trim_day
-  Schedule { circuit, comparison, trim_on: Date.from_day_number(trim_day) }
+  booked = booked_on.map(day => costs.quote_for(cycle, visits, max(day, today).day_number()))
+  trim_day = (booked else comparison.chosen()).trim_day
+  Schedule { circuit, comparison, booked, trim_on: Date.from_day_number(trim_day) }
 }
 
 fn possible_visits(outlooks: [Outlook], today: Date) -> List<Visit> {

@@ -22,17 +22,19 @@ test "an overdue span is visited today, though it's too late for notice" {
 test "a trim is never brought forward into the past" {
   today = date("2027-03-01")
   at_once = Circuit { ..north, notice_days: 0 }
-  expect for_circuit(at_once, [outlook("2025-06-01", 7_310.01)], today).trim_on == today
-  expect for_circuit(at_once, [outlook("2025-06-01", 7_310)], today).trim_on == date("2029-03-01")
+  expect for_circuit(at_once, none, [outlook("2025-06-01", 7_310.01)], today).trim_on == today
+  expect for_circuit(at_once, none, [outlook("2025-06-01", 7_310)], today).trim_on
+    == date("2029-03-01")
 }
 
 test "an overdue span doesn't pull a trim into its notice period, and a scheduled one stays there" {
   today = date(each("2027-03-01", "2029-02-28"))
-  expect for_circuit(north, [outlook("2025-06-01", 99_000)], today).trim_on == date("2029-03-01")
+  expect for_circuit(north, none, [outlook("2025-06-01", 99_000)], today).trim_on
+    == date("2029-03-01")
 }
 
 test "a circuit whose cycle has ended is trimmed today, with no visits" {
   today = date("2030-01-01")
-  late = for_circuit(north, [outlook("2025-06-01")], today)
+  late = for_circuit(north, none, [outlook("2025-06-01")], today)
   expect late.trim_on == today and late.comparison.chosen().total() == 0
 }

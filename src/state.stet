@@ -1,9 +1,10 @@
 // The stored data, and the rules that every change has to follow.
+import time { Date }
 import server/saved_state { Tx }
 import server/store
 import ./access { Role }
 import ./growth { Growth }
-import ./network { Circuit, Code, Landowner, Refusal, Span }
+import ./network { Booking, Circuit, Code, Landowner, Refusal, Span }
 import ./tree { Tree }
 
 pub data SpanIndexes { circuit: store.Index<Text> }
@@ -20,9 +21,12 @@ pub type State {
   pub trees: store.Table<(Code, Text), Tree> = store.Table(),            // by span and id
   pub landowners: store.Table<(Code, Code), Landowner> = store.Table(),  // by span and id
   pub refusals: store.Table<(Code, Code), Refusal> = store.Table(),      // by span and landowner
+  pub trim_bookings: store.Table<Code, Booking> = store.Table(),         // by circuit
 }
 
 pub State is store.Tables
+
+pub fn State.booked_trim(self, circuit: Code) -> Date? { @trim_bookings.get(circuit)?.on }
 
 pub const database = saved_state.Database<State>.new()
 
@@ -31,7 +35,7 @@ pub State is saved_state.Stored {
 
   fn rules(before: State, after: State, edit tx: Tx) {
     // A new table won't compile until it's listed here.
-    State { roles, species, circuits, spans, trees, landowners, refusals } = after
+    State { roles, species, circuits, spans, trees, landowners, refusals, trim_bookings } = after
 
     is_permitted = (access.allows(before, tx, :manage_staff) or is_same(roles, before.roles))
       and (access.allows(before, tx, :set_growth) or is_same(species, before.species))
@@ -41,6 +45,7 @@ pub State is saved_state.Stored {
           and is_same(landowners, before.landowners)))
       and (access.allows(before, tx, :record_trees) or is_same(trees, before.trees))
       and (access.allows(before, tx, :record_refusals) or is_same(refusals, before.refusals))
+      and (access.allows(before, tx, :book_work) or is_same(trim_bookings, before.trim_bookings))
     kept_permissions = tx.keeps_rule("only the right staff change a table", is_permitted)
     proved require kept_permissions
 
@@ -73,16 +78,14 @@ pub State is saved_state.Stored {
     kept_rates = tx.keeps_rule("every tree's species has growth rates", has_rates)
     proved require kept_rates
 
-    has_owner = refusals.all_changes(
-      before.refusals,
-      (key, _, refusal) => refusal is none or landowners.has(key),
-    )
-      and landowners.all_changes(
-        before.landowners,
-        (key, _, _) => landowners.has(key) or not refusals.has(key),
-      )
+    has_owner = belongs_to(refusals, before.refusals, landowners, before.landowners)
     kept_owners = tx.keeps_rule("every refusal is a landowner's", has_owner)
     proved require kept_owners
+
+    // One that was left behind would pass to the next circuit with that id.
+    has_work = belongs_to(trim_bookings, before.trim_bookings, circuits, before.circuits)
+    kept_bookings = tx.keeps_rule("every booking is a circuit's", has_work)
+    proved require kept_bookings
 
     has_history = trees.all_changes(before.trees, ((span, _), old_row, new_row) => {
       match (old_row, new_row) {
@@ -176,4 +179,15 @@ inline fn is_same<K: store.SavedKey, V: Copy + Owned + Equal, By: store.Indexes<
   before: store.Table<K, V, store.InMemory, By>,
 ) -> Bool {
   table_now.all_changes(before, (_, _, _) => false)
+}
+
+// Whether the change leaves no row without the parent that has the same key.
+inline fn belongs_to<K: store.SavedKey, V: Copy + Owned + Equal, P: Copy + Owned + Equal, By: store.Indexes<K, P>>(
+  rows: store.Table<K, V>,
+  rows_before: store.Table<K, V>,
+  parents: store.Table<K, P, store.InMemory, By>,
+  parents_before: store.Table<K, P, store.InMemory, By>,
+) -> Bool {
+  rows.all_changes(rows_before, (key, _, row) => row is none or parents.has(key))
+    and parents.all_changes(parents_before, (key, _, _) => parents.has(key) or not rows.has(key))
 }

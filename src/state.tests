@@ -8,6 +8,10 @@ const owner = Landowner { name: "Ola Berg", contact: "ola@example.com" }
 
 fn refusal() -> Refusal { Refusal { reason: "no", recorded_on: date("2027-01-01") } }
 
+fn booking(on: Str = "2027-03-01") -> Booking {
+  Booking { on: date(on), made_on: date("2027-01-01") }
+}
+
 fn willow(readings: Size = 1) -> Tree {
   reading = Reading {
     id: "",
@@ -33,12 +37,15 @@ fn felled(tree: Tree, by: Str = "cal") -> Tree {
 }
 
 // The spans s1 and s4 each have a standing tree, s5 has a felled one, and s2 has a landowner who
-// has refused. Each role's name is a member's id.
+// has refused. The circuit called booked has a booking and no spans. Each role's name is a member's
+// id.
 fn is_allowed(user_id: Str, make_edit: fn(edit State)) -> Bool {
   var before = State {}
   for role in Role.all { before.roles.put(role.name, role) }
   before.species.put("willow", steady)
   before.circuits.put("north", north)
+  before.circuits.put("booked", north)
+  before.trim_bookings.put("booked", booking())
   before.spans.put("s1", span)
   before.spans.put("s2", span)
   before.trees.put(("s1", "t"), willow())
@@ -68,6 +75,9 @@ test "only the right staff change each table" {
   expect who_may(state => state.landowners.put(("s1", "moe"), owner)) == "planner admin"
   expect who_may(state => state.trees.put(("s1", "t"), felled(willow()))) == "crew forester admin"
   expect who_may(state => state.refusals.remove(("s2", "berg"))) == "crew planner admin"
+  expect who_may(state => state.trim_bookings.put("booked", booking("2027-03-02")))
+    == "planner admin"
+  expect who_may(state => state.trim_bookings.remove("booked")) == "planner admin"
 }
 
 test "no row is saved without what it belongs to" {
@@ -76,11 +86,13 @@ test "no row is saved without what it belongs to" {
   expect who_may(state => state.trees.put(("s1", "t"), Tree { ..willow(), species: "oak" })) == ""
   expect who_may(state => state.landowners.put(("s3", "moe"), owner)) == ""
   expect who_may(state => state.refusals.put(("s1", "moe"), refusal())) == ""
+  expect who_may(state => state.trim_bookings.put("east", booking())) == ""
 }
 
 test "no row is removed while another belongs to it" {
   expect who_may(state => state.species.remove("willow")) == ""
   expect who_may(state => state.circuits.remove("north")) == ""
+  expect who_may(state => state.circuits.remove("booked")) == ""
   expect who_may(state => state.spans.remove("s1")) == ""
   expect who_may(state => state.spans.remove("s2")) == ""
   expect who_may(state => state.spans.remove("s5")) == ""

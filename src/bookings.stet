@@ -1,4 +1,4 @@
-// The routes by which planners fix the day of a circuit's trim.
+// The routes by which planners fix the day of a circuit's trim or a span's visit.
 import error
 import json { Json }
 import time { Date }
@@ -12,6 +12,8 @@ import ./state { database }
 pub fn add_routes(edit router: http.Router<Text>) {
   router.write("PUT /circuits/:id/booking", book_trim)
   router.write("DELETE /circuits/:id/booking", cancel_trim)
+  router.write("PUT /spans/:id/booking", book_visit)
+  router.write("DELETE /spans/:id/booking", cancel_visit)
 }
 
 data NewBooking is Json { on: WorkDate }
@@ -39,6 +41,26 @@ fn cancel_trim(caller: SignedIn<Text>, request: Request, id: Code) -> Response {
     access.permit(state, tx, :book_work)
     _ = error.found(state.trim_bookings.get(id))
     state.trim_bookings.remove(id)
+    http.empty(204)
+  })
+}
+
+fn book_visit(caller: SignedIn<Text>, request: Request, id: Code, sent: NewBooking) -> Response {
+  today = calendar.today()
+  database.write(request, caller, (state, tx) => {
+    access.permit(state, tx, :book_work)
+    booking = sent.made(today)
+    _ = error.found(state.spans.get(id))
+    state.visit_bookings.put(id, booking)
+    http.json_of(200, BookingView { booked_on: sent.on })
+  })
+}
+
+fn cancel_visit(caller: SignedIn<Text>, request: Request, id: Code) -> Response {
+  database.write(request, caller, (state, tx) => {
+    access.permit(state, tx, :book_work)
+    _ = error.found(state.visit_bookings.get(id))
+    state.visit_bookings.remove(id)
     http.empty(204)
   })
 }

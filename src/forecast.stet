@@ -83,6 +83,7 @@ pub fn outlook(state: State, id: Code, span: Span) -> Outlook {
     id,
     circuit: span.circuit,
     due_on: span_due_date(state, id, span),
+    booked_on: state.booked_visit(id),
     visit_cost: span.visit_cost,
   }
 }

@@ -740,7 +740,7 @@ fn record(span: Str, kind: Str, on: Str, clearance_mm: Int) {
 }
 
 test "a planner can book any day from today to the end of 2999" with scenarios {
-  path = "/circuits/main"
+  path = each("/circuits/main", "/spans/b")
   on_main(planner => {
     expect try_booking(log_in("crew"), path, "2027-03-01").status() == 403
     expect try_booking(planner, "{path}-2", "2027-03-01").status() == 404
@@ -807,6 +807,70 @@ test "a trim's booking ends when the last trim is changed to the day it was made
   })
 }
 
+test "a booked span is worked by its booked day or its due date, whichever is sooner"
+    with scenarios {
+  on_main(planner => {
+    book(planner, "/circuits/main", "2027-03-01")
+    for (span, on) in [("a", "2027-01-20"), ("b", "2027-02-05"), ("c", "2027-03-01")] {
+      book(planner, "/spans/{span}", on)
+    }
+
+    fields = ["span", "method", "work_on", "booked_on", "due_on", "notify_by", "is_overdue"]
+    expect lines_at(planner.get("/plans/2027"), "work", fields) == [
+      "a visit 2027-01-07 2027-01-20 2027-01-07 2026-12-08 true",
+      "b visit 2027-02-05 2027-02-05 2027-02-06 2027-01-06 false",
+      "c circuit_trim 2027-03-01 2027-03-01 2027-03-08 2027-01-30 false",
+    ]
+
+    book(planner, "/spans/c", "2027-02-19")
+    expect this_year(planner)[2..] == ["c visit 2027-02-19 2027-02-19", "2061.00"]
+    expect lines_at(planner.get("/overdue"), "spans", ["span", "due_on"]) == ["a 2027-01-07"]
+  })
+}
+
+test "a trim can come forward to a span's booked day, and takes the visit's place" with scenarios {
+  on_main(planner => {
+    book(planner, "/spans/c", "2027-02-07")
+    expect this_year(planner) == unbooked_plan
+
+    put_main(planner, notice_days: 31)
+    expect quote(planner, "bring_forward") == "2027-02-07 400 334 734"
+    expect planner.delete("/spans/c/booking").status() == 204
+    expect planner.delete("/spans/c/booking").status() == 404
+    expect quote(planner, "bring_forward") == "2027-03-08 400 305 705"
+  })
+}
+
+test "a new tree's first reading ends a visit's booking too, if it's a cut" with scenarios {
+  on_main(planner => {
+    book(planner, "/spans/b", "2027-02-06")
+    measured = new_tree("2027-01-07", 5_000).replace("willow", "even")
+    for (tree, left) in [
+      (measured, "2027-02-06"),
+      (measured.replace("measurement", "cut"), "null"),
+    ] {
+      expect log_in("crew").post("/spans/b/trees", tree).status() == 201
+      expect booked_on(planner, "/spans/b") == left
+    }
+  })
+}
+
+test "a booking stays with its span when that moves, and is removed with its span or circuit"
+    with scenarios {
+  on_main(planner => {
+    _ = planner.put("/circuits/north", north)
+    _ = put_span(planner, "d", "main")
+    for path in ["/spans/d", "/circuits/north"] { book(planner, path, "2027-02-01") }
+    _ = put_span(planner, "d", "north")
+    expect booked_on(planner, "/spans/d") == "2027-02-01"
+
+    for path in ["/spans/d", "/circuits/north"] { expect planner.delete(path).status() == 204 }
+    _ = planner.put("/circuits/north", north)
+    _ = put_span(planner, "d", "north")
+    for path in ["/spans/d", "/circuits/north"] { expect booked_on(planner, path) == "null" }
+  })
+}
+
 fn measure(client: TestClient, path: Str, i: Int) -> Reply {
   client.with_header("idempotency-key", "key-{i}")
     .post("{path}/readings", reading("measurement", "2027-02-01", 7_770 + i))
@@ -865,6 +929,7 @@ fn set_up_staff(name: Str) -> Customer {
   for id in ["north", "empty-{name}"] { book(planner, "/circuits/{id}", "2027-04-01") }
   _ = put_span(planner, "bare-{name}")
   path = add_span_due_in(admin, name, -1)
+  for id in [name, "bare-{name}"] { book(planner, "/spans/{id}", "2027-03-15") }
   _ = crew.post("{path}/readings", reading("cut", "2026-02-01", 4_000))
   _ = crew.put(path, `{"species":"willow","label":"by the barn"}`)
   _ = crew.delete(path)
@@ -881,8 +946,8 @@ fn set_up_staff(name: Str) -> Customer {
         crew,
         "PUT DELETE /species/:id /circuits/:id /spans/:id /spans/:span/landowners/:id /staff/:id",
       ),
-      (crew, "PUT DELETE /circuits/:id/booking"),
-      (forester, "PUT DELETE /circuits/:id/booking"),
+      (crew, "PUT DELETE /circuits/:id/booking /spans/:id/booking"),
+      (forester, "PUT DELETE /circuits/:id/booking /spans/:id/booking"),
       (crew, "DELETE /spans/:span/trees/:id/record"),
       (forester, "DELETE /spans/:span/trees/:id/record"),
       (forester, "PUT DELETE /circuits/:id /spans/:id /spans/:span/landowners/* /staff/:id"),
@@ -940,6 +1005,8 @@ type Step =
   | withdraw_refusal(SpanId, OwnerId)
   | book_trim(CircuitId, days_ahead: Ahead)
   | cancel_trim(CircuitId)
+  | book_visit(SpanId, days_ahead: Ahead)
+  | cancel_visit(SpanId)
   | wait(Days)
   | crash(loses_power: Bool)
 
@@ -1002,7 +1069,10 @@ fn take_step(edit admin: TestClient, edit plain: Model, step: Step) {
         plain.trees.any(tree => tree.span == id.name) or not plain.landowners(id.name).is_empty()
       status = if is_used { 409 } else if plain.spans.has(id.name) { 204 } else { 404 }
       expect admin.delete("/spans/{id.name}").status() == status
-      if status == 204 { _ = plain.spans.swap_remove(id.name) }
+      if status == 204 {
+        _ = plain.spans.swap_remove(id.name)
+        _ = plain.visit_bookings.swap_remove(id.name)
+      }
     }
     :add_tree(span, species, seen) => {
       sent = seen.reading(plain.today)
@@ -1010,6 +1080,7 @@ fn take_step(edit admin: TestClient, edit plain: Model, step: Step) {
       body = "\{\"species\":\"{species.name}\",\"label\":\"tree\",\"reading\":{first}}"
       reply = admin.post("/spans/{span.name}/trees", body)
       if answers(reply, plain.spans.has(span.name), 201, 404) {
+        plain.note_reading(span.name, sent)
         plain.trees.push(model.Tree {
           span: span.name,
           id: reply.text_at("id"),
@@ -1051,6 +1122,7 @@ fn take_step(edit admin: TestClient, edit plain: Model, step: Step) {
       if answers(reply, tree.felled_on is none, 201, 409) {
         id = reply.text_at("readings.{tree.readings.size}.id")
         tree.readings.push(model.Reading { ..sent, id })
+        plain.note_reading(copy tree.span, sent)
       }
     }
     :withdraw_reading(pick, which) => if not plain.trees.is_empty() {
@@ -1094,6 +1166,18 @@ fn take_step(edit admin: TestClient, edit plain: Model, step: Step) {
       was_there = plain.trim_bookings.swap_remove(id.name) is not none
       _ = answers(admin.delete("/circuits/{id.name}/booking"), was_there, 204, 404)
     }
+    :book_visit(id, days_ahead) => {
+      on = model.add_days(plain.today, days_ahead)
+      reply = try_booking(admin, "/spans/{id.name}", "{on}")
+      refusal = if days_ahead < 0 { 400 } else { 404 }
+      if answers(reply, days_ahead >= 0 and plain.spans.has(id.name), 200, refusal) {
+        plain.visit_bookings[id.name] = model.Booking { on, made_on: plain.today }
+      }
+    }
+    :cancel_visit(id) => {
+      was_there = plain.visit_bookings.swap_remove(id.name) is not none
+      _ = answers(admin.delete("/spans/{id.name}/booking"), was_there, 204, 404)
+    }
     :wait(days) => {
       wait(day * days)
       plain.today = model.add_days(plain.today, days)
@@ -1135,6 +1219,7 @@ fn expect_same_reports(admin: TestClient, plain: Model) {
     reply = admin.get("/spans/{job.span}")
     expect reply.json_at("due_on") == json.encode(job.due_on)
     expect reply.json_at("is_overdue") == "{plain.is_overdue(job)}"
+    expect reply.json_at("booked_on") == json.encode(plain.visit_bookings.get(job.span)?.on)
 
     on_span = plain.trees.filter(tree => tree.span == job.span)
     expect lines_at(reply, "trees", ["id", "due_on"]).sorted()
@@ -1193,7 +1278,7 @@ fn expect_same_notices(admin: TestClient, plain: Model, jobs: [model.Job], year:
 }
 
 // s1 is overdue and refused, s10 is due next year and has a felled tree too, and s2 has no trees.
-// The south circuit's trim is booked.
+// The south circuit's trim is booked, and so are visits to s1 and s2.
 const opening: List<Step> = [
   :set_growth(:willow, :steady),
   :set_growth(:poplar, :summer),
@@ -1213,6 +1298,8 @@ const opening: List<Step> = [
   :set_landowner(:s2, :berg),
   :refuse(:s1, :lund),
   :book_trim(:south, 100),
+  :book_visit(:s1, 20),
+  :book_visit(:s2, 40),
 ]
 
 test "every report agrees with a plain model, after each step" (steps: Steps) with scenarios {

@@ -42,6 +42,7 @@ pub data Model {
   trees: List<Tree> = [],
   has_refused: Map<(Text, Text), Bool> = Map(),  // for every landowner, by span and id
   trim_bookings: Map<Text, Booking> = Map(),
+  visit_bookings: Map<Text, Booking> = Map(),
 }
 
 pub fn add_days(day: Date, days: Int) -> Date { day.plus_days(days) else panic("not a date") }
@@ -68,6 +69,12 @@ pub fn Model.tree_due(self, tree: Tree) -> Date? {
   day
 }
 
+pub fn Model.note_reading(edit self, span: Str, reading: Reading) {
+  if reading.kind == "cut" {
+    @visit_bookings.retain((id, booking) => id != span or reading.on < booking.made_on)
+  }
+}
+
 pub data Job { span: Text, circuit: Text, due_on: Date?, is_visit: Bool, on: Date }
 
 pub fn Job.method(self) -> Text {
@@ -82,13 +89,17 @@ pub fn Model.forecast(self) -> Forecast {
     (id, @trees.filter(tree => tree.span == id).filter_map(tree => @tree_due(tree)).min())
   })
 
+  needed_by = Map.of(@spans.keys(), id => {
+    (id, [due_dates[id], @visit_bookings.get(id)?.on].filter_map(day => day).min())
+  })
+
   trims = Map.of(@circuits.keys(), id => {
-    (id, max(@trim_bookings.get(id)?.on else @cheapest_trim(id, due_dates), @today))
+    (id, max(@trim_bookings.get(id)?.on else @cheapest_trim(id, needed_by), @today))
   })
 
   jobs = @spans.map((id, span) => {
     (due_on, trim_on) = (due_dates[id], trims[span.circuit])
-    on = min(max(due_on else trim_on, @today), trim_on)
+    on = min(max(needed_by[id] else trim_on, @today), trim_on)
     Job { span: id, circuit: span.circuit, due_on, is_visit: on < trim_on, on }
   })
 
@@ -97,14 +108,14 @@ pub fn Model.forecast(self) -> Forecast {
 
 // Prices the scheduled day and each earlier one that leaves time for notice, and returns the last
 // of the cheapest.
-fn Model.cheapest_trim(self, id: Str, due_dates: Map<Text, Date?>) -> Date {
+fn Model.cheapest_trim(self, id: Str, needed_by: Map<Text, Date?>) -> Date {
   circuit = @circuits[id]
   ends = add_months(circuit.last_trimmed_on, circuit.cycle_months)
   length = time.days_between(circuit.last_trimmed_on, ends)
   days_left = max(time.days_between(@today, ends), 0)
   visits = @spans.filter_map((span_id, span) => {
     if span.circuit != id { return none }
-    (max(time.days_between(@today, try due_dates[span_id]), 0), span.visit_cost)
+    (max(time.days_between(@today, try needed_by[span_id]), 0), span.visit_cost)
   })
 
   cents = List.filled_by(days_left + 1, wait => {
@@ -123,7 +134,7 @@ pub fn Model.cost(self, forecast: Forecast, year: Int) -> Int {
 }
 
 pub fn Model.booked_on(self, job: Job) -> Date? {
-  if job.is_visit { none } else { @trim_bookings.get(job.circuit)?.on }
+  if job.is_visit { @visit_bookings.get(job.span)?.on } else { @trim_bookings.get(job.circuit)?.on }
 }
 
 pub fn Model.notify_by(self, job: Job) -> Date {

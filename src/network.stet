@@ -42,7 +42,7 @@ pub data Span is Json {
   visit_cost: Cost,
 }
 
-// The day that a planner has fixed for a circuit's trim.
+// The day that a planner has fixed for a circuit's trim or a span's visit.
 pub data Booking { on: WorkDate, made_on: Date }
 
 // Work from before the booking was made isn't the work that was booked, even if it's entered later.

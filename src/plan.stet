@@ -14,7 +14,13 @@ pub spec fn price(state: State, id: Code, circuit: Circuit, today: Date, trim_on
   visits = state.spans.entries().sum(((span_id, span)) => {
     due_on = forecast.span_due_date(state, span_id, span)
     if span.circuit == id {
-      schedule.visit_cents(due_on, span.visit_cost, today, trim_on)
+      schedule.visit_cents(
+        due_on,
+        state.visit_bookings.row(span_id)?.on,
+        span.visit_cost,
+        today,
+        trim_on,
+      )
     } else {
       0
     }
@@ -48,11 +54,12 @@ pub spec fn is_trim_day(
 spec fn is_stored_span(outlook: Outlook, state: State) -> Bool {
   state.spans.row(outlook.id) is some(span)
     and outlook.circuit == span.circuit
+    and outlook.booked_on == state.visit_bookings.row(outlook.id)?.on
     and outlook.visit_cost == span.visit_cost
     and outlook.due_on == forecast.span_due_date(state, outlook.id, span)
 }
 
-// The work is for a stored span, and follows from its due date and its own circuit's trim.
+// The work is for a stored span, and follows from its due date, its booking and its circuit's trim.
 pub spec fn Plan.has_timed(self, work: Work, state: State, today: Date) -> Bool {
   is_stored_span(work.span, state)
     and state.circuits.row(work.span.circuit) is some(circuit)
@@ -218,7 +225,7 @@ fn work_list(
 // Returns the day that's booked for work of this method, which needn't be the day that it's on.
 pub fn booked_on(state: State, work: Work) -> Date? {
   match work.method {
-    :visit => none
+    :visit => work.span.booked_on
     :circuit_trim => state.booked_trim(work.span.circuit)
   }
 }

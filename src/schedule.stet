@@ -6,17 +6,33 @@ import ./network { Circuit, Code, Cost, NoticeDays }
 
 // All that planning knows about a span. It has nothing about landowners, so that a refusal can't
 // change a plan.
-pub data Outlook { id: Code, circuit: Code, due_on: Date?, visit_cost: Cost }
+pub data Outlook { id: Code, circuit: Code, due_on: Date?, booked_on: Date?, visit_cost: Cost }
 
-// Work that's overdue, whether on a span or a whole circuit, is planned for today.
-fn Outlook.deadline(self, today: Date) -> Date? { @due_on.map(due => max(due, today)) }
+// A span needs work by its due date or its booked day, whichever is sooner. Work that's late,
+// whether on a span or a whole circuit, is planned for today.
+fn Outlook.deadline(self, today: Date) -> Date? {
+  first = try (@due_on else @booked_on)
+  max(min(first, @booked_on else first), today)
+}
 
 // `comparison` ignores the trim's booking, which `booked` prices.
 pub data Schedule { circuit: Circuit, comparison: Comparison, booked: Quote?, trim_on: Date }
 
-// A span needs a visit of its own if it's due before the trim, unless the trim is today.
-pub spec fn visit_cents(due_on: Date?, visit_cost: Cost, today: Date, trim_on: Date) -> Int {
-  if due_on is some(due) and due < trim_on and today < trim_on { visit_cost.units } else { 0 }
+// A span can't wait for a day if it's due or booked before then, unless that day is today.
+pub spec fn cannot_wait(due_on: Date?, booked_on: Date?, today: Date, day: Date) -> Bool {
+  today < day
+    and ((due_on is some(due) and due < day) or (booked_on is some(booked) and booked < day))
+}
+
+// A span needs a visit of its own if it can't wait for the trim.
+pub spec fn visit_cents(
+  due_on: Date?,
+  booked_on: Date?,
+  visit_cost: Cost,
+  today: Date,
+  trim_on: Date,
+) -> Int {
+  if cannot_wait(due_on, booked_on, today, trim_on) { visit_cost.units } else { 0 }
 }
 
 // The share of the trim's cost that's lost by doing it before the cycle ends.
@@ -39,7 +55,7 @@ pub spec fn may_trim_on(circuit: Circuit, today: Date, day: Date) -> Bool {
 }
 
 pub spec fn price(circuit: Circuit, outlooks: [Outlook], today: Date, trim_on: Date) -> Int {
-  outlooks.sum(span => visit_cents(span.due_on, span.visit_cost, today, trim_on))
+  outlooks.sum(span => visit_cents(span.due_on, span.booked_on, span.visit_cost, today, trim_on))
     + lost_cents(circuit, trim_on)
 }
 
@@ -98,7 +114,7 @@ pub fn for_circuit(
 fn possible_visits(outlooks: [Outlook], today: Date) -> List<Visit> {
   claim every day: Date {
     costs.visits_cents(result, time.epoch_day(day))
-      == outlooks.sum(span => visit_cents(span.due_on, span.visit_cost, today, day))
+      == outlooks.sum(span => visit_cents(span.due_on, span.booked_on, span.visit_cost, today, day))
   }
 
   var visits = List<Visit>()
@@ -115,11 +131,15 @@ pub Method is Json
 
 pub data Work { span: Outlook, method: Method, on: Date, notify_by: Date }
 
-// A span is trimmed with its circuit, unless it can't wait. Then it's visited on its due date, or
-// today if that has passed.
+// A span is trimmed with its circuit, unless it can't wait. Then it's visited on its due date or
+// its booked day, whichever is sooner, or today if that has passed.
 pub spec fn Work.is_timed_for(self, trim_on: Date, notice_days: Int, today: Date) -> Bool {
-  is_right_day = if @span.due_on is some(due) and due < trim_on and today < trim_on {
-    @method is :visit and @on == if due < today { today } else { due }
+  is_right_day = if cannot_wait(@span.due_on, @span.booked_on, today, trim_on) {
+    @method is :visit
+      and @on >= today
+      and not cannot_wait(@span.due_on, @span.booked_on, today, @on)
+      and ((@span.due_on is some(due) and due <= @on)
+        or (@span.booked_on is some(day) and day <= @on))
   } else {
     @method is :circuit_trim and @on == trim_on
   }
@@ -139,9 +159,12 @@ pub spec fn Work.is_visit_or_trim(self, trim_on: Date, notice_days: Int, today: 
 pub fn next_work(span: Outlook, trim_on: Date, notice_days: NoticeDays, today: Date) -> Work {
   claim result.span == span and result.is_timed_for(trim_on, notice_days, today)
   claim if span.due_on is some(due) { result.on <= due or result.on <= today }
+  claim if span.booked_on is some(booked) { result.on <= booked or result.on <= today }
   claim match result.method {
     :circuit_trim => result.on == trim_on
-    :visit => today <= result.on < trim_on and span.due_on is some(due) and due <= result.on
+    :visit => today <= result.on < trim_on
+      and ((span.due_on is some(due) and due <= result.on)
+        or (span.booked_on is some(booked) and booked <= result.on))
   }
 
   claim time.days_between(result.notify_by, result.on) == notice_days

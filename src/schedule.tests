@@ -1,11 +1,12 @@
 import ./samples { date, north }
 
 fn outlook(due_on: Str, visit_cost: Cost = 500) -> Outlook {
-  Outlook { id: "s1", circuit: "north", due_on: Date.read(due_on), visit_cost }
+  Outlook { id: "s1", circuit: "north", due_on: Date.read(due_on), booked_on: none, visit_cost }
 }
 
-fn next(due_on: Str) -> Text {
-  work = next_work(outlook(due_on), date("2027-09-01"), 30, date("2027-03-01"))
+fn next(due_on: Str, booked_on: Str = "never") -> Text {
+  span = Outlook { ..outlook(due_on), booked_on: Date.read(booked_on) }
+  work = next_work(span, date("2027-09-01"), 30, date("2027-03-01"))
   "{work.method.name} on {work.on}, notice by {work.notify_by}"
 }
 
@@ -17,6 +18,17 @@ test "a span gets a visit only if it can't wait for the circuit's trim" {
 
 test "an overdue span is visited today, though it's too late for notice" {
   expect next("2025-06-01") == "visit on 2027-03-01, notice by 2027-01-30"
+}
+
+test "a booking can bring a span's work forward, but never puts it off" {
+  for due_on in ["never", "2027-06-01", "2027-05-01"] {
+    expect next(due_on, booked_on: "2027-05-01") == next("2027-05-01")
+  }
+
+  expect next("2027-05-01", booked_on: "2999-12-31") == next("2027-05-01")
+  expect next("2025-06-01", booked_on: "2027-05-01") == next("2027-03-01")
+  expect next("never", booked_on: "2027-02-28") == next("2027-03-01")
+  expect next("never", booked_on: "2027-09-01") == next("never")
 }
 
 test "a trim is never brought forward into the past" {

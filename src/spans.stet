@@ -56,12 +56,15 @@ TreeLine is Json { writes_null = true }
 
 data FelledLine is Json { line: format.Flat<TreeLine>, felled_on: Date, felled_by: Text }
 
-data SpanDetail is Json {
+data SpanDetail {
   summary: format.Flat<SpanView>,
+  booked_on: Date?,
   trees: List<TreeLine>,
   felled_trees: List<FelledLine>,
   landowners: List<LandownerView>,
 }
+
+SpanDetail is Json { writes_null = true }
 
 fn show_span(_: SignedIn<Text>, request: Request, id: Code) -> SpanDetail {
   today = calendar.today()
@@ -90,6 +93,7 @@ fn show_span(_: SignedIn<Text>, request: Request, id: Code) -> SpanDetail {
 
     SpanDetail {
       summary: format.Flat(view(state, id, span, today)),
+      booked_on: state.booked_visit(id),
       trees: standing,
       felled_trees,
       landowners: landowners.of_span(state, id),
@@ -154,6 +158,7 @@ fn delete_span(caller: SignedIn<Text>, request: Request, id: Code) -> Response {
       fail error.conflict("the span still has trees or landowners", code: "in_use")
     }
 
+    state.visit_bookings.remove(id)
     state.spans.remove(id)
     http.empty(204)
   })

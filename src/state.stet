@@ -22,11 +22,13 @@ pub type State {
   pub landowners: store.Table<(Code, Code), Landowner> = store.Table(),  // by span and id
   pub refusals: store.Table<(Code, Code), Refusal> = store.Table(),      // by span and landowner
   pub trim_bookings: store.Table<Code, Booking> = store.Table(),         // by circuit
+  pub visit_bookings: store.Table<Code, Booking> = store.Table(),        // by span
 }
 
 pub State is store.Tables
 
 pub fn State.booked_trim(self, circuit: Code) -> Date? { @trim_bookings.get(circuit)?.on }
+pub fn State.booked_visit(self, span: Code) -> Date? { @visit_bookings.get(span)?.on }
 
 pub const database = saved_state.Database<State>.new()
 
@@ -35,7 +37,17 @@ pub State is saved_state.Stored {
 
   fn rules(before: State, after: State, edit tx: Tx) {
     // A new table won't compile until it's listed here.
-    State { roles, species, circuits, spans, trees, landowners, refusals, trim_bookings } = after
+    State {
+      roles,
+      species,
+      circuits,
+      spans,
+      trees,
+      landowners,
+      refusals,
+      trim_bookings,
+      visit_bookings,
+    } = after
 
     is_permitted = (access.allows(before, tx, :manage_staff) or is_same(roles, before.roles))
       and (access.allows(before, tx, :set_growth) or is_same(species, before.species))
@@ -48,6 +60,14 @@ pub State is saved_state.Stored {
       and (access.allows(before, tx, :book_work) or is_same(trim_bookings, before.trim_bookings))
     kept_permissions = tx.keeps_rule("only the right staff change a table", is_permitted)
     proved require kept_permissions
+
+    is_planners = access.allows(before, tx, :book_work)
+      or visit_bookings.all_changes(before.visit_bookings, (span, old_row, new_row) => {
+        new_row is none and old_row is some(booking) and records_cut(before, after, span, booking)
+      })
+
+    kept_visits = tx.keeps_rule("only a planner or a cut changes a visit's booking", is_planners)
+    proved require kept_visits
 
     // A plan goes through the circuits, so it would miss a span that had none.
     has_circuit = spans.all_new_values(before.spans, span => span.circuit, id => circuits.has(id))
@@ -82,9 +102,10 @@ pub State is saved_state.Stored {
     kept_owners = tx.keeps_rule("every refusal is a landowner's", has_owner)
     proved require kept_owners
 
-    // One that was left behind would pass to the next circuit with that id.
+    // One that was left behind would pass to the next circuit or span with that id.
     has_work = belongs_to(trim_bookings, before.trim_bookings, circuits, before.circuits)
-    kept_bookings = tx.keeps_rule("every booking is a circuit's", has_work)
+      and belongs_to(visit_bookings, before.visit_bookings, spans, before.spans)
+    kept_bookings = tx.keeps_rule("every booking is a circuit's or a span's", has_work)
     proved require kept_bookings
 
     has_history = trees.all_changes(before.trees, ((span, _), old_row, new_row) => {
@@ -122,6 +143,16 @@ pub State is saved_state.Stored {
 
     guard_quotas(before, after, edit tx)
   }
+}
+
+// Whether the change adds a cut to one of the span's trees, and that cut ends the booking.
+inline fn records_cut(before: State, after: State, span: Code, booking: Booking) -> Bool {
+  not after.trees.all_changes(before.trees, ((on_span, _), old_row, new_row) => {
+    now = new_row else return true
+    added = now.readings[now.readings.size - 1]
+    is_new = now.readings.size > (old_row?.readings.size else 0)
+    not (on_span == span and is_new and added.kind is :cut and booking.is_ended_by(added.on))
+  })
 }
 
 fn keeps_readings(was: Tree, now: Tree) -> Bool {

@@ -37,8 +37,8 @@ fn felled(tree: Tree, by: Str = "cal") -> Tree {
 }
 
 // The spans s1 and s4 each have a standing tree, s5 has a felled one, and s2 has a landowner who
-// has refused. The circuit called booked has a booking and no spans. Each role's name is a member's
-// id.
+// has refused. The circuit and the span called booked each have a booking, and nothing else. Each
+// role's name is a member's id.
 fn is_allowed(user_id: Str, make_edit: fn(edit State)) -> Bool {
   var before = State {}
   for role in Role.all { before.roles.put(role.name, role) }
@@ -46,6 +46,8 @@ fn is_allowed(user_id: Str, make_edit: fn(edit State)) -> Bool {
   before.circuits.put("north", north)
   before.circuits.put("booked", north)
   before.trim_bookings.put("booked", booking())
+  before.spans.put("booked", span)
+  before.visit_bookings.put("booked", booking())
   before.spans.put("s1", span)
   before.spans.put("s2", span)
   before.trees.put(("s1", "t"), willow())
@@ -78,6 +80,8 @@ test "only the right staff change each table" {
   expect who_may(state => state.trim_bookings.put("booked", booking("2027-03-02")))
     == "planner admin"
   expect who_may(state => state.trim_bookings.remove("booked")) == "planner admin"
+  expect who_may(state => state.visit_bookings.put("s1", booking())) == "planner admin"
+  expect who_may(state => state.visit_bookings.remove("booked")) == "planner admin"
 }
 
 test "no row is saved without what it belongs to" {
@@ -87,16 +91,37 @@ test "no row is saved without what it belongs to" {
   expect who_may(state => state.landowners.put(("s3", "moe"), owner)) == ""
   expect who_may(state => state.refusals.put(("s1", "moe"), refusal())) == ""
   expect who_may(state => state.trim_bookings.put("east", booking())) == ""
+  expect who_may(state => state.visit_bookings.put("s3", booking())) == ""
 }
 
 test "no row is removed while another belongs to it" {
   expect who_may(state => state.species.remove("willow")) == ""
   expect who_may(state => state.circuits.remove("north")) == ""
   expect who_may(state => state.circuits.remove("booked")) == ""
+  expect who_may(state => state.spans.remove("booked")) == ""
   expect who_may(state => state.spans.remove("s1")) == ""
   expect who_may(state => state.spans.remove("s2")) == ""
   expect who_may(state => state.spans.remove("s5")) == ""
   expect who_may(state => state.landowners.remove(("s2", "berg"))) == ""
+}
+
+fn who_may_end_booking(on_span: Code, reading: Reading) -> Text {
+  who_may(state => {
+    state.trees.put((on_span, "new"), Tree { ..willow(), readings: [reading] })
+    state.visit_bookings.remove("booked")
+  })
+}
+
+test "crew only end a booking with a cut on its span, from the day that it was made" {
+  cut = willow().latest()
+  expect who_may_end_booking("booked", cut) == "crew forester admin"
+  expect who_may_end_booking("s1", cut) == "admin"
+  expect who_may_end_booking("booked", Reading { ..cut, kind: :measurement }) == "admin"
+  expect who_may_end_booking("booked", Reading { ..cut, on: date("2026-12-31") }) == "admin"
+  expect who_may(state => {
+    state.trees.put(("booked", "new"), willow())
+    state.visit_bookings.put("booked", booking("2027-03-02"))
+  }) == "admin"
 }
 
 fn may_become(tree: Tree, on_span: Code = "s4") -> Bool {

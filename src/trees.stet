@@ -107,6 +107,12 @@ fn felled_tree(state: State, span: Code, id: Str) -> Tree {
   stored
 }
 
+// A cut on any of a span's trees is the visit that was booked, unless it's from before the booking.
+fn end_booking(edit state: State, span: Code, sent: NewReading) {
+  booking = state.visit_bookings.get(span) else return
+  if sent.kind is :cut and booking.is_ended_by(sent.on) { state.visit_bookings.remove(span) }
+}
+
 data NewTree is Json { species: Code, label: Label, reading: NewReading }
 
 fn add_tree(caller: SignedIn<Text>, request: Request, span: Code, sent: NewTree) -> Response {
@@ -118,6 +124,7 @@ fn add_tree(caller: SignedIn<Text>, request: Request, span: Code, sent: NewTree)
     id = tx.new_id()
     readings: List<Reading> = [sent.reading.stamped(edit tx)]
     state.trees.insert((span, id), Tree { species: sent.species, label: sent.label, readings })
+    end_booking(edit state, span, sent.reading)
     http.json_of(201, view(state, span, id))
   })
 }
@@ -184,6 +191,7 @@ fn add_reading(
     var stored = standing_tree(state, span, id)
     stored.record(sent.stamped(edit tx))
     state.trees.put((span, id), stored)
+    end_booking(edit state, span, sent)
     http.json_of(201, view(state, span, id))
   })
 }

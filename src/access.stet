@@ -18,13 +18,15 @@ pub type Action =
   | record_refusals
   | manage_network
   | book_work
+  | record_notices
   | manage_staff
 
 table may(role: Role, action: Action) -> Bool {
-  :crew     | :record_trees or :record_refusals => true
-  :forester | :set_growth or :record_trees      => true
-  :planner  | :manage_network or :book_work or :record_refusals => true
-  _         | _                                 => false
+  :crew     | :record_trees or :record_refusals   => true
+  :forester | :set_growth or :record_trees        => true
+  :planner  | :manage_network or :record_refusals => true
+  :planner  | :book_work or :record_notices       => true
+  _         | _                                   => false
 }
 
 pub fn allows(state: State, tx: Tx, action: Action) -> Bool {

@@ -7,6 +7,7 @@ import server/verbs { Verbs }
 import ./access
 import ./calendar
 import ./network { Code, Label, Landowner, Refusal }
+import ./schedule { Method }
 import ./state { State, database }
 
 pub fn add_routes(edit router: http.Router<Text>) {
@@ -18,14 +19,28 @@ pub fn add_routes(edit router: http.Router<Text>) {
 }
 
 data RefusalView is Json { reason: Text, recorded_on: Date }
+data LetterView is Json { method: Method, work_on: Date, sent_on: Date }
 
-pub data LandownerView { id: Text, name: Text, contact: Text, refusal: RefusalView? }
+pub data LandownerView {
+  id: Text,
+  name: Text,
+  contact: Text,
+  refusal: RefusalView?,
+  told: List<LetterView>,
+}
+
 pub LandownerView is Json { writes_null = true }
 
 fn view(state: State, key: (Code, Code), owner: Landowner) -> LandownerView {
   refusal = state.refusals.get(key)
     .map(it => RefusalView { reason: it.reason, recorded_on: it.recorded_on })
-  LandownerView { id: key.1, name: owner.name, contact: owner.contact, refusal }
+  known = state.told.get(key)
+  told = [Method.visit, Method.circuit_trim].filter_map(method => {
+    letter = try known?.letter(method)
+    LetterView { method, work_on: letter.work_on, sent_on: letter.sent_on }
+  })
+
+  LandownerView { id: key.1, name: owner.name, contact: owner.contact, refusal, told }
 }
 
 pub fn of_span(state: State, span: Code) -> List<LandownerView> {
@@ -57,6 +72,7 @@ fn delete_landowner(caller: SignedIn<Text>, request: Request, span: Code, id: Co
     access.permit(state, tx, :manage_network)
     _ = error.found(state.landowners.get((span, id)))
     state.refusals.remove((span, id))
+    state.told.remove((span, id))
     state.landowners.remove((span, id))
     http.empty(204)
   })

@@ -16,6 +16,7 @@ import ./accounts
 import ./bookings
 import ./circuits
 import ./landowners
+import ./letters
 import ./plans
 import ./spans
 import ./species
@@ -30,6 +31,7 @@ fn add_routes(edit router: http.Router<Text>) {
   trees.add_routes(edit router)
   landowners.add_routes(edit router)
   bookings.add_routes(edit router)
+  letters.add_routes(edit router)
   plans.add_routes(edit router)
   router.health("/healthz", () => true)
 }

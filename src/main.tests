@@ -871,6 +871,88 @@ test "a booking stays with its span when that moves, and is removed with its spa
   })
 }
 
+// `path` is a circuit's or a span's.
+fn try_telling(client: TestClient, path: Str, work_on: Str, sent_on: Str = "2027-01-07") -> Reply {
+  client.post(
+    "{path}/notices",
+    json.object().put("work_on", work_on).put("sent_on", sent_on).finish(),
+  )
+}
+
+// Returns what the span's first landowner has been told.
+fn told(client: TestClient, span: Str) -> List<Text> {
+  lines_at(client.get("/spans/{span}"), "landowners.0.told", ["method", "work_on", "sent_on"])
+}
+
+test "a planner can record notices of the booked day, sent from 1900 to today" with scenarios {
+  (path, count) = each(("/circuits/main", 2), ("/spans/b", 1))
+  on_main(planner => {
+    expect try_telling(planner, path, "2027-02-06").status() == 409
+    book(planner, path, "2027-03-01")
+    expect try_telling(log_in("crew"), path, "2027-03-01").status() == 403
+    expect try_telling(planner, "{path}-2", "2027-03-01").status() == 404
+    expect try_telling(planner, path, "2027-03-02").status() == 409
+    for sent_on in ["2027-01-08", "1899-12-31"] {
+      expect try_telling(planner, path, "2027-03-01", sent_on).status() == 400
+    }
+
+    expect told(planner, "b") == []
+    reply = try_telling(planner, path, "2027-03-01", "1900-01-01")
+    expect reply.status() == 200 and reply.int_at("recorded") == count
+    expect try_telling(planner, path, "2027-03-01").int_at("recorded") == 0
+    expect planner.get("/spans/b").text_at("landowners.0.told.0.sent_on") == "1900-01-01"
+  })
+}
+
+test "a landowner keeps their latest letter for each method, until it's forgotten or they go"
+    with scenarios {
+  on_main(planner => {
+    for (path, on) in [
+      ("/circuits/main", "2027-03-15"),
+      ("/circuits/main", "2027-03-01"),
+      ("/spans/b", "2027-02-06"),
+    ] {
+      book(planner, path, on)
+      _ = try_telling(planner, path, on)
+      _ = planner.delete("{path}/booking")
+    }
+
+    x = "/spans/b/landowners/x"
+    expect planner.put(x, farmer.replace("ola@", "berg@")).int_at("told.size") == 2
+    expect log_in("crew").delete("{x}/notices").status() == 403
+    start([])
+    expect told(planner, "b")
+      == ["visit 2027-02-06 2027-01-07", "circuit_trim 2027-03-01 2027-01-07"]
+
+    expect planner.delete(each("{x}/notices", "{x}")).status() == 204
+    expect planner.put(x, farmer).json_at("told") == "[]"
+    expect planner.delete("{x}/notices").status() == 404
+    expect told(planner, "c") == ["circuit_trim 2027-03-01 2027-01-07"]
+  })
+}
+
+test "when two planners record a trim's notices as a third moves it, each is counted once"
+    with scenarios {
+  set_time_limit(5m)
+  on_main(planner => {
+    book(planner, "/circuits/main", "2027-03-01")
+    replies = simulate(only: [], () => tasks.map_index(3, i => {
+      if i == 2 { return try_booking(planner, "/circuits/main", "2027-03-15") }
+      try_telling(planner, "/circuits/main", "2027-03-01", "2027-01-0{i + 1}")
+    }))
+
+    counts =
+      replies[..2].map(reply => if reply.status() == 409 { 0 } else { reply.int_at("recorded") })
+    expect counts == [0, 0] or counts == [2, 0] or counts == [0, 2]
+    for span in ["b", "c"] {
+      expect told(planner, span) == match counts.find(2) {
+        some(i) => ["circuit_trim 2027-03-01 2027-01-0{i + 1}"]
+        none => []
+      }
+    }
+  })
+}
+
 fn measure(client: TestClient, path: Str, i: Int) -> Reply {
   client.with_header("idempotency-key", "key-{i}")
     .post("{path}/readings", reading("measurement", "2027-02-01", 7_770 + i))
@@ -937,6 +1019,8 @@ fn set_up_staff(name: Str) -> Customer {
   _ = crew.delete(add_span_due_in(admin, "felled-{name}", -1))
   _ = planner.put("/spans/{name}/landowners/berg", farmer)
   _ = crew.put("/spans/{name}/landowners/berg/refusal", no_entry)
+  _ = try_telling(planner, "/circuits/north", "2027-04-01")
+  _ = try_telling(planner, "/spans/{name}", "2027-03-15")
   for report in ["/plans/2027", "/plans/2027/notices"] { _ = planner.get(report) }
 
   Customer {
@@ -948,6 +1032,11 @@ fn set_up_staff(name: Str) -> Customer {
       ),
       (crew, "PUT DELETE /circuits/:id/booking /spans/:id/booking"),
       (forester, "PUT DELETE /circuits/:id/booking /spans/:id/booking"),
+      (
+        crew,
+        "POST DELETE /circuits/:id/notices /spans/:id/notices /spans/:span/landowners/:id/notices",
+      ),
+      (forester, "POST /circuits/:id/notices /spans/:id/notices"),
       (crew, "DELETE /spans/:span/trees/:id/record"),
       (forester, "DELETE /spans/:span/trees/:id/record"),
       (forester, "PUT DELETE /circuits/:id /spans/:id /spans/:span/landowners/* /staff/:id"),
@@ -1007,6 +1096,9 @@ type Step =
   | cancel_trim(CircuitId)
   | book_visit(SpanId, days_ahead: Ahead)
   | cancel_visit(SpanId)
+  | tell_of_trim(CircuitId, is_booked_day: Bool, days_ago: Days)
+  | tell_of_visit(SpanId, is_booked_day: Bool, days_ago: Days)
+  | forget_letters(SpanId, OwnerId)
   | wait(Days)
   | crash(loses_power: Bool)
 
@@ -1139,6 +1231,7 @@ fn take_step(edit admin: TestClient, edit plain: Model, step: Step) {
       }
     }
     :remove_landowner(span, id) => {
+      _ = plain.forget(span.name, id.name)
       was_there = plain.has_refused.swap_remove((span.name, id.name)) is not none
       _ = answers(admin.delete("/spans/{span.name}/landowners/{id.name}"), was_there, 204, 404)
     }
@@ -1177,6 +1270,34 @@ fn take_step(edit admin: TestClient, edit plain: Model, step: Step) {
     :cancel_visit(id) => {
       was_there = plain.visit_bookings.swap_remove(id.name) is not none
       _ = answers(admin.delete("/spans/{id.name}/booking"), was_there, 204, 404)
+    }
+    :tell_of_trim(id, is_booked_day, days_ago) => {
+      booked = plain.trim_bookings.get(id.name)?.on
+      work_on = if is_booked_day { booked else plain.today } else { plain.today }
+      sent_on = model.add_days(plain.today, -days_ago)
+      reply = try_telling(admin, "/circuits/{id.name}", "{work_on}", "{sent_on}")
+      if answers(
+        reply,
+        booked == work_on,
+        200,
+        if plain.circuits.has(id.name) { 409 } else { 404 },
+      ) {
+        spans = plain.spans.keys().filter(span => plain.spans[span].circuit == id.name)
+        expect reply.int_at("recorded") == plain.tell(spans, "circuit_trim", work_on, sent_on)
+      }
+    }
+    :tell_of_visit(id, is_booked_day, days_ago) => {
+      booked = plain.visit_bookings.get(id.name)?.on
+      work_on = if is_booked_day { booked else plain.today } else { plain.today }
+      sent_on = model.add_days(plain.today, -days_ago)
+      reply = try_telling(admin, "/spans/{id.name}", "{work_on}", "{sent_on}")
+      if answers(reply, booked == work_on, 200, if plain.spans.has(id.name) { 409 } else { 404 }) {
+        expect reply.int_at("recorded") == plain.tell([id.name], "visit", work_on, sent_on)
+      }
+    }
+    :forget_letters(span, id) => {
+      reply = admin.delete("/spans/{span.name}/landowners/{id.name}/notices")
+      _ = answers(reply, plain.forget(span.name, id.name), 204, 404)
     }
     :wait(days) => {
       wait(day * days)
@@ -1220,6 +1341,13 @@ fn expect_same_reports(admin: TestClient, plain: Model) {
     expect reply.json_at("due_on") == json.encode(job.due_on)
     expect reply.json_at("is_overdue") == "{plain.is_overdue(job)}"
     expect reply.json_at("booked_on") == json.encode(plain.visit_bookings.get(job.span)?.on)
+
+    for at, id in plain.landowners(job.span) {
+      expect lines_at(reply, "landowners.{at}.told", ["method", "work_on", "sent_on"])
+        == ["visit", "circuit_trim"]
+          .filter_map(method => plain.latest_letter(job.span, id, method))
+          .map(it => "{it.method} {it.work_on} {it.sent_on}")
+    }
 
     on_span = plain.trees.filter(tree => tree.span == job.span)
     expect lines_at(reply, "trees", ["id", "due_on"]).sorted()
@@ -1278,7 +1406,8 @@ fn expect_same_notices(admin: TestClient, plain: Model, jobs: [model.Job], year:
 }
 
 // s1 is overdue and refused, s10 is due next year and has a felled tree too, and s2 has no trees.
-// The south circuit's trim is booked, and so are visits to s1 and s2.
+// The south circuit's trim is booked, and so are visits to s1 and s2. Their landowners have been
+// told.
 const opening: List<Step> = [
   :set_growth(:willow, :steady),
   :set_growth(:poplar, :summer),
@@ -1300,6 +1429,9 @@ const opening: List<Step> = [
   :book_trim(:south, 100),
   :book_visit(:s1, 20),
   :book_visit(:s2, 40),
+  :tell_of_trim(:south, true, 0),
+  :tell_of_visit(:s1, true, 0),
+  :tell_of_visit(:s2, true, 50),
 ]
 
 test "every report agrees with a plain model, after each step" (steps: Steps) with scenarios {

@@ -34,6 +34,8 @@ pub data Tree {
 
 pub data Booking { on: Date, made_on: Date }
 
+pub data Letter { span: Text, landowner: Text, method: Text, work_on: Date, sent_on: Date }
+
 pub data Model {
   today: Date,
   species: Map<Text, Species> = Map(),
@@ -43,6 +45,7 @@ pub data Model {
   has_refused: Map<(Text, Text), Bool> = Map(),  // for every landowner, by span and id
   trim_bookings: Map<Text, Booking> = Map(),
   visit_bookings: Map<Text, Booking> = Map(),
+  letters: List<Letter> = [],  // every one that was recorded and not forgotten, oldest first
 }
 
 pub fn add_days(day: Date, days: Int) -> Date { day.plus_days(days) else panic("not a date") }
@@ -161,4 +164,27 @@ pub fn Model.landowners(self, span: Str) -> List<Text> {
 
 pub fn Model.refused_by(self, span: Str) -> List<Text> {
   @landowners(span).filter(id => @has_refused[(span, id)])
+}
+
+pub fn Model.latest_letter(self, span: Str, id: Str, method: Str) -> Letter? {
+  @letters.last_where(it => it.span == span and it.landowner == id and it.method == method)
+}
+
+// Returns how many landowners hadn't been told.
+pub fn Model.tell(edit self, spans: [Text], method: Str, work_on: Date, sent_on: Date) -> Int {
+  new = spans.flat_map(span => {
+    @landowners(span)
+      .filter(id => @latest_letter(span, id, method)?.work_on != work_on)
+      .map(landowner => Letter { span, landowner, method, work_on, sent_on })
+  })
+
+  @letters.extend(new)
+  new.size
+}
+
+// Returns whether there was anything to forget.
+pub fn Model.forget(edit self, span: Str, id: Str) -> Bool {
+  count = @letters.size
+  @letters.retain(it => it.span != span or it.landowner != id)
+  @letters.size < count
 }

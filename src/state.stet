@@ -5,6 +5,7 @@ import server/store
 import ./access { Role }
 import ./growth { Growth }
 import ./network { Booking, Circuit, Code, Landowner, Refusal, Span }
+import ./told { Letter, Told }
 import ./tree { Tree }
 
 pub data SpanIndexes { circuit: store.Index<Text> }
@@ -23,6 +24,7 @@ pub type State {
   pub refusals: store.Table<(Code, Code), Refusal> = store.Table(),      // by span and landowner
   pub trim_bookings: store.Table<Code, Booking> = store.Table(),         // by circuit
   pub visit_bookings: store.Table<Code, Booking> = store.Table(),        // by span
+  pub told: store.Table<(Code, Code), Told> = store.Table(),             // by span and landowner
 }
 
 pub State is store.Tables
@@ -47,6 +49,7 @@ pub State is saved_state.Stored {
       refusals,
       trim_bookings,
       visit_bookings,
+      told,
     } = after
 
     is_permitted = (access.allows(before, tx, :manage_staff) or is_same(roles, before.roles))
@@ -58,6 +61,7 @@ pub State is saved_state.Stored {
       and (access.allows(before, tx, :record_trees) or is_same(trees, before.trees))
       and (access.allows(before, tx, :record_refusals) or is_same(refusals, before.refusals))
       and (access.allows(before, tx, :book_work) or is_same(trim_bookings, before.trim_bookings))
+      and (access.allows(before, tx, :record_notices) or is_same(told, before.told))
     kept_permissions = tx.keeps_rule("only the right staff change a table", is_permitted)
     proved require kept_permissions
 
@@ -101,6 +105,21 @@ pub State is saved_state.Stored {
     has_owner = belongs_to(refusals, before.refusals, landowners, before.landowners)
     kept_owners = tx.keeps_rule("every refusal is a landowner's", has_owner)
     proved require kept_owners
+
+    has_reader = belongs_to(told, before.told, landowners, before.landowners)
+    kept_readers = tx.keeps_rule("every letter is a landowner's", has_reader)
+    proved require kept_readers
+
+    was_booked = told.all_changes(before.told, ((span, _), old_row, new_row) => {
+      now = new_row else return true
+      (now.visit == old_row?.visit or is_for(now.visit, visit_bookings.get(span)))
+        and (now.circuit_trim == old_row?.circuit_trim
+          or spans.get(span) is some(stored)
+            and is_for(now.circuit_trim, trim_bookings.get(stored.circuit)))
+    })
+
+    kept_letters = tx.keeps_rule("a letter is only recorded for the booked day", was_booked)
+    proved require kept_letters
 
     // One that was left behind would pass to the next circuit or span with that id.
     has_work = belongs_to(trim_bookings, before.trim_bookings, circuits, before.circuits)
@@ -153,6 +172,10 @@ inline fn records_cut(before: State, after: State, span: Code, booking: Booking)
     is_new = now.readings.size > (old_row?.readings.size else 0)
     not (on_span == span and is_new and added.kind is :cut and booking.is_ended_by(added.on))
   })
+}
+
+fn is_for(letter: Letter?, booking: Booking?) -> Bool {
+  booking is some(booked) and letter?.work_on == booked.on
 }
 
 fn keeps_readings(was: Tree, now: Tree) -> Bool {

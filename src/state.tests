@@ -12,6 +12,10 @@ fn booking(on: Str = "2027-03-01") -> Booking {
   Booking { on: date(on), made_on: date("2027-01-01") }
 }
 
+fn letter(work_on: Str = "2027-03-01") -> Letter {
+  Letter { work_on: date(work_on), sent_on: date("2027-01-01") }
+}
+
 fn willow(readings: Size = 1) -> Tree {
   reading = Reading {
     id: "",
@@ -57,6 +61,8 @@ fn is_allowed(user_id: Str, make_edit: fn(edit State)) -> Bool {
   before.trees.put(("s5", "t"), felled(with_readings("abc")))
   before.landowners.put(("s2", "berg"), owner)
   before.refusals.put(("s2", "berg"), refusal())
+  before.landowners.put(("s2", "lund"), owner)
+  before.told.put(("s2", "lund"), Told { visit: letter("2027-01-31") })
 
   rank = if user_id == "admin" { access.admin_rank } else { 0 }
   var after = copy before, tx = saved_state.fake_tx(user_id, Moment.epoch(), rank)
@@ -82,6 +88,7 @@ test "only the right staff change each table" {
   expect who_may(state => state.trim_bookings.remove("booked")) == "planner admin"
   expect who_may(state => state.visit_bookings.put("s1", booking())) == "planner admin"
   expect who_may(state => state.visit_bookings.remove("booked")) == "planner admin"
+  expect who_may(state => state.told.remove(("s2", "lund"))) == "planner admin"
 }
 
 test "no row is saved without what it belongs to" {
@@ -92,6 +99,7 @@ test "no row is saved without what it belongs to" {
   expect who_may(state => state.refusals.put(("s1", "moe"), refusal())) == ""
   expect who_may(state => state.trim_bookings.put("east", booking())) == ""
   expect who_may(state => state.visit_bookings.put("s3", booking())) == ""
+  expect who_may(state => state.told.put(("booked", "moe"), Told { visit: letter() })) == ""
 }
 
 test "no row is removed while another belongs to it" {
@@ -103,6 +111,7 @@ test "no row is removed while another belongs to it" {
   expect who_may(state => state.spans.remove("s2")) == ""
   expect who_may(state => state.spans.remove("s5")) == ""
   expect who_may(state => state.landowners.remove(("s2", "berg"))) == ""
+  expect who_may(state => state.landowners.remove(("s2", "lund"))) == ""
 }
 
 fn who_may_end_booking(on_span: Code, reading: Reading) -> Text {
@@ -122,6 +131,24 @@ test "crew only end a booking with a cut on its span, from the day that it was m
     state.trees.put(("booked", "new"), willow())
     state.visit_bookings.put("booked", booking("2027-03-02"))
   }) == "admin"
+}
+
+test "a letter is only recorded for the day that's booked for its own method" {
+  earlier = letter("2027-01-31")
+  (known, fits) = each(
+    (Told { visit: letter("2027-02-01") }, true),
+    (Told { visit: earlier, circuit_trim: letter("2027-03-01") }, true),
+    (Told { circuit_trim: letter("2027-03-01") }, false),
+    (Told { visit: letter("2027-03-01") }, false),
+    (Told { visit: earlier, circuit_trim: letter("2027-02-01") }, false),
+  )
+
+  expect not is_allowed("admin", state => state.told.put(("s2", "lund"), known))
+  expect is_allowed("admin", state => {
+    state.visit_bookings.put("s2", booking("2027-02-01"))
+    state.trim_bookings.put("north", booking("2027-03-01"))
+    state.told.put(("s2", "lund"), known)
+  }) == fits
 }
 
 fn may_become(tree: Tree, on_span: Code = "s4") -> Bool {

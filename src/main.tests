@@ -931,6 +931,118 @@ test "a landowner keeps their latest letter for each method, until it's forgotte
   })
 }
 
+fn statuses_of(client: TestClient) -> List<Text> {
+  fields = ["landowner", "method", "notify_by", "status", "sent_on"]
+  lines_at(client.get("/plans/2027/notices"), "notices", fields)
+}
+
+// Runs a scene in which main's trim is booked for March 1, and x and y were told of that today.
+fn after_telling(scene: fn(TestClient)) {
+  on_main(planner => {
+    book(planner, "/circuits/main", "2027-03-01")
+    expect try_telling(planner, "/circuits/main", "2027-03-01").int_at("recorded") == 2
+    scene(planner)
+  })
+}
+
+const told_in_time: List<Text> = [
+  "x circuit_trim 2027-01-30 sent 2027-01-07",
+  "y circuit_trim 2027-01-30 sent 2027-01-07",
+]
+
+test "a landowner who comes after the letters went is missed, and then gets short notice"
+    with scenarios {
+  after_telling(_ => {
+    expect statuses_of(log_in("planner")) == ["x visit 2027-01-07 unsent null"] + told_in_time
+
+    move_clock(day * 25)
+    planner = log_in("planner")
+    _ = planner.put("/spans/c/landowners/z", farmer)
+    others = ["x visit 2027-01-07 missed null"] + told_in_time
+    expect statuses_of(planner) == others + ["z circuit_trim 2027-01-30 missed null"]
+
+    expect try_telling(planner, "/circuits/main", "2027-03-01", "2027-02-01").int_at("recorded")
+      == 1
+    expect statuses_of(planner) == others + ["z circuit_trim 2027-01-30 short 2027-02-01"]
+  })
+}
+
+test "a letter only counts while the trim is on its day, and until it's forgotten" with scenarios {
+  after_telling(planner => {
+    book(planner, "/circuits/main", "2027-03-15")
+    trims = statuses_of(planner).filter(line => line.contains("circuit_trim"))
+    expect trims
+      == ["x circuit_trim 2027-02-13 unsent null", "y circuit_trim 2027-02-13 unsent null"]
+    expect told(planner, "c") == ["circuit_trim 2027-03-01 2027-01-07"]
+
+    book(planner, "/circuits/main", "2027-03-01")
+    expect statuses_of(planner)[1..] == told_in_time
+
+    expect planner.delete("/spans/c/landowners/y/notices").status() == 204
+    expect planner.delete("/spans/c/landowners/y/notices").status() == 404
+    expect statuses_of(planner)[1..] == [told_in_time[0], "y circuit_trim 2027-01-30 unsent null"]
+    expect told(planner, "c") == []
+  })
+}
+
+test "a trim whose booked day has passed is planned for today, and its letters still count"
+    with scenarios {
+  after_telling(_ => {
+    put_main(log_in("planner"), "2024-01-08")
+    expect booked_on(log_in("planner"), "/circuits/main") == "2027-03-01"
+
+    move_clock(day * 55)
+    planner = log_in("planner")
+    expect this_year(planner)[..3]
+      == ["a", "b", "c"].map(span => "{span} circuit_trim 2027-03-03 2027-03-01")
+    expect statuses_of(planner)
+      == ["x", "y"].map(id => "{id} circuit_trim 2027-02-01 sent 2027-01-07")
+
+    put_main(planner, "2027-03-02")
+    expect booked_on(planner, "/circuits/main") == "null"
+    expect lines_at(planner.get("/plans/2027"), "work", ["span", "method", "is_overdue"])
+      == ["a visit true", "b visit true", "c visit false"]
+    expect told(planner, "c") == ["circuit_trim 2027-03-01 2027-01-07"]
+  })
+}
+
+test "a visit's letter stops counting if the span can't wait for it, and a cut ends its booking"
+    with scenarios {
+  on_main(planner => {
+    expect try_telling(planner, "/spans/b", "2027-02-06").status() == 409
+    book(planner, "/circuits/main", "2027-03-01")
+    book(planner, "/spans/b", "2027-02-06")
+    expect try_telling(planner, "/spans/b", "2027-02-06").int_at("recorded") == 1
+    expect statuses_of(planner)[..2]
+      == ["x visit 2027-01-07 sent 2027-01-07", "x circuit_trim 2027-01-30 unsent null"]
+
+    record("b", "measurement", "2027-01-07", 3_020)
+    expect this_year(planner)[1] == "b visit 2027-01-27 2027-02-06"
+    expect statuses_of(planner)[0] == "x visit 2026-12-28 missed null"
+
+    record("b", "cut", "2027-01-06", 5_000)
+    expect booked_on(planner, "/spans/b") == "2027-02-06"
+    record("b", "cut", "2027-01-07", 5_000)
+    expect booked_on(planner, "/spans/b") == "null"
+    expect this_year(planner)[1] == "b circuit_trim 2027-03-01 2027-03-01"
+  })
+}
+
+test "a letter for a missed visit counts for that visit, but not for a trim that takes its place"
+    with scenarios {
+  on_main(planner => {
+    book(planner, "/spans/b", "2027-01-08")
+    _ = try_telling(planner, "/spans/b", "2027-01-08")
+    move_clock(day * 2)
+    later = log_in("planner")
+    expect this_year(later)[1] == "b visit 2027-01-09 2027-01-08"
+    expect statuses_of(later)[0] == "x visit 2026-12-10 short 2027-01-07"
+
+    book(later, "/circuits/main", "2027-01-09")
+    expect statuses_of(later) == ["x", "y"].map(id => "{id} circuit_trim 2026-12-10 missed null")
+  })
+}
+
 test "when two planners record a trim's notices as a third moves it, each is counted once"
     with scenarios {
   set_time_limit(5m)
@@ -1390,11 +1502,13 @@ fn expect_same_reports(admin: TestClient, plain: Model) {
 fn expect_same_notices(admin: TestClient, plain: Model, jobs: [model.Job], year: Int) {
   lines = jobs.flat_map(job => plain.landowners(job.span).map(id => {
     "{plain.notify_by(job)} {job.on} {job.span} {id} {job.method()}"
-      + " {plain.has_refused[(job.span, id)]}"
+      + " {plain.has_refused[(job.span, id)]} {or_null(plain.sent_on(job, id))} {plain.status(job, id)}"
   }))
 
   listed = admin.get("/plans/{year}/notices")
-  fields = ["notify_by", "work_on", "span", "landowner", "method", "has_refused"]
+  fields = [
+    "notify_by", "work_on", "span", "landowner", "method", "has_refused", "sent_on", "status",
+  ]
   expect lines_at(listed, "notices", fields) == lines.sorted()
 
   unowned = plain.spans.keys().filter_map(span => {

@@ -188,3 +188,20 @@ pub fn Model.forget(edit self, span: Str, id: Str) -> Bool {
   @letters.retain(it => it.span != span or it.landowner != id)
   @letters.size < count
 }
+
+pub fn Model.sent_on(self, job: Job, id: Str) -> Date? {
+  letter = try @latest_letter(job.span, id, job.method())
+  has_passed = (@booked_on(job) else @today) < @today
+  is_for_job = if has_passed { @booked_on(job) == letter.work_on } else { job.on == letter.work_on }
+  if is_for_job { letter.sent_on } else { none }
+}
+
+pub fn Model.status(self, job: Job, id: Str) -> Text {
+  days_given = time.days_between(@sent_on(job, id) else @today, job.on)
+  match (@sent_on(job, id) is not none, days_given >= @circuits[job.circuit].notice_days) {
+    (true, true) => "sent"
+    (true, false) => "short"
+    (false, true) => "unsent"
+    (false, false) => "missed"
+  }
+}

@@ -13,6 +13,7 @@ import ./network { Code, Landowner, Money }
 import ./plan { Notice }
 import ./schedule { Method, Work }
 import ./state { State, database }
+import ./told { Status }
 
 pub fn add_routes(edit router: http.Router<Text>) {
   // A plan is sent whole, so that it's all from one moment. At the quotas that's over 200 MB, which
@@ -149,7 +150,7 @@ fn show_plan(_: SignedIn<Text>, request: Request, year: time.Year) -> Response {
   database.read(request, state => http.json_of(200, plan_view(state, year, today)))
 }
 
-data NoticeLine is Json {
+data NoticeLine {
   notify_by: Date,
   work_on: Date,
   method: Method,
@@ -158,7 +159,11 @@ data NoticeLine is Json {
   name: Text,
   contact: Text,
   has_refused: Bool,
+  sent_on: Date?,
+  status: Status,
 }
+
+NoticeLine is Json { writes_null = true }
 
 data NoticeList is Json {
   year: Int,
@@ -178,7 +183,9 @@ spec fn NoticeLine.tells(self, landowner_id: Code, landowner: Landowner, work: W
     and @notify_by == work.notify_by
 }
 
-fn notice_line(state: State, notice: Notice) -> NoticeLine {
+fn notice_line(state: State, notice: Notice, today: Date) -> NoticeLine {
+  key = (notice.work.span.id, notice.landowner_id)
+  sent_on = state.told.get(key)?.sent_on(notice.work, plan.booked_on(state, notice.work), today)
   NoticeLine {
     notify_by: notice.work.notify_by,
     work_on: notice.work.on,
@@ -187,7 +194,9 @@ fn notice_line(state: State, notice: Notice) -> NoticeLine {
     landowner: notice.landowner_id,
     name: notice.landowner.name,
     contact: notice.landowner.contact,
-    has_refused: state.refusals.has((notice.work.span.id, notice.landowner_id)),
+    has_refused: state.refusals.has(key),
+    sent_on,
+    status: told.status(sent_on, notice.work.notify_by, today),
   }
 }
 
@@ -240,7 +249,7 @@ fn notice_list(state: State, year: Int, today: Date) -> NoticeList {
   planned = plan.for_year(state, year, today)
   announced = planned.to_announce(today)
   found = plan.notices(state, announced)
-  notices = found.map(notice => notice_line(state, notice))
+  notices = found.map(notice => notice_line(state, notice, today))
   prove every at, notice in found {
     notices[at].tells(notice.landowner_id, notice.landowner, notice.work)
   }

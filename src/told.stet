@@ -1,7 +1,8 @@
 // What a landowner has been told.
+import json { Json }
 import time { Date }
 import ./calendar { RecordDate }
-import ./schedule { Method }
+import ./schedule { Method, Work }
 
 pub data Letter { work_on: Date, sent_on: RecordDate }
 
@@ -31,4 +32,22 @@ pub fn Told.record(edit self, method: Method, letter: Letter) -> Bool {
   }
 
   true
+}
+
+// Returns when they were told of this work. A letter for a booked day that has passed still counts,
+// though the work is then planned for today. `booked_on` is the booking for the work's own method.
+pub fn Told.sent_on(self, work: Work, booked_on: Date?, today: Date) -> Date? {
+  letter = try @letter(work.method)
+  day = if booked_on is some(booked) and booked < today { booked } else { work.on }
+  if letter.work_on == day { letter.sent_on } else { none }
+}
+
+pub type Status = sent | short | missed | unsent
+pub Status is Json
+
+pub fn status(sent_on: Date?, notify_by: Date, today: Date) -> Status {
+  match sent_on {
+    some(day) => if day <= notify_by { :sent } else { :short }
+    none => if notify_by < today { :missed } else { :unsent }
+  }
 }

@@ -26,6 +26,7 @@ CIRCUIT = {"name": LONG, "last_trimmed_on": "2024-01-01", "cycle_months": 600,
 SPAN = {"circuit": "c0", "from_pole": LONG, "to_pole": LONG, "limit_mm": 3000, "visit_cost": 400}
 QUOTES = '"' * 200  # JSON escapes each one, which doubles the size of the notices
 OWNER = {"name": QUOTES, "contact": QUOTES}
+SENT_ON, VISIT_ON, TRIM_ON = "2020-01-01", "2999-01-01", "2999-12-31"
 
 
 class Client:
@@ -74,6 +75,10 @@ def span_id(number):
     return f"{number:040}"
 
 
+def owner_id(index):
+    return f"o{index:039}"
+
+
 def share(number, total, most):
     """The first span has all that one may, and the rest share what's left of the quota."""
     each, extra = divmod(total - most, SPANS - 1)
@@ -98,8 +103,8 @@ def add_spans(token, worker):
             history = [reading(number, age) for age in range(1, 200 if number == 0 else READINGS)]
             client.post_all(f"{path}/trees/{added['id']}/readings", history)
         for index in range(share(number, LANDOWNERS, 50)):
-            client.call("PUT", f"{path}/landowners/o{index}", OWNER)
-        client.call("PUT", f"{path}/landowners/o0/refusal", {"reason": LONG})
+            client.call("PUT", f"{path}/landowners/{owner_id(index)}", OWNER)
+        client.call("PUT", f"{path}/landowners/{owner_id(0)}/refusal", {"reason": LONG})
 
 
 def start(folder):
@@ -163,12 +168,48 @@ def check_felling(client):
     client.call("POST", f"/spans/{span_id(1)}/trees", tree(0), 201)
 
 
+def book_visits(token, worker):
+    """Books every circuit and span, and moves every span to the first circuit."""
+    client = Client(token)
+    for number in range(worker, SPANS, WORKERS):
+        path = f"/spans/{span_id(number)}"
+        if number < CIRCUITS:
+            client.call("PUT", f"/circuits/c{number}/booking", {"on": TRIM_ON})
+            client.call("PUT", path, SPAN)
+        client.call("PUT", f"{path}/booking", {"on": VISIT_ON})
+        reply = client.call("POST", f"{path}/notices", {"work_on": VISIT_ON, "sent_on": SENT_ON})
+        assert json.loads(reply)["recorded"] == share(number, LANDOWNERS, 50)
+
+
+def tell_everyone(client, day):
+    """One request records a letter for every landowner that there may be."""
+    client.call("PUT", "/circuits/c0/booking", {"on": day})
+    began = time.monotonic()
+    reply = client.call("POST", "/circuits/c0/notices", {"work_on": day, "sent_on": SENT_ON})
+    print(f"told everyone in {time.monotonic() - began:.2f} s", flush=True)
+    assert json.loads(reply)["recorded"] == LANDOWNERS
+
+
+def check_letters(client):
+    assert timed(client, "/circuits/c0")["comparison"]["choice"] == "booked"
+    owners = timed(client, f"/spans/{span_id(0)}")["landowners"]
+    assert [len(owner["told"]) for owner in owners] == [2] * 50
+    assert [line["booked_on"] for line in timed(client, "/plans/9999")["work"]] == [VISIT_ON] * SPANS
+
+    # Every span is due before its booked day, so only the trim's letters count.
+    notices = timed(client, "/plans/9999/notices")["notices"]
+    assert len(notices) == 2 * LANDOWNERS
+    assert all((line["status"] == "sent") == (line["method"] != "visit") for line in notices)
+
+
 def keep_busy(token, worker):
-    """Four planners read reports while crews write."""
+    """Four planners read reports, and a fifth records a trim's notices, while others write."""
     client = Client(token)
     if worker < 4:
         for path in ["/plans/9999", "/overdue", "/circuits/c0", "/plans/9999/notices"]:
             client.call("GET", path)
+    elif worker == 4:
+        tell_everyone(client, "2999-12-30")
     else:
         for _ in range(1_000):
             client.call("PUT", f"/spans/{span_id(worker)}", SPAN)
@@ -191,6 +232,14 @@ def main():
             server = start(folder)
             check(Client(token))
             check_felling(Client(token))
+            with Pool(WORKERS) as pool:
+                pool.starmap(book_visits, [(token, worker) for worker in range(WORKERS)])
+            tell_everyone(Client(token), TRIM_ON)
+
+            server.kill()
+            server.wait()
+            server = start(folder)
+            check_letters(Client(token))
             with Pool(WORKERS) as pool:
                 pool.starmap(keep_busy, [(token, worker) for worker in range(WORKERS)], 1)
 

@@ -12,7 +12,12 @@ import ./state { State, database }
 import ./told { Letter, Told }
 
 pub fn add_routes(edit router: http.Router<Text>) {
-  router.write("POST /circuits/:id/notices", tell_of_trim)
+  // A circuit may have all 200,000 landowners. They're saved in one change, so that the booking and
+  // the landowners can't change halfway, and that takes more than the usual CPU time.
+  router.with(http.Options { cpu: 10s }, group => {
+    group.write("POST /circuits/:id/notices", tell_of_trim)
+  })
+
   router.write("POST /spans/:id/notices", tell_of_visit)
   router.write("DELETE /spans/:span/landowners/:id/notices", forget_letters)
 }

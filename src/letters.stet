@@ -3,6 +3,7 @@ import error
 import json { Json }
 import time { Date }
 import server/http { Request, Response, SignedIn }
+import server/store
 import server/verbs { Verbs }
 import ./access
 import ./calendar { RecordDate }
@@ -33,18 +34,47 @@ fn NewLetter.checked(self, booked_on: Date?) -> Letter {
   Letter { work_on: @work_on, sent_on: @sent_on }
 }
 
-// Returns how many of the span's landowners hadn't been told of that method and day.
-fn tell_landowners(edit state: State, span: Code, method: Method, letter: Letter) -> Int {
+// Landowners are keyed by span and id.
+type ToldTable = store.Table<(Code, Code), Told>
+
+// Their record has the letter in place of any earlier one for its method, and is otherwise the
+// same.
+spec fn has_gained(now: Told?, was: Told?, method: Method, letter: Letter) -> Bool {
+  now is some(known) and match method {
+    :visit => known.visit == letter and known.circuit_trim == was?.circuit_trim
+    :circuit_trim => known.circuit_trim == letter and known.visit == was?.visit
+  }
+}
+
+// Returns how many of these landowners hadn't been told of that method and day.
+fn tell(edit records: ToldTable, owners: [(Code, Code)], method: Method, letter: Letter) -> Int {
+  claim every key: (Code, Code) {
+    records.row(key) == (old records).row(key)
+      or (owners.has(key) and has_gained(records.row(key), (old records).row(key), method, letter))
+  }
+
   var recorded = 0
-  for key in state.landowners.all().under(span).keys() {
-    var known = state.told.get(key) else Told {}
+  for key in owners {
+    invariant every other: (Code, Code) {
+      records.row(other) == (old records).row(other)
+        or (owners.has(other)
+          and has_gained(records.row(other), (old records).row(other), method, letter))
+    }
+
+    var known = records.get(key) else Told {}
     if known.record(method, letter) {
-      state.told.put(key, known)
+      records.put(key, known)
       recorded += 1
     }
   }
 
   recorded
+}
+
+fn owners_of(state: State, spans: [Code]) -> List<(Code, Code)> {
+  claim every key in result { spans.has(key.0) and state.landowners.row(key) is not none }
+
+  spans.flat_map(span => state.landowners.all().under(span).keys())
 }
 
 fn tell_of_trim(caller: SignedIn<Text>, request: Request, id: Code, sent: NewLetter) -> Response {
@@ -53,12 +83,8 @@ fn tell_of_trim(caller: SignedIn<Text>, request: Request, id: Code, sent: NewLet
     access.permit(state, tx, :record_notices)
     _ = error.found(state.circuits.get(id))
     letter = sent.checked(state.booked_trim(id))
-    var recorded = 0
-    for span in state.spans.all_with_key(it => it.circuit, id).keys() {
-      recorded += tell_landowners(edit state, span, :circuit_trim, letter)
-    }
-
-    http.json_of(200, Recorded { recorded })
+    owners = owners_of(state, state.spans.all_with_key(it => it.circuit, id).keys())
+    http.json_of(200, Recorded { recorded: tell(edit state.told, owners, :circuit_trim, letter) })
   })
 }
 
@@ -68,7 +94,8 @@ fn tell_of_visit(caller: SignedIn<Text>, request: Request, id: Code, sent: NewLe
     access.permit(state, tx, :record_notices)
     _ = error.found(state.spans.get(id))
     letter = sent.checked(state.booked_visit(id))
-    http.json_of(200, Recorded { recorded: tell_landowners(edit state, id, :visit, letter) })
+    owners = owners_of(state, [id])
+    http.json_of(200, Recorded { recorded: tell(edit state.told, owners, :visit, letter) })
   })
 }
 

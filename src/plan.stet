@@ -92,6 +92,15 @@ pub fn for_year(state: State, year: Int, today: Date) -> Plan {
     }
   }
 
+  // So is every span that's booked for a day by then.
+  claim every (id, _) in state.spans.entries() {
+    if state.visit_bookings.row(id) is some(booking) and booking.on.year <= year {
+      any work in result.work {
+        work.span.id == id and (work.on <= booking.on or work.on <= today)
+      }
+    }
+  }
+
   // No span is listed twice.
   claim every id: Code { result.work.count(work => work.span.id == id) <= 1 }
 
@@ -184,6 +193,14 @@ fn work_list(
     if span.due_on is some(due) and due.year <= year {
       any work in result {
         work.span.id == span.id and (work.on <= due or work.on <= today)
+      }
+    }
+  }
+
+  claim every span in outlooks {
+    if span.booked_on is some(booked) and booked.year <= year {
+      any work in result {
+        work.span.id == span.id and (work.on <= booked or work.on <= today)
       }
     }
   }

@@ -13,7 +13,7 @@ import ./network { Code, Landowner, Money }
 import ./plan { Notice }
 import ./schedule { Method, Work }
 import ./state { State, database }
-import ./told { Status }
+import ./told { Letter, Status }
 
 pub fn add_routes(edit router: http.Router<Text>) {
   // A plan is sent whole, so that it's all from one moment. At the quotas that's over 200 MB, which
@@ -111,6 +111,17 @@ fn plan_view(state: State, year: Int, today: Date) -> PlanView {
 
   claim every id: Code { result.work.count(line => line.span == id) <= 1 }
 
+  // No span is trimmed with its circuit on another day than the booked one, until that has passed.
+  claim every line in result.work {
+    every circuit: Code {
+      if line.circuit == circuit
+          and line.method is :circuit_trim
+          and state.trim_bookings.row(circuit) is some(booking) {
+        line.booked_on == booking.on and (line.work_on == booking.on or booking.on < today)
+      }
+    }
+  }
+
   planned = plan.for_year(state, year, today)
   lines = planned.work.map(work => work_line(state, work, today))
   prove every at, line in lines { line.shows(planned.work[at], today) }
@@ -118,14 +129,22 @@ fn plan_view(state: State, year: Int, today: Date) -> PlanView {
     lines.count(line => line.span == id) == planned.work.count(work => work.span.id == id)
   }
 
+  circuit_lines = planned.schedules.map((id, it) => CircuitLine {
+    id,
+    comparison: format.Flat(circuits.choice_view(it)),
+  })
+
+  prove every id, it in planned.schedules {
+    any line in circuit_lines {
+      line.id == id and line.comparison.value.trim_on == it.trim_on
+    }
+  }
+
   PlanView {
     year,
     as_of: today,
     cost: planned.cost(),
-    circuits: planned.schedules.map((id, it) => CircuitLine {
-      id,
-      comparison: format.Flat(circuits.choice_view(it)),
-    }),
+    circuits: circuit_lines,
     work: lines,
     spans_without_trees: state.spans.all()
       .keys()
@@ -155,7 +174,7 @@ data NoticeLine {
   work_on: Date,
   method: Method,
   span: Code,
-  landowner: Text,
+  landowner: Code,
   name: Text,
   contact: Text,
   has_refused: Bool,
@@ -181,6 +200,33 @@ spec fn NoticeLine.tells(self, landowner_id: Code, landowner: Landowner, work: W
     and @method == work.method
     and @work_on == work.on
     and @notify_by == work.notify_by
+}
+
+// The booking for this line's own method.
+spec fn NoticeLine.booked_on(self, state: State) -> Date? {
+  match @method {
+    :visit => state.visit_bookings.row(@span)?.on
+    :circuit_trim => state.trim_bookings.row((try state.spans.row(@span)).circuit)?.on
+  }
+}
+
+// The landowner's latest letter for this line's own method.
+spec fn NoticeLine.letter(self, state: State) -> Letter? {
+  known = try state.told.row((@span, @landowner))
+  match @method {
+    :visit => known.visit
+    :circuit_trim => known.circuit_trim
+  }
+}
+
+spec fn NoticeLine.shows_letter(self, state: State, today: Date) -> Bool {
+  day = if @booked_on(state) is some(booked) and booked < today { booked } else { @work_on }
+  if @letter(state) is some(letter) and letter.work_on == day {
+    @sent_on == letter.sent_on
+      and @status == if letter.sent_on > @notify_by { Status.short } else { Status.sent }
+  } else {
+    @sent_on is none and @status == if today > @notify_by { Status.missed } else { Status.unsent }
+  }
 }
 
 fn notice_line(state: State, notice: Notice, today: Date) -> NoticeLine {
@@ -244,6 +290,20 @@ fn notice_list(state: State, year: Int, today: Date) -> NoticeList {
     state.spans.row(line.span) is some(span)
       and state.circuits.row(span.circuit) is some(circuit)
       and time.days_between(line.notify_by, line.work_on) == circuit.notice_days
+  }
+
+  claim every line in result.notices { line.shows_letter(state, today) }
+
+  // Nobody is shown as told unless their own letter named this method and day, or else the work is
+  // still booked for the day that it named, and is being caught up today.
+  claim every line in result.notices {
+    if line.sent_on is not none or line.status is :sent | :short {
+      line.letter(state) is some(letter)
+        and (letter.work_on == line.work_on
+          or (line.booked_on(state) == letter.work_on
+            and letter.work_on < today
+            and line.work_on == today))
+    }
   }
 
   planned = plan.for_year(state, year, today)

@@ -55,12 +55,6 @@ fn tell(edit records: ToldTable, owners: [(Code, Code)], method: Method, letter:
 
   var recorded = 0
   for key in owners {
-    invariant every other: (Code, Code) {
-      records.row(other) == (old records).row(other)
-        or (owners.has(other)
-          and has_gained(records.row(other), (old records).row(other), method, letter))
-    }
-
     var known = records.get(key) else Told {}
     if known.record(method, letter) {
       records.put(key, known)

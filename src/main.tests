@@ -756,6 +756,15 @@ test "a planner can book any day from today to the end of 2999" with scenarios {
   })
 }
 
+test "a booking for today that's retried after midnight gets its first reply" with scenarios {
+  on_main(planner => {
+    book(planner.with_header("idempotency-key", "k"), "/spans/b", "2027-01-07")
+    wait(16h)
+    book(log_in("planner").with_header("idempotency-key", "k"), "/spans/b", "2027-01-07")
+    expect try_booking(log_in("planner"), "/spans/b", "2027-01-07").status() == 400
+  })
+}
+
 test "a booked trim stays on its day, and the spans that can't wait get visits" with scenarios {
   on_main(planner => {
     book(planner, "/circuits/main", "2027-03-01")
@@ -982,6 +991,18 @@ test "a letter only counts while the trim is on its day, and until it's forgotte
     expect planner.delete("/spans/c/landowners/y/notices").status() == 404
     expect statuses_of(planner)[1..] == [told_in_time[0], "y circuit_trim 2027-01-30 unsent null"]
     expect told(planner, "c") == []
+  })
+}
+
+test "a letter goes with its span to another circuit, and only counts there for the same day"
+    with scenarios {
+  after_telling(planner => {
+    _ = planner.put("/circuits/north", north)
+    _ = put_span(planner, "c", "north")
+    book(planner, "/circuits/north", "2027-03-02")
+    expect statuses_of(planner).last() == "y circuit_trim 2027-01-31 unsent null"
+    book(planner, "/circuits/north", "2027-03-01")
+    expect statuses_of(planner).last() == told_in_time[1]
   })
 }
 

@@ -2,8 +2,9 @@
 
 An HTTP service for a trimming contractor. It predicts when each span's trees will grow too near the
 wires, chooses between visiting single spans and bringing a whole circuit's trim forward, and gives
-planners a yearly work list with deadlines for notifying landowners. NOTES.md has the rules, and
-the choices that were made where SPEC.md is silent.
+planners a yearly work list with deadlines for notifying landowners. Planners can book the work, and
+record who has been told. NOTES.md has the rules, and the choices that were made where SPEC.md is
+silent.
 
 ## Running it
 
@@ -23,6 +24,8 @@ deployed, `HOSTS` lists the names that it answers to. In another shell:
     api PUT /spans/n-17 '{"circuit":"north","from_pole":"P17","to_pole":"P18","limit_mm":3000,"visit_cost":650}'
     api PUT /spans/n-17/landowners/berg '{"name":"Ola Berg","contact":"ola@example.com"}'
     api POST /spans/n-17/trees '{"species":"willow","label":"By the gate","reading":{"kind":"measurement","on":"2026-11-02","clearance_mm":3500}}'
+    api PUT /circuits/north/booking '{"on":"2030-02-01"}'
+    api POST /circuits/north/notices '{"work_on":"2030-02-01","sent_on":"2027-01-07"}'
     api GET /plans/$(date +%Y)
     api GET /plans/$(date +%Y)/notices
 
@@ -40,31 +43,37 @@ Send an `idempotency-key` header to make a write safe to retry for a day.
 | `POST /login`, `POST /logout`, `PUT /password` | anyone | The last takes `old_password` and `password` |
 | `GET`, `POST /staff`; `PUT`, `DELETE /staff/:id` | admin | Accounts, with a `name`, a `password` and a `role`: crew, forester or planner. `PUT` takes a `role`. Only an admin may list them |
 | `GET /species`; `PUT /species/:id` | forester | Growth from January to December, and the extra after a cut |
-| `GET /circuits`; `GET`, `PUT`, `DELETE /circuits/:id` | planner | A circuit, and the comparison of its costs |
-| `GET /circuits/:id/spans`; `GET`, `PUT`, `DELETE /spans/:id` | planner | A span, with its due date, `trees`, `felled_trees` and landowners |
+| `GET /circuits`; `GET`, `PUT`, `DELETE /circuits/:id` | planner | A circuit, with its `booked_on` and the comparison of its costs |
+| `GET /circuits/:id/spans`; `GET`, `PUT`, `DELETE /spans/:id` | planner | A span, with its due date, `booked_on`, `trees`, `felled_trees` and landowners |
 | `POST /spans/:span/trees`; `GET`, `PUT`, `DELETE …/trees/:id` | crew, forester | `PUT` corrects a `species` and `label`, and `DELETE` marks the tree as felled, with `felled_on` and `felled_by` |
 | `POST …/trees/:id/restore` | crew, forester | Undoes a felling |
 | `DELETE …/trees/:id/record` | admin | Erases a felled tree and its readings for good |
 | `POST …/trees/:id/readings`; `DELETE …/readings/:reading` | crew, forester | A `measurement`, or a `cut` with the clearance that it left |
 | `PUT`, `DELETE /spans/:span/landowners/:id` | planner | Whom to notify |
 | `PUT`, `DELETE …/landowners/:id/refusal` | crew, planner | A refusal, with its `reason` |
+| `PUT`, `DELETE /circuits/:id/booking` and `/spans/:id/booking` | planner | Books the next trim or a visit `on` a day, or cancels that |
+| `POST /circuits/:id/notices` and `/spans/:id/notices` | planner | Records that its landowners were told of the booked day, with `work_on` and `sent_on`. Each landowner shows that in `told` |
+| `DELETE …/landowners/:id/notices` | planner | Forgets what they were told, for a letter that came back |
 | `GET /overdue` | | Every span that has reached its limit, and who has refused |
 | `GET /plans/:year` | | The work list, its cost, each circuit's choice, and the spans with no standing trees on record |
-| `GET /plans/:year/notices` | | Each landowner's deadlines, and the spans that would have one but have no landowner on record |
+| `GET /plans/:year/notices` | | Each landowner's deadlines and whether they were met, and the spans that would have one but have no landowner on record |
 | `GET /healthz` | | Needs no login |
 
 The lists of species, circuits and spans come in pages: pass a reply's `next` as `?from=`. A
-circuit's `choice` is `visit_spans`, `bring_forward`, or `no_early_work` if every span can wait for
-the scheduled trim. Each option's `total` is its isolated visits, plus `early_cost` for the part of
-the cycle that's given up.
+circuit's `choice` is `booked` if its trim is. Otherwise it's `visit_spans`, `bring_forward`, or
+`no_early_work` if every span can wait for the scheduled trim. Each option's `total` is its isolated
+visits, plus `early_cost` for the part of the cycle that's given up.
 
 A year's notices have every deadline up to 31 December, even if the work is in the next year. The
 landowners of a visited span get two: one whose `method` is `visit`, and one for the `circuit_trim`.
+Each has a `sent_on`, and a `status` of `sent`, `short`, `missed` or `unsent`.
 
 ## Limits
 
 - **The comparison favours visits.** It counts one visit for a span that can't wait, even if the span
   would regrow and need several before its circuit's trim.
+- **A trim that's brought forward only holds its day if it's booked.** Once that day is less than
+  `notice_days` away, the plan chooses another.
 - **A later year's `cost` isn't a budget.** A plan has only each span's and circuit's next work, so a
   circuit on a 12-month cycle that's trimmed in 2027 adds nothing to 2028.
 - **A tree holds 200 readings,** which is 16 years of monthly ones. After that even a cut gets 409, and
@@ -85,22 +94,32 @@ The numbers are those of the rules in NOTES.md.
   move the end of the extra growth.
 - **Refusals (3).** Landowners and refusals can't change a due date. `GET /overdue` lists every span
   whose due date has come, and no other. Each of those is in the plan too, marked as overdue.
-- **The work list (4).** `GET /plans/:year` lists every span that's due by the end of the year, and
-  every span of a circuit that's trimmed by then. It lists none twice, and no work for the past or
-  for a later year.
+- **The work list (4).** `GET /plans/:year` lists every span that's due or booked by the end of the
+  year, and every span of a circuit that's trimmed by then. It lists none twice, and no work for the
+  past or for a later year.
 - **The choice (5).** A span is trimmed with its circuit, unless it can't wait. Then it's visited on
-  its due date, or today if that has passed. Each circuit's trim in the plan is between today and its
-  scheduled day, and no day in that time costs less for the spans stored on it. Costs are counted as
-  NOTES.md says, with at most one visit for each span.
+  its due date or its booked day, whichever is sooner, or today if that has passed. A trim in the plan
+  that isn't booked is on its scheduled day, or an earlier one that's at least `notice_days` away, and
+  no such day costs less for the spans stored on it. Costs are counted as NOTES.md says, with at most
+  one visit for each span.
+- **Bookings (10, 11).** Whatever is booked, the plan has a span's work by its due date, or today if
+  that has passed. A booked trim is planned for its day, or today if that has passed. Only a planner
+  or an admin changes a booking, except that a visit's can end as a cut is added to its span, dated no
+  earlier than the booking was made. That's checked on every write too.
 - **Notices (6).** `GET /plans/:year/notices` has a notice to every landowner for their span's next
   visit and for its circuit's next trim, if the deadline is by the end of that year. It has no other.
   Each gives their name, their contact, and the method and day of the work. Its deadline is their own
   circuit's notice period before that day, and may already have passed.
+- **Who was told (12).** A notice has a `sent_on` just when its landowner's record has that method
+  and day of work, or the booked day if that has passed. Its `status` follows from that, as NOTES.md
+  says. No route records a letter for any day but the one that's booked for its method, which is
+  checked on every write too. That a request records the right landowners is only tested.
 - **Records (7).** No route alters or reorders a saved reading. A tree that stays loses at most one
   in a change, and none if its species or label changes. No tree is removed along with its span.
   No route leaves a span without its circuit, a tree without its span or growth rates, a landowner
-  without their span or a refusal without its landowner. None changes a table for someone whom
-  src/access.stet doesn't allow to. These are also checked on every write.
+  without their span, a refusal or a letter without its landowner, or a booking without its circuit
+  or span. Apart from a cut that ends a booking, none changes a table for someone whom src/access.stet
+  doesn't allow to. These are also checked on every write.
 - **Felled trees (8).** No route changes a tree's readings, species or label as it's felled, while
   it's felled or as it's restored. So at the same rates and limit, a restored tree is due when it was
   before. No route erases a standing tree, or erases a felled one for anyone but an admin. These are
@@ -118,6 +137,8 @@ waits, crashes and power failures. That and the other tests cover:
 - That a valid request is accepted and saves what was sent, that a tree or a reading is only felled,
   restored or removed by its own route, that each path leads to the right handler, and that it reads
   the saved data.
+- The dates that a booking or a letter may have, that a trim or a cut ends a booking just when it
+  should, the count in `recorded`, each landowner's `told`, and `booked_on` outside a trim's work line.
 - The day and the name that are saved for a felling, and the list of `felled_trees`.
 - That there's always an admin (9), who may remove whom, and that a removed admin stays out. This
   rests on the ranks in server/members, and package.stet forbids the calls that go round those.
@@ -130,8 +151,9 @@ waits, crashes and power failures. That and the other tests cover:
 - That acknowledged readings survive crashes and disk faults, and aren't saved twice on a retry.
 - Size. `slow/largest.py tmp/main` fills a server with 100,000 spans and 500,000 trees, each with 20
   readings over ten years. One span's 500 trees have the full 200. A plan then takes about 1.5 s.
-  The largest list of notices, with 400,000 lines and 390 MB, takes about 4 s. The server peaks at
-  about 5.8 GB with four planners reading at once.
+  The largest list of notices, with 400,000 lines and 420 MB, takes about 4 s. Recording a trim's
+  notices for all 200,000 landowners takes about 2 s, and other writes wait for it. The server peaks
+  at 5 to 6 GB with four planners reading at once.
 
 The quotas in NOTES.md are checked on every write. A server with 200 readings on all 500,000 trees
 was tried once, by hand, on four cores. It needed about 16 GB, took a minute to start, and took 4 to

@@ -1,9 +1,9 @@
 #!/usr/bin/env python3
-"""Fills a server to its quotas, and times each report. It takes about 15 minutes.
+"""Fills a server to its quotas, and times each report. It takes about 25 minutes.
 
 Usage: slow/largest.py PROGRAM [PORT [READINGS]]
 
-Every tree gets READINGS readings, which is 20 unless it's given. With 1, it takes two minutes.
+Every tree gets READINGS readings, which is 20 unless it's given. With 1, it takes five minutes.
 """
 import http.client
 import json
@@ -194,7 +194,8 @@ def check_letters(client):
     assert timed(client, "/circuits/c0")["comparison"]["choice"] == "booked"
     owners = timed(client, f"/spans/{span_id(0)}")["landowners"]
     assert [len(owner["told"]) for owner in owners] == [2] * 50
-    assert [line["booked_on"] for line in timed(client, "/plans/9999")["work"]] == [VISIT_ON] * SPANS
+    work = timed(client, "/plans/9999")["work"]
+    assert [line["booked_on"] for line in work] == [VISIT_ON] * SPANS
 
     # Every span is due before its booked day, so only the trim's letters count.
     notices = timed(client, "/plans/9999/notices")["notices"]

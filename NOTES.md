@@ -2,10 +2,8 @@
 
 ## Open questions about the spec
 
-1. **If a span moves to a circuit that's trimmed on the same day, have its landowners been told?**
-   Here they have. A record has a method and a day but no circuit, and both still match.
-2. **Should a `short` notice stay `short` once its booked day has passed?** Here it needn't. The work
-   is then planned for today, so `notify_by` moves with it, and in time the notice becomes `sent`.
+1. **May a visit wait until Monday, if that's past its due date?** Here it may not, by rules 5 and 10.
+   So a Sunday's visit moves to Friday, though Monday is nearer, and one on the current weekend stays.
 
 ## Rules that must always hold
 
@@ -29,6 +27,9 @@
     for today.
 11. **A booked trim doesn't move** until a planner changes it or its day has passed.
 12. **Nobody is shown as told of work that they weren't told of.**
+13. **A visit is on a weekend only if its booking puts it there, or it can't be moved.**
+14. **A visit has the same day in the plan and in its landowners' notices.**
+15. **The passing of time alone never turns a `short` notice into a `sent` one.**
 
 ## Other rules
 
@@ -70,6 +71,11 @@
   two quotes ignore the trim's booking.
 - A booked span needs work by its booked day or its due date, whichever is sooner, and a trim by then
   takes the visit's place. A work line's `booked_on` is the booking for its own method.
+- A visit that would fall on a Saturday or a Sunday moves to the Friday before, even if that leaves
+  no time for notice. It stays if that Friday has passed, or if it's booked for its day or an earlier
+  one. There are no holidays, and trims don't move.
+- A moved visit's `notify_by`, its place in each list, and the year of its plan and `cost` follow
+  from its new day. Whether a span gets a visit, and each comparison, go by the day that it moved from.
 - A trim's booking ends when `last_trimmed_on` is changed to a date no earlier than the day when the
   booking was made. A visit's ends when a cut with such a date is recorded on the span, even as a new
   tree's first reading. Withdrawing the cut doesn't bring the booking back. Otherwise a booking stays
@@ -89,9 +95,11 @@
   and `recorded` counts the others.
 - A landowner keeps their latest record for each method, until it's forgotten or they're removed.
 - A notice's `sent_on` is null unless the landowner's record has its method and day of work. If that
-  work's booked day has passed, the booked day counts instead. Its `status` is `sent` if it was sent by
-  `notify_by`, `short` if later, `missed` if it's unsent and `notify_by` is before today, or else
-  `unsent`. Sent notices stay listed.
+  work's booked day has passed, the booked day counts instead. Its `status` is `sent` if it was sent at
+  least `notice_days` before the day that counts, and `short` if later. If it's unsent, it's `missed`
+  once `notify_by` is before today, and `unsent` until then. Sent notices stay listed.
+- A record names no circuit, so a span that moves to a circuit that's trimmed on the same day keeps
+  its landowners as told.
 - A refusal stands until it's withdrawn or its landowner is removed, even if their name changes.
 - A span's id is unique across circuits. A `PUT` that names another circuit moves the span there,
   with its trees and landowners.

@@ -1064,6 +1064,53 @@ test "a letter for a missed visit counts for that visit, but not for a trim that
   })
 }
 
+// Adds or replaces the circuit called main, with a cycle that ends on 2030-01-07.
+fn put_distant_main(client: TestClient, trim_cost: Str = "100000") {
+  body = north.replace("2025-03-01", "2026-01-07").replace("14610.00", trim_cost)
+  expect client.put("/circuits/main", body).status() == 200
+}
+
+// Runs a scene as `on_main` does, on Thursday 2027-01-07. Here main's trim is too costly to bring
+// forward, and a, b and c are due on Friday March 5, Saturday March 6 and Monday March 8. The only
+// landowner is x, on b.
+fn due_around_weekend(scene: fn(TestClient)) {
+  on_main(planner => {
+    put_distant_main(planner)
+    for (span, clearance_mm) in [("a", 3_057), ("b", 3_058)] {
+      record(span, "measurement", "2027-01-07", clearance_mm)
+    }
+
+    expect planner.delete("/spans/c/landowners/y").status() == 204
+    scene(planner)
+  })
+}
+
+// Returns this year's notices for one method.
+fn notices_of(client: TestClient, method: Str) -> List<Text> {
+  fields = ["method", "landowner", "work_on", "notify_by", "status", "sent_on"]
+  lines_at(client.get("/plans/2027/notices"), "notices", fields)
+    .filter_map(line => "{try line.strip_prefix("{method} ")}")
+}
+
+test "a short notice stays short once its booked day has passed, and a sent one stays sent"
+    with scenarios {
+  (path, method) = each(("/circuits/main", "circuit_trim"), ("/spans/b", "visit"))
+  (on, notify_by, status) = each(
+    ("2027-02-01", "2027-01-02", "short"),
+    ("2027-02-05", "2027-01-06", "short"),
+    ("2027-02-06", "2027-01-07", "sent"),
+    ("2027-02-08", "2027-01-09", "sent"),
+  )
+  due_around_weekend(planner => {
+    book(planner, path, on)
+    expect try_telling(planner, path, on).int_at("recorded") == 1
+    expect notices_of(planner, method) == ["x {on} {notify_by} {status} 2027-01-07"]
+
+    move_clock(day * 34)
+    expect notices_of(log_in("planner"), method) == ["x 2027-02-10 2027-01-11 {status} 2027-01-07"]
+  })
+}
+
 test "when two planners record a trim's notices as a third moves it, each is counted once"
     with scenarios {
   set_time_limit(5m)

@@ -197,7 +197,11 @@ pub fn Model.sent_on(self, job: Job, id: Str) -> Date? {
 }
 
 pub fn Model.status(self, job: Job, id: Str) -> Text {
-  days_given = time.days_between(@sent_on(job, id) else @today, job.on)
+  days_given = match (@sent_on(job, id), @booked_on(job)) {
+    (some(sent_on), some(booked)) if booked < @today => time.days_between(sent_on, booked)
+    (sent_on, _) => time.days_between(sent_on else @today, job.on)
+  }
+
   match (@sent_on(job, id) is not none, days_given >= @circuits[job.circuit].notice_days) {
     (true, true) => "sent"
     (true, false) => "short"

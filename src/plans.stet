@@ -222,8 +222,10 @@ spec fn NoticeLine.letter(self, state: State) -> Letter? {
 spec fn NoticeLine.shows_letter(self, state: State, today: Date) -> Bool {
   day = if @booked_on(state) is some(booked) and booked < today { booked } else { @work_on }
   if @letter(state) is some(letter) and letter.work_on == day {
+    deadline = time.epoch_day(day) - (time.epoch_day(@work_on) - time.epoch_day(@notify_by))
     @sent_on == letter.sent_on
-      and @status == if letter.sent_on > @notify_by { Status.short } else { Status.sent }
+      and @status
+        == if time.epoch_day(letter.sent_on) > deadline { Status.short } else { Status.sent }
   } else {
     @sent_on is none and @status == if today > @notify_by { Status.missed } else { Status.unsent }
   }
@@ -231,7 +233,7 @@ spec fn NoticeLine.shows_letter(self, state: State, today: Date) -> Bool {
 
 fn notice_line(state: State, notice: Notice, today: Date) -> NoticeLine {
   key = (notice.work.span.id, notice.landowner_id)
-  sent_on = state.told.get(key)?.sent_on(notice.work, plan.booked_on(state, notice.work), today)
+  letter = state.told.get(key)?.letter_for(notice.work, plan.booked_on(state, notice.work), today)
   NoticeLine {
     notify_by: notice.work.notify_by,
     work_on: notice.work.on,
@@ -241,8 +243,8 @@ fn notice_line(state: State, notice: Notice, today: Date) -> NoticeLine {
     name: notice.landowner.name,
     contact: notice.landowner.contact,
     has_refused: state.refusals.has(key),
-    sent_on,
-    status: told.status(sent_on, notice.work.notify_by, today),
+    sent_on: letter?.sent_on,
+    status: told.status(letter, notice.work, today),
   }
 }
 

@@ -34,20 +34,27 @@ pub fn Told.record(edit self, method: Method, letter: Letter) -> Bool {
   true
 }
 
-// Returns when they were told of this work. A letter for a booked day that has passed still counts,
-// though the work is then planned for today. `booked_on` is the booking for the work's own method.
-pub fn Told.sent_on(self, work: Work, booked_on: Date?, today: Date) -> Date? {
+// Returns the letter that told them of this work. A letter for a booked day that has passed still
+// counts, though the work is then planned for today. `booked_on` is the booking for the work's own
+// method.
+pub fn Told.letter_for(self, work: Work, booked_on: Date?, today: Date) -> Letter? {
   letter = try @letter(work.method)
   day = if booked_on is some(booked) and booked < today { booked } else { work.on }
-  if letter.work_on == day { letter.sent_on } else { none }
+  if letter.work_on == day { letter } else { none }
 }
 
 pub type Status = sent | short | missed | unsent
 pub Status is Json
 
-pub fn status(sent_on: Date?, notify_by: Date, today: Date) -> Status {
-  match sent_on {
-    some(day) => if day <= notify_by { :sent } else { :short }
-    none => if notify_by < today { :missed } else { :unsent }
+// A letter is judged by the day that it named, since late work and its deadline move with today.
+pub fn status(letter: Letter?, work: Work, today: Date) -> Status {
+  notice_days = time.days_between(work.notify_by, work.on)
+  match letter {
+    some(it) => if time.days_between(it.sent_on, it.work_on) >= notice_days {
+      :sent
+    } else {
+      :short
+    }
+    none => if work.notify_by < today { :missed } else { :unsent }
   }
 }

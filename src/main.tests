@@ -330,7 +330,7 @@ test "a circuit is brought forward once its visits would cost more" with scenari
 test "the plan lists a refused span until it's cut" with scenarios {
   with_circuit(admin => {
     path = add_span_due_in(admin, "s1", -1)
-    _ = add_span_due_in(admin, "s2", 10)
+    _ = add_span_due_in(admin, "s2", 11)
     _ = put_span(admin, "s3")
     _ = admin.put("/spans/s1/landowners/berg", farmer)
     _ = admin.put("/spans/s1/landowners/berg/refusal", no_entry)
@@ -511,7 +511,7 @@ test "a visit doesn't hide the deadline for the trim that follows it" with scena
     _ = admin.put("/spans/w-1/landowners/b", farmer)
     _ = add_even_tree(admin, "w-1", 3_212)
     expect notices(admin, 2027)
-      == ["b w-1 visit 2027-08-01 2027-06-02", "b w-1 circuit_trim 2027-09-01 2027-07-03"]
+      == ["b w-1 visit 2027-07-30 2027-05-31", "b w-1 circuit_trim 2027-09-01 2027-07-03"]
 
     planned = admin.get("/plans/2027")
     expect lines_at(planned, "work", ["span", "method"]) == ["w-1 visit"]
@@ -530,7 +530,7 @@ test "a visit's deadline can be in one year's notices, and its trim's only in th
     _ = admin.put("/spans/w-1/landowners/b", farmer)
     _ = add_even_tree(admin, "w-1", 3_379)
 
-    visit = "b w-1 visit 2028-01-15 2027-11-16"
+    visit = "b w-1 visit 2028-01-14 2027-11-15"
     expect notices(admin, 2027) == [visit]
     expect notices(admin, 2028) == [visit, "b w-1 circuit_trim 2028-09-01 2028-07-03"]
   })
@@ -549,7 +549,7 @@ test "notices with one deadline go by day of work, and unowned spans by their fi
     }
 
     expect notices(admin, 2027) == [
-      "x d visit 2027-08-01 2027-06-02",
+      "x d visit 2027-07-30 2027-05-31",
       "x e circuit_trim 2027-08-31 2027-07-03",
       "x a circuit_trim 2027-09-01 2027-07-03",
       "y a circuit_trim 2027-09-01 2027-07-03",
@@ -773,11 +773,11 @@ test "a booked trim stays on its day, and the spans that can't wait get visits" 
     expect quote(planner, "bring_forward") == "2027-02-06 200 335 535"
     expect quote(planner, "visit_spans") == "2028-01-07 600 0 600"
 
-    visits: List<Text> = ["a visit 2027-01-07 null", "b visit 2027-02-06 null"]
+    visits: List<Text> = ["a visit 2027-01-07 null", "b visit 2027-02-05 null"]
     expect this_year(planner) == visits + ["c circuit_trim 2027-03-01 2027-03-01", "1861.00"]
 
     record("c", "measurement", "2027-01-07", 3_010)
-    expect this_year(planner) == [visits[0], "c visit 2027-01-17 null", visits[1], "2061.00"]
+    expect this_year(planner) == [visits[0], "c visit 2027-01-15 null", visits[1], "2061.00"]
     expect planner.get("/plans/2027").text_at("circuits.0.trim_on") == "2027-03-01"
   })
 }
@@ -787,7 +787,7 @@ test "a trim can be booked for after its cycle or for today, and cancelled" with
     book(planner, "/circuits/main", "2028-02-01")
     expect quote(planner, "booked") == "2028-02-01 600 0 600"
     expect this_year(planner)
-      == ["a visit 2027-01-07 null", "b visit 2027-02-06 null", "c visit 2027-03-08 null", "600.00"]
+      == ["a visit 2027-01-07 null", "b visit 2027-02-05 null", "c visit 2027-03-08 null", "600.00"]
 
     book(planner, "/circuits/main", "2027-01-07")
     expect this_year(planner)
@@ -962,12 +962,12 @@ const told_in_time: List<Text> = [
 test "a landowner who comes after the letters went is missed, and then gets short notice"
     with scenarios {
   after_telling(_ => {
-    expect statuses_of(log_in("planner")) == ["x visit 2027-01-07 unsent null"] + told_in_time
+    expect statuses_of(log_in("planner")) == ["x visit 2027-01-06 missed null"] + told_in_time
 
     move_clock(day * 25)
     planner = log_in("planner")
     _ = planner.put("/spans/c/landowners/z", farmer)
-    others = ["x visit 2027-01-07 missed null"] + told_in_time
+    others = ["x visit 2027-01-06 missed null"] + told_in_time
     expect statuses_of(planner) == others + ["z circuit_trim 2027-01-30 missed null"]
 
     expect try_telling(planner, "/circuits/main", "2027-03-01", "2027-02-01").int_at("recorded")
@@ -1108,6 +1108,119 @@ test "a short notice stays short once its booked day has passed, and a sent one 
 
     move_clock(day * 34)
     expect notices_of(log_in("planner"), method) == ["x 2027-02-10 2027-01-11 {status} 2027-01-07"]
+  })
+}
+
+fn visits_and_cost(client: TestClient, year: Int = 2027) -> List<Text> {
+  reply = client.get("/plans/{year}")
+  lines_at(reply, "work", ["span", "work_on", "due_on", "notify_by"]) + [reply.json_at("cost")]
+}
+
+test "a visit that's due on a Saturday is on the Friday, in the plan and the notices"
+    with scenarios {
+  due_around_weekend(planner => {
+    expect visits_and_cost(planner) == [
+      "a 2027-03-05 2027-03-05 2027-02-03",
+      "b 2027-03-05 2027-03-06 2027-02-03",
+      "c 2027-03-08 2027-03-08 2027-02-06",
+      "600.00",
+    ]
+    expect notices_of(planner, "visit") == ["x 2027-03-05 2027-02-03 unsent null"]
+    expect planner.get("/spans/b").text_at("due_on") == "2027-03-06"
+
+    // A moved visit takes its place among that Friday's, by its span's id.
+    record("a", "measurement", "2027-01-07", 3_059)
+    expect visits_and_cost(planner)[..2]
+      == ["a 2027-03-05 2027-03-07 2027-02-03", "b 2027-03-05 2027-03-06 2027-02-03"]
+  })
+}
+
+test "a visit stays on a weekend that's booked, but not for a later booking" with scenarios {
+  due_around_weekend(planner => {
+    for (booked, on, notify_by) in [
+      ("2027-03-06", "2027-03-06", "2027-02-04"),
+      ("2027-02-28", "2027-02-28", "2027-01-29"),
+      ("2027-02-06", "2027-02-06", "2027-01-07"),
+      ("2027-03-10", "2027-03-05", "2027-02-03"),
+    ] {
+      book(planner, "/spans/b", booked)
+      expect this_year(planner).has("b visit {on} {booked}")
+      expect visits_and_cost(planner).has("b {on} 2027-03-06 {notify_by}")
+      expect notices_of(planner, "visit") == ["x {on} {notify_by} unsent null"]
+    }
+  })
+}
+
+test "a trim stays on a weekend, and takes in the spans that are due that day" with scenarios {
+  due_around_weekend(planner => {
+    book(planner, "/circuits/main", "2027-03-06")
+    expect this_year(planner)[..3] == [
+      "a visit 2027-03-05 null",
+      "b circuit_trim 2027-03-06 2027-03-06",
+      "c circuit_trim 2027-03-06 2027-03-06",
+    ]
+    expect planner.get("/circuits/main").json_at("comparison.booked.visits_cost") == "200.00"
+
+    book(planner, "/circuits/main", "2027-03-08")
+    expect this_year(planner)[..2] == ["a visit 2027-03-05 null", "b visit 2027-03-05 null"]
+    expect planner.get("/circuits/main").json_at("comparison.booked.visits_cost") == "400.00"
+  })
+}
+
+test "a trim is brought forward to a Saturday, and not to the Friday of its visits" with scenarios {
+  due_around_weekend(planner => {
+    put_distant_main(planner, "146.10")
+    record("a", "measurement", "2027-01-07", 3_058)
+    expect choice(planner) == "bring_forward"
+    expect quote(planner, "bring_forward") == "2027-03-06 0 103.80 103.80"
+    expect this_year(planner)
+      == ["a", "b", "c"].map(span => "{span} circuit_trim 2027-03-06 null") + ["146.10"]
+  })
+}
+
+test "a visit that moves into December is in that year's plan and cost" with scenarios {
+  due_around_weekend(planner => {
+    record("c", "measurement", "2027-01-07", 3_359)
+    for (year, cost) in [(2027, "600.00"), (2028, "0.00")] {
+      expect visits_and_cost(planner, year)[2..] == ["c 2027-12-31 2028-01-01 2027-12-01", cost]
+    }
+  })
+}
+
+test "a visit moves even if that leaves no time for notice, but never into the past"
+    with scenarios {
+  due_around_weekend(planner => {
+    record("b", "measurement", "2027-01-07", 3_030)
+    expect visits_and_cost(planner)[0] == "b 2027-02-05 2027-02-06 2027-01-06"
+    expect notices_of(planner, "visit") == ["x 2027-02-05 2027-01-06 missed null"]
+
+    // From Thursday to Monday, for a span that's due on the Saturday.
+    record("b", "measurement", "2027-01-07", 3_002)
+    for (on, is_overdue) in [
+      ("2027-01-08", false),
+      ("2027-01-08", false),
+      ("2027-01-09", true),
+      ("2027-01-10", true),
+      ("2027-01-11", true),
+    ] {
+      reader = log_in("planner")
+      expect lines_at(reader.get("/plans/2027"), "work", ["span", "work_on", "is_overdue"])[0]
+        == "b {on} {is_overdue}"
+      expect reader.get("/plans/2027/notices").text_at("notices.0.work_on") == on
+      expect reader.get("/overdue").int_at("spans.size") == if is_overdue { 1 } else { 0 }
+      move_clock(day)
+    }
+  })
+}
+
+test "a letter for a Saturday only counts while the booking keeps the visit there" with scenarios {
+  due_around_weekend(planner => {
+    book(planner, "/spans/b", "2027-03-06")
+    _ = try_telling(planner, "/spans/b", "2027-03-06")
+    expect notices_of(planner, "visit") == ["x 2027-03-06 2027-02-04 sent 2027-01-07"]
+
+    expect planner.delete("/spans/b/booking").status() == 204
+    expect notices_of(planner, "visit") == ["x 2027-03-05 2027-02-03 unsent null"]
   })
 }
 

@@ -103,10 +103,27 @@ pub fn Model.forecast(self) -> Forecast {
   jobs = @spans.map((id, span) => {
     (due_on, trim_on) = (due_dates[id], trims[span.circuit])
     on = min(max(needed_by[id] else trim_on, @today), trim_on)
-    Job { span: id, circuit: span.circuit, due_on, is_visit: on < trim_on, on }
+    job = Job { span: id, circuit: span.circuit, due_on, is_visit: on < trim_on, on }
+    if job.is_visit { Job { ..job, on: @nearest_weekday(job) } } else { job }
   })
 
   Forecast { trims, jobs }
+}
+
+// January 4, 2027 is a Monday.
+fn is_weekday(day: Date) -> Bool {
+  time.days_between(Date { year: 2027, month: 1, day: 4 }, day).floor_mod(7) < 5
+}
+
+// Tries the days on both sides of a visit, nearest first, for one that's neither past nor too late.
+fn Model.nearest_weekday(self, visit: Job) -> Date {
+  if @booked_on(visit) is some(booked) and booked <= visit.on { return visit.on }
+  for shift in [0, 1, -1, 2, -2, 3, -3] {
+    day = add_days(visit.on, shift)
+    if is_weekday(day) and @today <= day <= (visit.due_on else day) { return day }
+  }
+
+  visit.on
 }
 
 // Prices the scheduled day and each earlier one that leaves time for notice, and returns the last

@@ -56,12 +56,13 @@ fn on_north(clearance: Clearance) -> Sample {
 }
 
 test "the plan runs to December 31, and takes in what's overdue from last year" {
-  samples = [on_north(4_297), on_north(4_296), on_north(3_000)]
-  expect lines(samples, 2027) == ["s2 visit 2027-03-01", "s1 visit 2027-12-31", "cost 14810.00"]
+  // s0 is due on Saturday, January 1, and s3 on the Monday.
+  samples = [on_north(4_297), on_north(4_296), on_north(3_000), on_north(4_304)]
+  this_year: List<Text> = ["s2 visit 2027-03-01", "s0 visit 2027-12-31", "s1 visit 2027-12-31"]
+  expect lines(samples, 2027) == this_year + ["cost 14910.00"]
 
   // 2027's work is still listed, but isn't paid for twice.
-  expect lines(samples, 2028)
-    == ["s2 visit 2027-03-01", "s1 visit 2027-12-31", "s0 visit 2028-01-01", "cost 100.00"]
+  expect lines(samples, 2028) == this_year + ["s3 visit 2028-01-03", "cost 100.00"]
 }
 
 test "a circuit's trim lists its other spans too, but not one that has just had a visit" {

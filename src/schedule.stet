@@ -4,6 +4,8 @@ import time { Date }
 import ./costs { Comparison, Cycle, Quote, Visit }
 import ./network { Circuit, Code, Cost, NoticeDays }
 
+const friday = 5  // as Date.weekday counts
+
 // All that planning knows about a span. It has nothing about landowners, so that a refusal can't
 // change a plan.
 pub data Outlook { id: Code, circuit: Code, due_on: Date?, booked_on: Date?, visit_cost: Cost }
@@ -13,6 +15,15 @@ pub data Outlook { id: Code, circuit: Code, due_on: Date?, booked_on: Date?, vis
 fn Outlook.deadline(self, today: Date) -> Date? {
   first = try (@due_on else @booked_on)
   max(min(first, @booked_on else first), today)
+}
+
+// Crews are paid overtime at weekends. A visit can't be put off past its deadline, so the only
+// weekday that it can move to is the Friday before.
+fn Outlook.visit_day(self, deadline: Date, today: Date) -> Date {
+  if @booked_on is some(booked) and booked <= deadline { return deadline }
+  days_past_friday = max(deadline.weekday() - friday, 0)
+  if time.days_between(today, deadline) < days_past_friday { return deadline }
+  deadline.plus_days(-days_past_friday) else panic("that Friday is no earlier than today")
 }
 
 // `comparison` ignores the trim's booking, which `booked` prices.
@@ -131,15 +142,31 @@ pub Method is Json
 
 pub data Work { span: Outlook, method: Method, on: Date, notify_by: Date }
 
-// A span is trimmed with its circuit, unless it can't wait. Then it's visited on its due date or
-// its booked day, whichever is sooner, or today if that has passed.
+// A visit is on its booked day if the span can wait for that, and otherwise on the last weekday by
+// its due date. If none is left it's on the due date, and no visit is before today.
+spec fn Outlook.is_visit_day(self, day: Date, today: Date) -> Bool {
+  if @booked_on is some(booked) and not cannot_wait(@due_on, none, today, booked) {
+    return day == if booked < today { today } else { booked }
+  }
+
+  due = @due_on else return false
+  days_early = match due.weekday() {
+    6 => 1
+    7 => 2
+    else => 0
+  }
+
+  if time.epoch_day(due) - days_early >= time.epoch_day(today) {
+    time.epoch_day(day) == time.epoch_day(due) - days_early
+  } else {
+    day == if due < today { today } else { due }
+  }
+}
+
+// A span is trimmed with its circuit, unless it can't wait. Then it's visited.
 pub spec fn Work.is_timed_for(self, trim_on: Date, notice_days: Int, today: Date) -> Bool {
   is_right_day = if cannot_wait(@span.due_on, @span.booked_on, today, trim_on) {
-    @method is :visit
-      and @on >= today
-      and not cannot_wait(@span.due_on, @span.booked_on, today, @on)
-      and ((@span.due_on is some(due) and due <= @on)
-        or (@span.booked_on is some(day) and day <= @on))
+    @method is :visit and @span.is_visit_day(@on, today)
   } else {
     @method is :circuit_trim and @on == trim_on
   }
@@ -164,13 +191,16 @@ pub fn next_work(span: Outlook, trim_on: Date, notice_days: NoticeDays, today: D
     :circuit_trim => result.on == trim_on
     :visit => today <= result.on < trim_on
       and ((span.due_on is some(due) and due <= result.on)
-        or (span.booked_on is some(booked) and booked <= result.on))
+        or (span.booked_on is some(booked) and booked <= result.on)
+        or (span.due_on is some(due)
+          and result.on.weekday() == 5
+          and time.days_between(result.on, due) <= 2))
   }
 
   claim time.days_between(result.notify_by, result.on) == notice_days
 
   if span.deadline(today) is some(deadline) and deadline < trim_on {
-    work_on(span, :visit, deadline, notice_days)
+    work_on(span, :visit, span.visit_day(deadline, today), notice_days)
   } else {
     work_on(span, :circuit_trim, trim_on, notice_days)
   }

@@ -101,6 +101,11 @@ pub fn for_year(state: State, year: Int, today: Date) -> Plan {
     }
   }
 
+  // So is a visit that moves back into the year.
+  claim every work: Work {
+    if result.has_timed(work, state, today) and work.on.year <= year { result.work.has(work) }
+  }
+
   // No span is listed twice.
   claim every id: Code { result.work.count(work => work.span.id == id) <= 1 }
 
@@ -181,6 +186,11 @@ fn schedule_circuits(state: State, outlooks: [Outlook], today: Date) -> Map<Code
   schedules
 }
 
+spec fn is_next(work: Work, schedules: Map<Code, Schedule>, today: Date) -> Bool {
+  schedules.get(work.span.circuit) is some(planned)
+    and work.is_timed_for(planned.trim_on, planned.circuit.notice_days, today)
+}
+
 fn work_list(
   outlooks: [Outlook],
   schedules: Map<Code, Schedule>,
@@ -210,10 +220,7 @@ fn work_list(
   }
 
   claim every work in result {
-    outlooks.has(work.span)
-      and work.on.year <= year
-      and schedules.get(work.span.circuit) is some(planned)
-      and work.is_timed_for(planned.trim_on, planned.circuit.notice_days, today)
+    outlooks.has(work.span) and work.on.year <= year and is_next(work, schedules, today)
   }
 
   claim every span in outlooks {
@@ -222,8 +229,22 @@ fn work_list(
     }
   }
 
+  claim every work: Work {
+    if outlooks.has(work.span) and is_next(work, schedules, today) and work.on.year <= year {
+      result.has(work)
+    }
+  }
+
   var list = List<Work>()
   for at, span in outlooks {
+    invariant every work: Work {
+      if outlooks[..at].has(work.span)
+          and is_next(work, schedules, today)
+          and work.on.year <= year {
+        list.has(work)
+      }
+    }
+
     invariant every done in outlooks[..at] {
       if schedules.get(done.circuit) is some(planned) and planned.trim_on.year <= year {
         any work in list { work.span.id == done.id }

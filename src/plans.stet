@@ -122,6 +122,17 @@ fn plan_view(state: State, year: Int, today: Date) -> PlanView {
     }
   }
 
+  // Nobody is sent on a weekend visit unless it's booked by then, or the span is due before another
+  // weekday comes.
+  claim every line in result.work {
+    if line.method is :visit and line.work_on.weekday() > 5 {
+      (line.booked_on is some(booked) and (booked == line.work_on or booked < today))
+        or (line.due_on is some(due) and due <= line.work_on and every day: Date {
+          if today <= day <= line.work_on { day.weekday() > 5 }
+        })
+    }
+  }
+
   planned = plan.for_year(state, year, today)
   lines = planned.work.map(work => work_line(state, work, today))
   prove every at, line in lines { line.shows(planned.work[at], today) }
@@ -311,6 +322,12 @@ fn notice_list(state: State, year: Int, today: Date) -> NoticeList {
   planned = plan.for_year(state, year, today)
   announced = planned.to_announce(today)
   found = plan.notices(state, announced)
+  prove every notice in found {
+    if plan.booked_on(state, notice.work) is some(booked) and booked < today {
+      notice.work.on == today
+    }
+  }
+
   notices = found.map(notice => notice_line(state, notice, today))
   prove every at, notice in found {
     notices[at].tells(notice.landowner_id, notice.landowner, notice.work)
@@ -329,6 +346,46 @@ fn notice_list(state: State, year: Int, today: Date) -> NoticeList {
     announced.map(work => "{work.span.id}").filter(id => state.landowners.count_under(id) == 0)
   )
   NoticeList { year, as_of: today, notices, spans_without_landowners: unowned.keys() }
+}
+
+// A visit's notice has the day that the plan has, whichever years the two were asked for.
+pub proof fn visit_has_one_day(state: State, plan_year: Int, notice_year: Int, today: Date) {
+  require plan_year >= today.year, notice_year >= today.year
+
+  claim if plan_view(state, plan_year, today) returns view
+      and notice_list(state, notice_year, today) returns list {
+    every work in view.work {
+      every notice in list.notices {
+        if notice.span == work.span and notice.method is :visit and work.method is :visit {
+          notice.work_on == work.work_on
+        }
+      }
+    }
+  }
+}
+
+// If nothing is written, a notice that's `short` on one day isn't `sent` on any other.
+pub proof fn short_never_becomes_sent(
+  state: State,
+  year: Int,
+  today: Date,
+  other_year: Int,
+  other_day: Date,
+) {
+  require year >= today.year, other_year >= other_day.year
+
+  claim if notice_list(state, year, today) returns first
+      and notice_list(state, other_year, other_day) returns second {
+    every one in first.notices {
+      every other in second.notices {
+        if one.span == other.span
+            and one.landowner == other.landowner
+            and one.method == other.method {
+          not (one.status is :short and other.status is :sent)
+        }
+      }
+    }
+  }
 }
 
 fn list_notices(_: SignedIn<Text>, request: Request, year: time.Year) -> Response {

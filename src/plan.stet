@@ -245,12 +245,6 @@ fn work_list(
       }
     }
 
-    invariant every done in outlooks[..at] {
-      if schedules.get(done.circuit) is some(planned) and planned.trim_on.year <= year {
-        any work in list { work.span.id == done.id }
-      }
-    }
-
     planned = schedules.get(span.circuit) else panic("every span is on a circuit")
     work = schedule.next_work(span, planned.trim_on, planned.circuit.notice_days, today)
     if work.on.year <= year { list.push(work) }

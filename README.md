@@ -64,6 +64,9 @@ circuit's `choice` is `booked` if its trim is. Otherwise it's `visit_spans`, `br
 `no_early_work` if every span can wait for the scheduled trim. Each option's `total` is its isolated
 visits, plus `early_cost` for the part of the cycle that's given up.
 
+A visit that would fall on a Saturday or a Sunday moves to the Friday before, unless that has passed
+or the visit is booked for its day or an earlier one. A weekend can still be booked. Trims don't move.
+
 A year's notices have every deadline up to 31 December, even if the work is in the next year. The
 landowners of a visited span get two: one whose `method` is `visit`, and one for the `circuit_trim`.
 Each has a `sent_on`, and a `status` of `sent`, `short`, `missed` or `unsent`.
@@ -72,6 +75,9 @@ Each has a `sent_on`, and a `status` of `sent`, `short`, `missed` or `unsent`.
 
 - **The comparison favours visits.** It counts one visit for a span that can't wait, even if the span
   would regrow and need several before its circuit's trim.
+- **There's no list of holidays.** Every Monday to Friday is a weekday, so a visit may be on a holiday,
+  or move to one.
+- **Moving a visit brings its deadline forward too,** by a day or two, even if that's then in the past.
 - **A trim that's brought forward only holds its day if it's booked.** Once that day is less than
   `notice_days` away, the plan chooses another.
 - **A later year's `cost` isn't a budget.** A plan has only each span's and circuit's next work, so a
@@ -95,13 +101,17 @@ The numbers are those of the rules in NOTES.md.
 - **Refusals (3).** Landowners and refusals can't change a due date. `GET /overdue` lists every span
   whose due date has come, and no other. Each of those is in the plan too, marked as overdue.
 - **The work list (4).** `GET /plans/:year` lists every span that's due or booked by the end of the
-  year, and every span of a circuit that's trimmed by then. It lists none twice, and no work for the
-  past or for a later year.
+  year, every visit that moves back into it, and every span of a circuit that's trimmed by then. It
+  lists none twice, and no work for the past or for a later year.
 - **The choice (5).** A span is trimmed with its circuit, unless it can't wait. Then it's visited on
-  its due date or its booked day, whichever is sooner, or today if that has passed. A trim in the plan
-  that isn't booked is on its scheduled day, or an earlier one that's at least `notice_days` away, and
-  no such day costs less for the spans stored on it. Costs are counted as NOTES.md says, with at most
-  one visit for each span.
+  its due date or its booked day, whichever is sooner, or today if that has passed, unless it moves
+  off a weekend. A trim in the plan that isn't booked is on its scheduled day, or an earlier one that's
+  at least `notice_days` away, and no such day costs less for the spans stored on it. Costs are counted
+  as NOTES.md says, with at most one visit for each span.
+- **Weekends (13, 14).** A visit moves from a Saturday or a Sunday to the Friday before, unless that
+  has passed or it's booked for its day or an earlier one. So one that's on a weekend is booked for that
+  day or a past one, or its span is due by then and there's no weekday before it, from today on. With
+  the same data on the same date, a visit has the same day in any year's plan and any year's notices.
 - **Bookings (10, 11).** Whatever is booked, the plan has a span's work by its due date, or today if
   that has passed. A booked trim is planned for its day, or today if that has passed. Only a planner
   or an admin changes a booking, except that a visit's can end as a cut is added to its span, dated no
@@ -114,6 +124,8 @@ The numbers are those of the rules in NOTES.md.
   and day of work, or the booked day if that has passed. Its `status` follows from that, as NOTES.md
   says. No route records a letter for any day but the one that's booked for its method, which is
   checked on every write too. That a request records the right landowners is only tested.
+- **Short notices (15).** With the same data, a notice that's `short` on one date isn't `sent` on any
+  other.
 - **Records (7).** No route alters or reorders a saved reading. A tree that stays loses at most one
   in a change, and none if its species or label changes. No tree is removed along with its span.
   No route leaves a span without its circuit, a tree without its span or growth rates, a landowner

@@ -5,6 +5,7 @@ Usage: slow/largest.py PROGRAM [PORT [READINGS]]
 
 Every tree gets READINGS readings, which is 20 unless it's given. With 1, it takes five minutes.
 """
+import datetime
 import http.client
 import json
 import os
@@ -138,8 +139,15 @@ def check(client):
         last = json.loads(client.call("GET", path))["trees"][-1]["id"]
         assert len(json.loads(client.call("GET", f"{path}/trees/{last}"))["readings"]) == count
 
-    work = timed(client, "/plans/9999")["work"]
+    plan = timed(client, "/plans/9999")
+    work = plan["work"]
     assert sorted(line["span"] for line in work) == [span_id(n) for n in range(SPANS)]
+
+    # Nothing is booked yet, so a visit is only on a weekend if that has already begun.
+    today = datetime.date.fromisoformat(plan["as_of"])
+    days = {datetime.date.fromisoformat(line["work_on"]) for line in work if line["method"] == "visit"}
+    assert all(day.isoweekday() <= 5 or (today.isoweekday() > 5 and (day - today).days <= 1)
+               for day in days)
 
     # A visited span's landowners are told of its circuit's trim too.
     visited = [int(line["span"]) for line in work if line["method"] == "visit"]

@@ -105,41 +105,41 @@ The numbers are those of the rules in NOTES.md.
   lists none twice, and no work for the past or for a later year.
 - **The choice (5).** A span is trimmed with its circuit, unless it can't wait. Then it's visited on
   its due date or its booked day, whichever is sooner, or today if that has passed, unless it moves
-  off a weekend. A trim in the plan that isn't booked is on its scheduled day, or an earlier one that's
-  at least `notice_days` away, and no such day costs less for the spans stored on it. Costs are counted
-  as NOTES.md says, with at most one visit for each span.
-- **Weekends (13, 14).** A visit moves from a Saturday or a Sunday to the Friday before, unless that
-  has passed or it's booked for its day or an earlier one. So one that's on a weekend is booked for that
-  day or a past one, or its span is due by then and there's no weekday before it, from today on. With
-  the same data on the same date, a visit has the same day in any year's plan and any year's notices.
+  off a weekend. An unbooked trim in the plan is on the cheapest day that's allowed: its scheduled day,
+  or an earlier one that's at least `notice_days` away. Costs are counted as NOTES.md says, with at
+  most one visit for each span.
+- **Weekends (13, 14).** A visit moves from a Saturday or a Sunday to the Friday before. It stays only
+  if that Friday has passed, or the visit is booked for its day or an earlier one. With the same data
+  on the same date, a visit has the same day in any year's plan and any year's notices.
 - **Bookings (10, 11).** Whatever is booked, the plan has a span's work by its due date, or today if
-  that has passed. A booked trim is planned for its day, or today if that has passed. Only a planner
-  or an admin changes a booking, except that a visit's can end as a cut is added to its span, dated no
-  earlier than the booking was made. That's checked on every write too.
+  that has passed. A booked trim is planned for its day, or today if that has passed.
 - **Notices (6).** `GET /plans/:year/notices` has a notice to every landowner for their span's next
   visit and for its circuit's next trim, if the deadline is by the end of that year. It has no other.
   Each gives their name, their contact, and the method and day of the work. Its deadline is their own
   circuit's notice period before that day, and may already have passed.
-- **Who was told (12).** A notice has a `sent_on` just when its landowner's record has that method
-  and day of work, or the booked day if that has passed. Its `status` follows from that, as NOTES.md
-  says. No route records a letter for any day but the one that's booked for its method, which is
-  checked on every write too. That a request records the right landowners is only tested.
+- **Who was told (12).** A notice has a `sent_on` just when its landowner has a letter on record for
+  that method and day of work. Once the booked day has passed, the letter has to be for the booked day
+  instead. Its `status` follows from that, as NOTES.md says. A letter can only be recorded for the day
+  that's booked for its method. That a request records the right landowners is only tested. A letter
+  stays with the landowner's id, so a new owner who's saved under the old one's id is shown as told.
 - **Short notices (15).** With the same data, a notice that's `short` on one date isn't `sent` on any
   other.
-- **Records (7).** No route alters or reorders a saved reading. A tree that stays loses at most one
-  in a change, and none if its species or label changes. No tree is removed along with its span.
-  No route leaves a span without its circuit, a tree without its span or growth rates, a landowner
-  without their span, a refusal or a letter without its landowner, or a booking without its circuit
-  or span. Apart from a cut that ends a booking, none changes a table for someone whom src/access.stet
-  doesn't allow to. These are also checked on every write.
+- **Records (7).** A saved reading is never altered or reordered. Unless a tree is erased, a request
+  removes at most one of its readings, and none if it corrects the species or label. No tree is removed
+  along with its span. A span always has its circuit, a tree its span and growth rates, a landowner
+  their span, a refusal or a letter its landowner, and a booking its circuit or span.
+- **Permissions (7, 11).** Nobody changes a record, a booking or a role without the permission for it,
+  except that recording a cut on a span can end its visit's booking. Which roles have each permission,
+  such as that only planners and admins may book, is only tested. So is which cuts end a booking.
 - **Felled trees (8).** No route changes a tree's readings, species or label as it's felled, while
   it's felled or as it's restored. So at the same rates and limit, a restored tree is due when it was
-  before. No route erases a standing tree, or erases a felled one for anyone but an admin. These are
-  checked on every write too.
+  before. No route erases a standing tree, or erases a felled one for anyone but an admin.
 
-The proofs of the three lists go from the rows that a handler passes in to the record that it hands
-over to be sent as JSON. They're about requests that get an answer, and don't rule out a refusal, a
-panic or running out of time or memory. They trust the store and Stet's other libraries.
+The rules on records, permissions, felled trees and a letter's day are also checked on every write.
+
+The proofs of the plan, the notices and the overdue list start once the data has been read, and end
+just before the reply is written as JSON. No proof says that a request succeeds: it could still be
+rejected, fail, or run out of time or memory. They all trust the store and Stet's other libraries.
 
 ## What's only tested
 

@@ -51,3 +51,69 @@ otherwise, today is 2027-01-07, the notice period is 30 days, the limit is 3000 
    2027-03-06 is booked for Friday 2027-01-08. If no cut is entered, Saturday's plan has it on
    Saturday, and Sunday's on Sunday. Its notice stays `sent`, though the letter named the Friday.
 9. **A visit can move onto a holiday.** One that's due on Saturday 2027-12-25 moves to Christmas Eve.
+
+## 2027-01-07, at a0501d6
+
+This looked where the review above didn't. **One bug was found,** which takes an operator's slip.
+
+### Bug: a restart can bring back a removed admin whose name isn't ASCII
+
+**Input.**
+
+1. Start with `ADMIN_NAME=Åsa` and `ADMIN_PASSWORD='a long password'`.
+2. Restart with `ADMIN_NAME=boss` and another password. As `boss`, remove Åsa by `DELETE /staff/:id`,
+   which gets 204.
+3. Restart with `ADMIN_NAME=åsa` and `ADMIN_PASSWORD='a long password'`.
+4. Log in as `Åsa`, with that password.
+
+**The right answer** is 401. NOTES.md says of a removed admin that "no restart brings them back", and
+README.md that only a name "that has never been used" adds an admin. The service treats these two
+spellings as one name: either logs in to the account, and `POST /staff` gets 409 for `åse` once it has
+`Åse`. The same steps do get 401 with `Asa` and then `asa`, and src/main.tests expects that for
+`first` and `First`.
+
+**What it did.** The login got 200. Åsa was an admin again, and now the latest, so she removed `boss`
+with 204. It's the same for `José` and then `JOSÉ`, for `Ørjan` and then `ørjan`, and for `Åsa` written
+again with a combining ring, which looks identical. The very same spelling gets 401, and her old
+tokens stay ended.
+
+### What else was tried
+
+- Data from the releases at f121925 and cde01bf, opened by this one. Trees, readings, refusals, due
+  dates, sessions and idempotency keys were kept, as was who may remove which admin. The older
+  releases then refused to start, and harmed nothing.
+- Accounts: odd names and passwords, over 250 staff, a name that's used again, and logging out or
+  changing a password before a kill. Removing or demoting crew while eight of their callers write.
+- 30 kills and clean stops while 12 callers wrote and retried by key. Each of 18,505 trees was saved once.
+- Running out of file space and of memory. Writes got 507, and every accepted one was there after a
+  restart. With memory full, the plan got 503 and `/overdue` got 500.
+- 12 to 32 callers at once for each report, on 100,000 overdue spans and 200,000 refusals, while a
+  trim's notices were recorded. All got 200, the slowest in 9.4 s.
+- Removing spans between pages, malformed JSON, odd tree and staff ids, `TIME_ZONE` and `HOSTS`.
+
+### For the owner to decide
+
+These go on from the nine above, with the same defaults. None breaks a rule in NOTES.md. All were seen.
+
+10. **A visit that fells the tree never ends.** A span is booked for 2027-01-06, and its only tree is
+    felled that day. The next day's plan still has the visit, for today, with no `due_on`. It costs
+    200, and its notice is `missed`. Only a cut or a planner ends the booking.
+11. **Measuring an overdue span makes it look new.** One that's overdue since 2026-06-01 is measured
+    again, nearer the wires. Its `due_on` becomes today, so it goes to the end of `/overdue`.
+12. **A measurement that's entered after the same day's cut undoes the cut.** Enter a cut to 5000, and
+    then that morning's 2700. The span is overdue again, and is planned for today.
+13. **Rates of zero hide a span without warning.** An overdue tree was measured at 3001. Once it's
+    given a species whose twelve rates are 0, its span is in neither `/overdue`, the year's work nor
+    `spans_without_trees`. Crew can do that by correcting the species, if there's such a one.
+14. **Shortening the notice period turns `short` into `sent`.** Letters that went 25 days ahead are
+    `short`. Once `notice_days` is changed from 30 to 14, those same letters are `sent`.
+15. **Letters can be recorded for a day when no crew will come.** A span that's due on 2027-03-08 is
+    booked for 2027-03-20. Recording its notices for the 20th gets 200, with `recorded` 1, though the
+    visit is on the 8th. The notice stays `unsent`, and recording it for the 8th gets 409.
+16. **Removing a stolen admin leaves the accounts that the thief added.** A planner whom the old admin
+    added could still log in and change circuits. README.md's steps don't say to check `GET /staff`.
+17. **The log can't name someone who has left.** It's the only record of a withdrawn reading, and has
+    the caller's id but no name. Once their account is removed, `GET /staff` doesn't have it either.
+18. **The notices can outgrow their memory limit.** Names and contacts may hold control characters.
+    With 200 of U+0001 in each, a list of 400,000 notices gets 507. No real district would have that,
+    but README.md's 420 MB isn't the largest list.

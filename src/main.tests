@@ -88,6 +88,28 @@ test "an admin can remove an earlier one for good, but not themselves or a later
   })
 }
 
+// Tries `name` with the password that `start_with_admin` gives to `started_as`.
+fn try_admin_login(name: Str, started_as: Str) -> Reply {
+  body = json.object().put("name", name).put("password", "{started_as} password")
+  anonymous().post("/login", body.finish())
+}
+
+test "a removed admin stays out under another spelling of a name that isn't ASCII" with scenarios {
+  (name, other) = each(("Åsa", "åsa"), ("Åsa", "ÅSA"), ("Åsa", "A\u{30a}sa"), ("José", "JOSÉ"))
+  scenarios.run(main, autostart: false, () => {
+    for admin in [name, "boss", name] { start_with_admin(admin) }
+    boss = log_in("boss")
+    expect boss.delete(staff_path(name)).status() == 204
+
+    start_with_admin(other)
+    for spelling in [name, other] { expect try_admin_login(spelling, other).status() == 401 }
+    expect lines_at(boss.get("/staff"), "staff", ["name"]) == ["boss"]
+
+    start_with_admin("chief")
+    expect log_in("chief").delete(staff_path("boss")).status() == 204
+  })
+}
+
 test "a later admin is shown with the same role as the first" with scenarios {
   with_server(() => {
     _ = hire(log_in("admin"), "cal", "crew")

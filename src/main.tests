@@ -146,6 +146,52 @@ test "admins from an earlier release can't remove each other, and a new one can 
   })
 }
 
+// Each row has ways of writing a part of a name, which a login may or may not tell apart.
+table Part | spellings: List<Text> {
+  plain    | ["a", "A", "\u{ff41}"]
+  ring     | ["å", "Å", "a\u{30a}", "A\u{30a}", "\u{212b}"]
+  stroke   | ["ø", "Ø"]
+  kelvin   | ["k", "K", "\u{212a}"]
+  sharp    | ["ss", "SS", "ß", "ẞ", "ſs"]
+  dotted   | ["i", "I", "İ", "ı"]
+  sigma    | ["σ", "ς", "Σ"]
+  hangul   | ["한", "\u{1112}\u{1161}\u{11ab}"]
+}
+
+table Padding | text: Str {
+  bare        | ""
+  space       | " "
+  tab         | "\t"
+  no_break    | "\u{a0}"
+}
+
+type Parts = List<Part> where 1 <= it.size <= 3
+type Spelling = [Pick; 3]
+
+fn spell(parts: Parts, picks: Spelling) -> Text {
+  List.filled_by(parts.size, i => parts[i].spellings[picks[i] % parts[i].spellings.size]).join("")
+}
+
+// The admin is added as by an earlier release, which took any name and kept no record of its own.
+test "no restart lets anyone log in as a removed admin" (
+  parts: Parts,
+  first: Spelling,
+  others: [(Spelling, Padding); 4],
+) with scenarios {
+  set_time_limit(5m)
+  name = spell(parts, first)
+  old_admin = ["ANN={name}", "ANN_PASSWORD={name} password"]
+  scenarios.run(main_on_old_admins, settings: old_admin, () => {
+    start_with_admin("boss")
+    expect log_in("boss").delete(staff_path(name)).status() == 204
+    for (picks, padding) in others {
+      other = spell(parts, picks) + padding.text
+      start_with_admin(other)
+      expect try_admin_login(name, other).status() == 401
+    }
+  })
+}
+
 test "when every admin tries to remove every admin at once, just the latest is left"
     with scenarios {
   set_time_limit(5m)

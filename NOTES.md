@@ -30,6 +30,7 @@
 13. **A visit is on a weekend only if its booking puts it there, or it can't be moved.**
 14. **A visit has the same day in the plan and in its landowners' notices.**
 15. **The passing of time alone never turns a `short` notice into a `sent` one.**
+16. **No restart brings back a removed admin,** however their name is spelled.
 
 ## Other rules
 
@@ -106,8 +107,8 @@
 - A circuit with spans, or a span with landowners or trees, even felled ones, can't be removed. Nor
   can a species. Erasing a tree erases its readings.
 - An admin gets 403 for removing themselves, a later admin, or one who was added together with them,
-  as all were who predate this rule. A removed admin's sessions end at once, and no restart brings
-  them back. An admin can't be demoted.
+  as all were who predate this rule. A removed admin's sessions end at once. An admin can't be
+  demoted.
 - Ids have 1 to 40 lower-case letters, digits, hyphens or underscores, and names and other texts up
   to 200 bytes. A distance is up to 100 m, a month's growth up to 2 m, the extra growth up to 1,000%
   for 120 months, a cycle up to 600 months, a notice period up to 365 days and a cost up to a billion.

@@ -31,6 +31,7 @@ deployed, `HOSTS` lists the names that it answers to. In another shell:
 
 To replace an admin who has left, or whose password was stolen, restart with an `ADMIN_NAME` that has
 never been used. That adds another admin, who can remove any earlier one by `DELETE /staff/:id`.
+The name has to be ASCII, as Limits explains.
 
 ## Routes
 
@@ -73,6 +74,9 @@ Each has a `sent_on`, and a `status` of `sent`, `short`, `missed` or `unsent`.
 
 ## Limits
 
+- **Only a server's first admin can have a name that isn't ASCII.** After that, such an `ADMIN_NAME`
+  adds nobody, since it may be another spelling of a removed admin's. The log says so, and the server
+  starts as usual. Existing admins still log in, and other staff may have such names.
 - **The comparison favours visits.** It counts one visit for a span that can't wait, even if the span
   would regrow and need several before its circuit's trim.
 - **There's no list of holidays.** Every Monday to Friday is a weekday, so a visit may be on a holiday,
@@ -152,8 +156,9 @@ waits, crashes and power failures. That and the other tests cover:
 - The dates that a booking or a letter may have, that a trim or a cut ends a booking just when it
   should, the count in `recorded`, each landowner's `told`, and `booked_on` outside a trim's work line.
 - The day and the name that are saved for a felling, and the list of `felled_trees`.
-- That there's always an admin (9), who may remove whom, and that a removed admin stays out. This
-  rests on the ranks in server/members, and package.stet forbids the calls that go round those.
+- That there's always an admin (9), who may remove whom, and that a removed admin stays out under any
+  spelling (16). This rests on the ranks and the record of names in server/members, and package.stet
+  forbids the calls that go round the ranks.
 - That the routes for a span, a tree and a circuit's spans show each due date beside the right one.
 - The plan's yearly cost, that a tie goes to the later day, the costs and the `choice` shown in a
   comparison, and the trim day in `GET /circuits/:id`.

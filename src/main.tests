@@ -5,7 +5,7 @@ import time { Date }
 import server/access_test { Customer }
 import server/request_search
 import server/scenarios {
-  Reply, TestClient, anonymous, as_user, day, kill, move_clock, power_loss, start, wait,
+  Reply, TestClient, anonymous, as_user, checkpoint, day, kill, move_clock, power_loss, start, wait,
 }
 import ./model { Model }
 
@@ -101,7 +101,9 @@ test "a removed admin stays out under another spelling of a name that isn't ASCI
     boss = log_in("boss")
     expect boss.delete(staff_path(name)).status() == 204
 
+    since = checkpoint()
     start_with_admin(other)
+    expect since.was_logged("ADMIN_NAME adds nobody, because it isn't ASCII")
     for spelling in [name, other] { expect try_admin_login(spelling, other).status() == 401 }
     expect lines_at(boss.get("/staff"), "staff", ["name"]) == ["boss"]
 

@@ -2,8 +2,7 @@
 
 ## Open questions about the spec
 
-1. **May a visit wait until Monday, if that's past its due date?** Here it may not, by rules 5 and 10.
-   So a Sunday's visit moves to Friday, though Monday is nearer, and one on the current weekend stays.
+There are none.
 
 ## Rules that must always hold
 
@@ -74,7 +73,7 @@
   takes the visit's place. A work line's `booked_on` is the booking for its own method.
 - A visit that would fall on a Saturday or a Sunday moves to the Friday before, even if that leaves
   no time for notice. It stays if that Friday has passed, or if it's booked for its day or an earlier
-  one. There are no holidays, and trims don't move.
+  one. It never waits until Monday past its due date. There are no holidays, and trims don't move.
 - A moved visit's `notify_by`, its place in each list, and the year of its plan and `cost` follow
   from its new day. Whether a span gets a visit, and each comparison, go by the day that it moved from.
 - A trim's booking ends when `last_trimmed_on` is changed to a date no earlier than the day when the

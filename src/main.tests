@@ -1294,6 +1294,75 @@ test "a letter for a Saturday only counts while the booking keeps the visit ther
   })
 }
 
+// Runs a scene as `on_main` does, on Thursday 2027-01-07. Here main's trim is too costly to bring
+// forward, and its only span is a, which is due on March 8. The landowner x is on a. The scene is
+// also given the path of a's tree.
+fn on_one_span(scene: fn(TestClient, Str)) {
+  in_january(admin => {
+    for role in ["planner", "crew"] { _ = hire(admin, role, role) }
+    move_clock(day)
+    planner = log_in("planner")
+    put_distant_main(planner)
+    expect put_span(planner, "a", "main", 200).status() == 200
+    _ = put_owner(planner, "x", "Ola")
+    scene(planner, add_tree_on_a(3_060))
+  })
+}
+
+// Crew add a tree that they measured today. Returns its path.
+fn add_tree_on_a(clearance_mm: Int) -> Text {
+  tree = new_tree("2027-01-07", clearance_mm).replace("willow", "even")
+  "/spans/a/trees/{log_in("crew").post("/spans/a/trees", tree).text_at("id")}"
+}
+
+fn put_owner(client: TestClient, id: Str, name: Str, contact: Str = "ola@example.com") -> Reply {
+  body = json.object().put("name", name).put("contact", contact)
+  reply = client.put("/spans/a/landowners/{id}", body.finish())
+  expect reply.status() == 200
+  reply
+}
+
+// Returns every notice up to the scheduled trim.
+fn all_notices(client: TestClient) -> List<Text> {
+  fields = ["name", "method", "status", "sent_on", "has_refused"]
+  lines_at(client.get("/plans/2030/notices"), "notices", fields)
+}
+
+test "a new name forgets a landowner's letters but not their refusal, and a new contact keeps both"
+    with scenarios {
+  on_one_span((planner, _) => {
+    book(planner, "/circuits/main", "2027-03-08")
+    _ = try_telling(planner, "/circuits/main", "2027-03-08")
+    _ = planner.put("/spans/a/landowners/x/refusal", no_entry)
+
+    _ = put_owner(planner, "x", "Ola", "berg@example.com")
+    expect all_notices(planner) == ["Ola circuit_trim sent 2027-01-07 true"]
+
+    expect put_owner(planner, "x", "Bo", "bo@example.com").json_at("told") == "[]"
+    expect all_notices(planner) == ["Bo circuit_trim unsent null true"]
+
+    expect try_telling(planner, "/circuits/main", "2027-03-08").int_at("recorded") == 1
+    expect all_notices(planner) == ["Bo circuit_trim sent 2027-01-07 true"]
+  })
+}
+
+test "any change of name forgets both letters, and the old name doesn't bring them back"
+    with scenarios {
+  changed = each("Ola Berg", "ola", "Ola ")
+  on_one_span((planner, _) => {
+    for (path, on) in [("/spans/a", "2027-03-01"), ("/circuits/main", "2027-06-01")] {
+      book(planner, path, on)
+      expect try_telling(planner, path, on).int_at("recorded") == 1
+    }
+
+    for name in [changed, "Ola"] {
+      _ = put_owner(planner, "x", name)
+      expect all_notices(planner)
+        == ["visit", "circuit_trim"].map(method => "{name} {method} unsent null false")
+    }
+  })
+}
+
 test "when two planners record a trim's notices as a third moves it, each is counted once"
     with scenarios {
   set_time_limit(5m)

@@ -1492,6 +1492,7 @@ type SpeciesId = willow | poplar
 type CircuitId = north | south
 type SpanId = s1 | s10 | s2
 type OwnerId = berg | lund
+type OwnerName = ola | bo
 type Pick = Int where 0 <= it <= 5
 
 table Rates | monthly_mm: List<Int>                                        | extra_months: Int {
@@ -1520,7 +1521,7 @@ type Step =
   | erase_tree(Pick)
   | add_reading(Pick, Seen)
   | withdraw_reading(tree: Pick, reading: Pick)
-  | set_landowner(SpanId, OwnerId)
+  | set_landowner(SpanId, OwnerId, OwnerName, contact: Pick)
   | remove_landowner(SpanId, OwnerId)
   | refuse(SpanId, OwnerId)
   | withdraw_refusal(SpanId, OwnerId)
@@ -1656,10 +1657,11 @@ fn take_step(edit admin: TestClient, edit plain: Model, step: Step) {
       is_allowed = tree.felled_on is none and tree.readings.size > 1
       if answers(reply, is_allowed, 204, 409) { _ = tree.readings.remove(at) }
     }
-    :set_landowner(span, id) => {
-      reply = admin.put("/spans/{span.name}/landowners/{id.name}", farmer)
+    :set_landowner(span, id, owner, contact) => {
+      body = json.object().put("name", owner.name).put("contact", "box {contact}").finish()
+      reply = admin.put("/spans/{span.name}/landowners/{id.name}", body)
       if answers(reply, plain.spans.has(span.name), 200, 404) {
-        _ = plain.has_refused.get_or_insert((span.name, id.name), false)
+        plain.save_landowner(span.name, id.name, owner.name)
       }
     }
     :remove_landowner(span, id) => {
@@ -1856,9 +1858,9 @@ const opening: List<Step> = [
   :add_reading(1, Seen { is_cut: false, days_ago: 10, clearance_mm: 5_400 }),
   :add_tree(:s10, :willow, Seen { is_cut: false, days_ago: 5, clearance_mm: 3_200 }),
   :fell_tree(2),
-  :set_landowner(:s1, :berg),
-  :set_landowner(:s1, :lund),
-  :set_landowner(:s2, :berg),
+  :set_landowner(:s1, :berg, :ola, 0),
+  :set_landowner(:s1, :lund, :ola, 0),
+  :set_landowner(:s2, :berg, :ola, 0),
   :refuse(:s1, :lund),
   :book_trim(:south, 100),
   :book_visit(:s1, 20),

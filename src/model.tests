@@ -43,6 +43,7 @@ pub data Model {
   spans: Map<Text, Span> = Map(),
   trees: List<Tree> = [],
   has_refused: Map<(Text, Text), Bool> = Map(),  // for every landowner, by span and id
+  names: Map<(Text, Text), Text> = Map(),        // the name that each was last saved with
   trim_bookings: Map<Text, Booking> = Map(),
   visit_bookings: Map<Text, Booking> = Map(),
   letters: List<Letter> = [],  // every one that was recorded and not forgotten, oldest first
@@ -197,6 +198,12 @@ pub fn Model.tell(edit self, spans: [Text], method: Str, work_on: Date, sent_on:
 
   @letters.extend(new)
   new.size
+}
+
+pub fn Model.save_landowner(edit self, span: Str, id: Str, name: Str) {
+  if @names.get((span, id)) != name { _ = @forget(span, id) }
+  @names[(span, id)] = name
+  _ = @has_refused.get_or_insert((span, id), false)
 }
 
 // Returns whether there was anything to forget.

@@ -110,6 +110,14 @@ pub State is saved_state.Stored {
     kept_readers = tx.keeps_rule("every letter is a landowner's", has_reader)
     proved require kept_readers
 
+    // A sale can't be told from a corrected spelling, so any new name counts as someone else.
+    is_same_reader = landowners.all_changes(before.landowners, (key, old_row, new_row) => {
+      old_row?.name == new_row?.name or not told.has(key)
+    })
+
+    kept_names = tx.keeps_rule("no letter passes to another name", is_same_reader)
+    proved require kept_names
+
     was_booked = told.all_changes(before.told, ((span, _), old_row, new_row) => {
       now = new_row else return true
       (now.visit == old_row?.visit or is_for(now.visit, visit_bookings.get(span)))

@@ -151,6 +151,18 @@ test "a letter is only recorded for the day that's booked for its own method" {
   }) == fits
 }
 
+test "a landowner's name only changes if their letters go" {
+  lund: (Code, Code) = ("s2", "lund")
+  renamed = Landowner { ..owner, name: "Bo" }
+  expect who_may(state => state.landowners.put(lund, renamed)) == ""
+  expect who_may(state => state.landowners.put(lund, Landowner { ..owner, contact: "by phone" }))
+    == "planner admin"
+  expect who_may(state => {
+    state.landowners.put(lund, renamed)
+    state.told.remove(lund)
+  }) == "planner admin"
+}
+
 fn may_become(tree: Tree, on_span: Code = "s4") -> Bool {
   is_allowed("admin", state => {
     state.species.put("oak", steady)

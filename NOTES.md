@@ -30,6 +30,7 @@ There are none.
 14. **A visit has the same day in the plan and in its landowners' notices.**
 15. **The passing of time alone never turns a `short` notice into a `sent` one.**
 16. **No restart brings back a removed admin,** however their name is spelled.
+17. **Nobody is shown as told by a letter that was recorded under another name.**
 
 ## Other rules
 
@@ -93,7 +94,8 @@ There are none.
   or a span was told of its booked work. `work_on` gets 409 unless it's the booked day, and `sent_on`
   is from 1900 to today. Someone who was already told of that method and day keeps their `sent_on`,
   and `recorded` counts the others.
-- A landowner keeps their latest record for each method, until it's forgotten or they're removed.
+- A landowner keeps their latest record for each method, until it's forgotten, their name changes or
+  they're removed.
 - A notice's `sent_on` is null unless the landowner's record has its method and day of work. If that
   work's booked day has passed, the booked day counts instead. Its `status` is `sent` if it was sent at
   least `notice_days` before the day that counts, and `short` if later. If it's unsent, it's `missed`

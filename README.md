@@ -72,6 +72,9 @@ A year's notices have every deadline up to 31 December, even if the work is in t
 landowners of a visited span get two: one whose `method` is `visit`, and one for the `circuit_trim`.
 Each has a `sent_on`, and a `status` of `sent`, `short`, `missed` or `unsent`.
 
+Any change to a landowner's `name` forgets their letters for both methods, since a sale can't be told
+from a corrected spelling. Changing only `contact` keeps them. A refusal stands either way.
+
 ## Limits
 
 - **Only a server's first admin can have a name that isn't ASCII.** After that, such an `ADMIN_NAME`
@@ -124,8 +127,10 @@ The numbers are those of the rules in NOTES.md.
 - **Who was told (12).** A notice has a `sent_on` just when its landowner has a letter on record for
   that method and day of work. Once the booked day has passed, the letter has to be for the booked day
   instead. Its `status` follows from that, as NOTES.md says. A letter can only be recorded for the day
-  that's booked for its method. That a request records the right landowners is only tested. A letter
-  stays with the landowner's id, so a new owner who's saved under the old one's id is shown as told.
+  that's booked for its method. That a request records the right landowners is only tested.
+- **A new name (17).** A write that changes a landowner's name leaves them with no letter. That a new
+  contact alone keeps their letters is only tested. A letter doesn't hold a name, so one that an earlier
+  release let pass to a new name stays until a planner forgets it.
 - **Short notices (15).** With the same data, a notice that's `short` on one date isn't `sent` on any
   other.
 - **Records (7).** A saved reading is never altered or reordered. Unless a tree is erased, a request
@@ -139,7 +144,7 @@ The numbers are those of the rules in NOTES.md.
   it's felled or as it's restored. So at the same rates and limit, a restored tree is due when it was
   before. No route erases a standing tree, or erases a felled one for anyone but an admin.
 
-The rules on records, permissions, felled trees and a letter's day are also checked on every write.
+The rules on records, permissions, felled trees, a letter's day and a new name are also checked on every write.
 
 The proofs of the plan, the notices and the overdue list start once the data has been read, and end
 just before the reply is written as JSON. No proof says that a request succeeds: it could still be

@@ -62,6 +62,7 @@ fn put_landowner(
   database.write(request, caller, (state, tx) => {
     access.permit(state, tx, :manage_network)
     _ = error.found(state.spans.get(span))
+    if state.landowners.get((span, id))?.name != owner.name { state.told.remove((span, id)) }
     state.landowners.put((span, id), owner)
     http.json_of(200, view(state, (span, id), owner))
   })

@@ -1363,6 +1363,66 @@ test "any change of name forgets both letters, and the old name doesn't bring th
   })
 }
 
+// `path` is a circuit's or a span's.
+fn try_correcting(
+  client: TestClient,
+  path: Str,
+  work_on: Str,
+  sent_on: Str,
+  replaces: Str,
+) -> Reply {
+  body = json.object().put("work_on", work_on).put("sent_on", sent_on).put("replaces", replaces)
+  client.post("{path}/notices", body.finish())
+}
+
+test "a mistyped date is corrected for just the landowners whose letters have it" with scenarios {
+  (path, method) = each(("/circuits/main", "circuit_trim"), ("/spans/a", "visit"))
+  on_one_span((planner, _) => {
+    book(planner, path, "2027-02-01")
+    _ = try_telling(planner, path, "2027-02-01", "2026-01-07")
+    _ = put_owner(planner, "y", "Bo")
+    _ = try_telling(planner, path, "2027-02-01", "2027-01-01")
+    _ = put_owner(planner, "z", "Cy")
+
+    for count in [1, 0] {
+      reply = try_correcting(planner, path, "2027-02-01", "2027-01-07", replaces: "2026-01-07")
+      expect reply.status() == 200 and reply.int_at("recorded") == count
+      expect notices_of(planner, method) == [
+        "x 2027-02-01 2027-01-02 short 2027-01-07",
+        "y 2027-02-01 2027-01-02 sent 2027-01-01",
+        "z 2027-02-01 2027-01-02 missed null",
+      ]
+    }
+  })
+}
+
+test "correcting a visit's letter leaves the trim's, and has the usual checks" with scenarios {
+  on_one_span((planner, _) => {
+    for (path, on) in [("/spans/a", "2027-02-01"), ("/circuits/main", "2027-06-01")] {
+      book(planner, path, on)
+      _ = try_telling(planner, path, on, "2026-01-07")
+    }
+
+    for (name, work_on, sent_on, replaces, status) in [
+      ("crew", "2027-02-01", "2027-01-07", "2026-01-07", 403),
+      ("planner", "2027-02-02", "2027-01-07", "2026-01-07", 409),
+      ("planner", "2027-02-01", "2027-01-08", "2026-01-07", 400),
+      ("planner", "2027-02-01", "2027-01-07", "2026-02-30", 400),
+      ("planner", "2027-02-01", "2027-01-07", "", 400),
+    ] {
+      expect try_correcting(log_in(name), "/spans/a", work_on, sent_on, replaces).status() == status
+    }
+
+    with_null = `{"work_on":"2027-02-01","sent_on":"2027-01-07","replaces":null}`
+    expect planner.post("/spans/a/notices", with_null).status() == 400
+
+    reply = try_correcting(planner, "/spans/a", "2027-02-01", "2027-01-07", replaces: "2026-01-07")
+    expect reply.status() == 200 and reply.int_at("recorded") == 1
+    expect all_notices(planner)
+      == ["Ola visit short 2027-01-07 false", "Ola circuit_trim sent 2026-01-07 false"]
+  })
+}
+
 test "when two planners record a trim's notices as a third moves it, each is counted once"
     with scenarios {
   set_time_limit(5m)

@@ -1591,6 +1591,8 @@ type Step =
   | cancel_visit(SpanId)
   | tell_of_trim(CircuitId, is_booked_day: Bool, days_ago: Days)
   | tell_of_visit(SpanId, is_booked_day: Bool, days_ago: Days)
+  | correct_trim(CircuitId, like_letter: Pick, days_ago: Days)
+  | correct_visit(SpanId, like_letter: Pick, days_ago: Days)
   | forget_letters(SpanId, OwnerId)
   | wait(Days)
   | crash(loses_power: Bool)
@@ -1603,6 +1605,11 @@ fn Seen.reading(self, today: Date) -> model.Reading {
 }
 
 fn tree_path(tree: model.Tree) -> Text { "/spans/{tree.span}/trees/{tree.id}" }
+
+// Picks today, or the date of any letter, whoever it was to and whatever it was about.
+fn a_sent_date(plain: Model, pick: Pick) -> Date {
+  plain.letters.get(pick % (plain.letters.size + 1))?.sent_on else plain.today
+}
 
 // Expects the status for a request that's allowed, or else the refusal. Returns `is_allowed`.
 fn answers(reply: Reply, is_allowed: Bool, success: Int, refusal: Int) -> Bool {
@@ -1788,6 +1795,19 @@ fn take_step(edit admin: TestClient, edit plain: Model, step: Step) {
       if answers(reply, booked == work_on, 200, if plain.spans.has(id.name) { 409 } else { 404 }) {
         expect reply.int_at("recorded") == plain.tell([id.name], "visit", work_on, sent_on)
       }
+    }
+    :correct_trim(id, pick, days_ago) => if plain.trim_bookings.get(id.name)?.on is some(work_on) {
+      (wrong, sent_on) = (a_sent_date(plain, pick), model.add_days(plain.today, -days_ago))
+      reply = try_correcting(admin, "/circuits/{id.name}", "{work_on}", "{sent_on}", "{wrong}")
+      spans = plain.spans.keys().filter(span => plain.spans[span].circuit == id.name)
+      expect reply.int_at("recorded")
+        == plain.redate(spans, "circuit_trim", work_on, wrong, sent_on)
+    }
+    :correct_visit(id, pick, days_ago) => if plain.visit_bookings.get(id.name)?.on
+        is some(work_on) {
+      (wrong, sent_on) = (a_sent_date(plain, pick), model.add_days(plain.today, -days_ago))
+      reply = try_correcting(admin, "/spans/{id.name}", "{work_on}", "{sent_on}", "{wrong}")
+      expect reply.int_at("recorded") == plain.redate([id.name], "visit", work_on, wrong, sent_on)
     }
     :forget_letters(span, id) => {
       reply = admin.delete("/spans/{span.name}/landowners/{id.name}/notices")

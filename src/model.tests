@@ -200,6 +200,23 @@ pub fn Model.tell(edit self, spans: [Text], method: Str, work_on: Date, sent_on:
   new.size
 }
 
+// Returns how many landowners' letters had the wrong date.
+pub fn Model.redate(
+  edit self,
+  spans: [Text],
+  method: Str,
+  work_on: Date,
+  wrong: Date,
+  sent_on: Date,
+) -> Int {
+  mended = spans
+    .flat_map(span => @landowners(span).filter_map(id => @latest_letter(span, id, method)))
+    .filter(it => it.work_on == work_on and it.sent_on == wrong)
+    .map(it => Letter { ..it, sent_on })
+  @letters.extend(mended)
+  mended.size
+}
+
 pub fn Model.save_landowner(edit self, span: Str, id: Str, name: Str) {
   if @names.get((span, id)) != name { _ = @forget(span, id) }
   @names[(span, id)] = name

@@ -31,6 +31,7 @@ There are none.
 15. **The passing of time alone never turns a `short` notice into a `sent` one.**
 16. **No restart brings back a removed admin,** however their name is spelled.
 17. **Nobody is shown as told by a letter that was recorded under another name.**
+18. **Correcting a letter's date never changes who was told, or of what.**
 
 ## Other rules
 
@@ -94,6 +95,8 @@ There are none.
   or a span was told of its booked work. `work_on` gets 409 unless it's the booked day, and `sent_on`
   is from 1900 to today. Someone who was already told of that method and day keeps their `sent_on`,
   and `recorded` counts the others.
+- A correction's `replaces` may be any date, but a null gets 400. `recorded` counts the letters that had
+  that date, even if `sent_on` is the same one.
 - A landowner keeps their latest record for each method, until it's forgotten, their name changes or
   they're removed.
 - A notice's `sent_on` is null unless the landowner's record has its method and day of work. If that

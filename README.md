@@ -53,7 +53,7 @@ Send an `idempotency-key` header to make a write safe to retry for a day.
 | `PUT`, `DELETE /spans/:span/landowners/:id` | planner | Whom to notify |
 | `PUT`, `DELETE …/landowners/:id/refusal` | crew, planner | A refusal, with its `reason` |
 | `PUT`, `DELETE /circuits/:id/booking` and `/spans/:id/booking` | planner | Books the next trim or a visit `on` a day, or cancels that |
-| `POST /circuits/:id/notices` and `/spans/:id/notices` | planner | Records that its landowners were told of the booked day, with `work_on` and `sent_on`. Each landowner shows that in `told` |
+| `POST /circuits/:id/notices` and `/spans/:id/notices` | planner | Records that its landowners were told of the booked day, with `work_on` and `sent_on`. Each landowner shows that in `told`. With `replaces`, it corrects a date instead |
 | `DELETE …/landowners/:id/notices` | planner | Forgets what they were told, for a letter that came back |
 | `GET /overdue` | | Every span that has reached its limit, and who has refused |
 | `GET /plans/:year` | | The work list, its cost, each circuit's choice, and the spans with no standing trees on record |
@@ -74,6 +74,10 @@ Each has a `sent_on`, and a `status` of `sent`, `short`, `missed` or `unsent`.
 
 Any change to a landowner's `name` forgets their letters for both methods, since a sale can't be told
 from a corrected spelling. Changing only `contact` keeps them. A refusal stands either way.
+
+To correct a mistyped `sent_on`, record the notices again with the right one, and give the wrong one as
+`replaces`. That changes just the landowners of that circuit or span whose letter has that method, that
+`work_on` and the wrong date, and `recorded` counts them. It records nobody else as told.
 
 ## Limits
 
@@ -131,6 +135,9 @@ The numbers are those of the rules in NOTES.md.
 - **A new name (17).** A write that changes a landowner's name leaves them with no letter. That a new
   contact alone keeps their letters is only tested. A letter doesn't hold a name, so one that an earlier
   release let pass to a new name stays until a planner forgets it.
+- **Corrected dates (18).** A correction leaves everyone told of the same work as before, and changes no
+  letter whose date isn't `replaces`. That the routes pass `replaces` on, and that every letter that
+  should get the new date does, is only tested.
 - **Short notices (15).** With the same data, a notice that's `short` on one date isn't `sent` on any
   other.
 - **Records (7).** A saved reading is never altered or reordered. Unless a tree is erased, a request

@@ -198,6 +198,15 @@ def tell_everyone(client, day):
     assert json.loads(reply)["recorded"] == LANDOWNERS
 
 
+def correct_everyone(client, wrong, sent_on):
+    """One request gives every landowner's letter another date."""
+    began = time.monotonic()
+    body = {"work_on": TRIM_ON, "sent_on": sent_on, "replaces": wrong}
+    reply = client.call("POST", "/circuits/c0/notices", body)
+    print(f"corrected everyone in {time.monotonic() - began:.2f} s", flush=True)
+    assert json.loads(reply)["recorded"] == LANDOWNERS
+
+
 def check_letters(client):
     assert timed(client, "/circuits/c0")["comparison"]["choice"] == "booked"
     owners = timed(client, f"/spans/{span_id(0)}")["landowners"]
@@ -244,6 +253,7 @@ def main():
             with Pool(WORKERS) as pool:
                 pool.starmap(book_visits, [(token, worker) for worker in range(WORKERS)])
             tell_everyone(Client(token), TRIM_ON)
+            correct_everyone(Client(token), SENT_ON, "2021-01-01")
 
             server.kill()
             server.wait()

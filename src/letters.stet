@@ -23,7 +23,11 @@ pub fn add_routes(edit router: http.Router<Text>) {
   router.write("DELETE /spans/:span/landowners/:id/notices", forget_letters)
 }
 
-data NewLetter is Json { work_on: Date, sent_on: RecordDate }
+// `replaces` is a `sent_on` that was recorded by mistake. A null is refused, since taking it for no
+// date would turn a correction into a letter to everyone.
+data NewLetter { work_on: Date, sent_on: RecordDate, replaces: Date? }
+NewLetter is Json { null_is_none = false }
+
 data Recorded is Json { recorded: Int }
 
 fn NewLetter.checked(self, booked_on: Date?) -> Letter {
@@ -46,17 +50,42 @@ spec fn has_gained(now: Told?, was: Told?, method: Method, letter: Letter) -> Bo
   }
 }
 
-// Returns how many of these landowners hadn't been told of that method and day.
-fn tell(edit records: ToldTable, owners: [(Code, Code)], method: Method, letter: Letter) -> Int {
+// They were told of the same work as before, and only a letter with the wrong date has a new one.
+spec fn is_redated_at_most(now: Told?, was: Told?, wrong: Date) -> Bool {
+  every method: Method {
+    match (now?.letter(method), was?.letter(method)) {
+      (some(it), some(earlier)) => it.work_on == earlier.work_on
+        and (it.sent_on == earlier.sent_on or earlier.sent_on == wrong)
+      (it, earlier) => it is none and earlier is none
+    }
+  }
+}
+
+// Returns how many of these landowners hadn't been told of that method and day, or with `replaces`,
+// how many had been told of it on that date.
+fn tell(
+  edit records: ToldTable,
+  owners: [(Code, Code)],
+  method: Method,
+  letter: Letter,
+  replaces: Date?,
+) -> Int {
   claim every key: (Code, Code) {
     records.row(key) == (old records).row(key)
       or (owners.has(key) and has_gained(records.row(key), (old records).row(key), method, letter))
   }
 
+  // A correction never changes who was told, or of what, and touches no letter with another date.
+  claim every key: (Code, Code) {
+    if replaces is some(wrong) {
+      is_redated_at_most(records.row(key), (old records).row(key), wrong)
+    }
+  }
+
   var recorded = 0
   for key in owners {
     var known = records.get(key) else Told {}
-    if known.record(method, letter) {
+    if known.record(method, letter, replaces) {
       records.put(key, known)
       recorded += 1
     }
@@ -78,7 +107,8 @@ fn tell_of_trim(caller: SignedIn<Text>, request: Request, id: Code, sent: NewLet
     _ = error.found(state.circuits.get(id))
     letter = sent.checked(state.booked_trim(id))
     owners = owners_of(state, state.spans.all_with_key(it => it.circuit, id).keys())
-    http.json_of(200, Recorded { recorded: tell(edit state.told, owners, :circuit_trim, letter) })
+    recorded = tell(edit state.told, owners, :circuit_trim, letter, sent.replaces)
+    http.json_of(200, Recorded { recorded })
   })
 }
 
@@ -89,7 +119,8 @@ fn tell_of_visit(caller: SignedIn<Text>, request: Request, id: Code, sent: NewLe
     _ = error.found(state.spans.get(id))
     letter = sent.checked(state.booked_visit(id))
     owners = owners_of(state, [id])
-    http.json_of(200, Recorded { recorded: tell(edit state.told, owners, :visit, letter) })
+    recorded = tell(edit state.told, owners, :visit, letter, sent.replaces)
+    http.json_of(200, Recorded { recorded })
   })
 }
 

@@ -1423,6 +1423,27 @@ test "correcting a visit's letter leaves the trim's, and has the usual checks" w
   })
 }
 
+test "when two planners correct a date as a third renames a landowner, no letter comes back"
+    with scenarios {
+  set_time_limit(5m)
+  on_one_span((planner, _) => {
+    book(planner, "/spans/a", "2027-02-01")
+    _ = put_owner(planner, "y", "Bo")
+    _ = try_telling(planner, "/spans/a", "2027-02-01", "2026-01-07")
+    replies = simulate(only: [], () => tasks.map_index(3, i => {
+      if i == 2 { return put_owner(planner, "x", "Cy") }
+      try_correcting(planner, "/spans/a", "2027-02-01", "2027-01-0{i + 1}", replaces: "2026-01-07")
+    }))
+
+    first = if replies[0].int_at("recorded") > 0 { 0 } else { 1 }
+    expect replies[1 - first].int_at("recorded") == 0
+    expect notices_of(planner, "visit") == [
+      "x 2027-02-01 2027-01-02 missed null",
+      "y 2027-02-01 2027-01-02 sent 2027-01-0{first + 1}",
+    ]
+  })
+}
+
 test "when two planners record a trim's notices as a third moves it, each is counted once"
     with scenarios {
   set_time_limit(5m)

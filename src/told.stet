@@ -16,16 +16,29 @@ pub fn Told.letter(self, method: Method) -> Letter? {
   }
 }
 
-// Returns false if they had already been told of that method and day, and keeps that earlier
-// record.
-pub fn Told.record(edit self, method: Method, letter: Letter) -> Bool {
-  claim result == ((old self).letter(method)?.work_on != letter.work_on)
+// Returns whether the letter was recorded. If they had already been told of that method and day,
+// that record stays, unless `replaces` is its date. With `replaces`, nothing else is recorded.
+pub fn Told.record(edit self, method: Method, letter: Letter, replaces: Date?) -> Bool {
+  claim result == match replaces {
+    none => (old self).letter(method)?.work_on != letter.work_on
+    some(wrong) => (old self).letter(method) is some(was)
+      and was.work_on == letter.work_on
+      and was.sent_on == wrong
+  }
+
   claim every other: Method {
     @letter(other)
       == if result and other == method { some(letter) } else { (old self).letter(other) }
   }
 
-  if @letter(method)?.work_on == letter.work_on { return false }
+  // This is none if they weren't told of that day, and so equals a `replaces` that wasn't given.
+  told_on: Date? = if @letter(method) is some(known) and known.work_on == letter.work_on {
+    known.sent_on
+  } else {
+    none
+  }
+
+  if told_on != replaces { return false }
   match method {
     :visit => @visit = letter
     :circuit_trim => @circuit_trim = letter

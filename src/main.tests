@@ -1444,6 +1444,52 @@ test "when two planners correct a date as a third renames a landowner, no letter
   })
 }
 
+test "felling a span's last tree ends its visit's booking, and restoring it doesn't undo that"
+    with scenarios {
+  (on, days_later) = each(("2027-01-07", 0), ("2027-02-01", 0), ("2027-01-07", 1))
+  on_one_span((planner, tree) => {
+    book(planner, "/spans/a", on)
+    expect log_in("crew").delete(tree).status() == 204
+    move_clock(day * days_later)
+    expect booked_on(planner, "/spans/a") == "null"
+    expect this_year(planner) == ["0.00"] and notices(planner, 2027) == []
+
+    expect log_in("crew").post("{tree}/restore", "").status() == 200
+    expect this_year(planner) == ["a visit 2027-03-08 null", "200.00"]
+    expect booked_on(planner, "/spans/a") == "null"
+  })
+}
+
+test "felling one of two trees only ends a visit's booking once its day has come" with scenarios {
+  (on, days_later, visit) = each(
+    ("2027-02-01", 0, "2027-02-01 2027-02-01"),
+    ("2027-01-08", 0, "2027-01-08 2027-01-08"),
+    ("2027-01-07", 0, "2027-05-07 null"),
+    ("2027-01-07", 1, "2027-05-07 null"),
+  )
+  on_one_span((planner, tree) => {
+    _ = add_tree_on_a(3_120)
+    book(planner, "/spans/a", on)
+    move_clock(day * days_later)
+    expect log_in("crew").delete(tree).status() == 204
+    expect this_year(planner) == ["a visit {visit}", "200.00"]
+  })
+}
+
+test "a felling leaves a trim's booking, and the bare span can be booked again" with scenarios {
+  on_one_span((planner, tree) => {
+    book(planner, "/circuits/main", "2027-01-07")
+    expect log_in("crew").delete(tree).status() == 204
+    expect booked_on(planner, "/circuits/main") == "2027-01-07"
+
+    // A felling that's refused ends nothing, and nor does erasing the tree.
+    book(planner, "/spans/a", "2027-01-07")
+    expect log_in("crew").delete(tree).status() == 409
+    expect log_in("admin").delete("{tree}/record").status() == 204
+    expect booked_on(planner, "/spans/a") == "2027-01-07"
+  })
+}
+
 test "when two planners record a trim's notices as a third moves it, each is counted once"
     with scenarios {
   set_time_limit(5m)

@@ -1759,6 +1759,7 @@ fn take_step(edit admin: TestClient, edit plain: Model, step: Step) {
       edit tree = plain.trees[pick % plain.trees.size]
       if answers(admin.delete(tree_path(tree)), tree.felled_on is none, 204, 409) {
         tree.felled_on = plain.today
+        plain.note_felling(copy tree.span)
       }
     }
     :restore_tree(pick) => if not plain.trees.is_empty() {

@@ -79,6 +79,12 @@ pub fn Model.note_reading(edit self, span: Str, reading: Reading) {
   }
 }
 
+pub fn Model.note_felling(edit self, span: Str) {
+  is_bare = @spans_without_trees().has(span)
+  today = @today
+  @visit_bookings.retain((id, booking) => id != span or (today < booking.on and not is_bare))
+}
+
 pub data Job { span: Text, circuit: Text, due_on: Date?, is_visit: Bool, on: Date }
 
 pub fn Job.method(self) -> Text {

@@ -3,6 +3,7 @@ import time { Date }
 import server/saved_state { Tx }
 import server/store
 import ./access { Role }
+import ./forecast
 import ./growth { Growth }
 import ./network { Booking, Circuit, Code, Landowner, Refusal, Span }
 import ./told { Letter, Told }
@@ -72,6 +73,17 @@ pub State is saved_state.Stored {
 
     kept_visits = tx.keeps_rule("only a planner or a cut changes a visit's booking", is_planners)
     proved require kept_visits
+
+    // Otherwise a crew would be sent out again, for work that's done.
+    has_work_left = trees.all_changes(before.trees, ((span, _), old_row, new_row) => {
+      felled_on = newly_felled_on(old_row, new_row) else return true
+      booking = visit_bookings.get(span) else return true
+      booking.on > felled_on and forecast.has_standing_tree(after, span)
+    })
+
+    kept_work =
+      tx.keeps_rule("a felling only leaves a later visit booked, to a standing tree", has_work_left)
+    proved require kept_work
 
     // A plan goes through the circuits, so it would miss a span that had none.
     has_circuit = spans.all_new_values(before.spans, span => span.circuit, id => circuits.has(id))
@@ -180,6 +192,11 @@ inline fn records_cut(before: State, after: State, span: Code, booking: Booking)
     is_new = now.readings.size > (old_row?.readings.size else 0)
     not (on_span == span and is_new and added.kind is :cut and booking.is_ended_by(added.on))
   })
+}
+
+// Returns the day of the felling, if this change marks the tree as felled.
+inline fn newly_felled_on(was: Tree?, now: Tree?) -> Date? {
+  if was?.felled is none { now?.felled?.on } else { none }
 }
 
 fn is_for(letter: Letter?, booking: Booking?) -> Bool {

@@ -133,6 +133,21 @@ test "crew only end a booking with a cut on its span, from the day that it was m
   }) == "admin"
 }
 
+// Fells the only tree on s1, and leaves that span booked for this day.
+fn may_stay_booked(on: Str, has_other_tree: Bool) -> Bool {
+  is_allowed("admin", state => {
+    if has_other_tree { state.trees.put(("s1", "other"), willow()) }
+    state.trees.put(("s1", "t"), felled(willow()))
+    state.visit_bookings.put("s1", booking(on))
+  })
+}
+
+test "a felling can only leave a visit booked for a later day, and with a tree still standing" {
+  expect may_stay_booked("2027-01-07", true)
+  expect not may_stay_booked(each("2027-01-05", "2027-01-06"), true)
+  expect not may_stay_booked("2027-01-07", false)
+}
+
 test "a letter is only recorded for the day that's booked for its own method" {
   earlier = letter("2027-01-31")
   (known, fits) = each(

@@ -32,6 +32,8 @@ There are none.
 16. **No restart brings back a removed admin,** however their name is spelled.
 17. **Nobody is shown as told by a letter that was recorded under another name.**
 18. **Correcting a letter's date never changes who was told, or of what.**
+19. **A felling leaves no finished visit booked.** It ends its span's visit booking if the booked day
+    is today or has passed, or if no tree is left standing there.
 
 ## Other rules
 
@@ -80,8 +82,9 @@ There are none.
   from its new day. Whether a span gets a visit, and each comparison, go by the day that it moved from.
 - A trim's booking ends when `last_trimmed_on` is changed to a date no earlier than the day when the
   booking was made. A visit's ends when a cut with such a date is recorded on the span, even as a new
-  tree's first reading. Withdrawing the cut doesn't bring the booking back. Otherwise a booking stays
-  with its circuit or span, and is removed with it.
+  tree's first reading. A felling can end it too, by rule 19. Withdrawing the cut or restoring the tree
+  doesn't bring the booking back. Otherwise a booking stays with its circuit or span, and is removed
+  with it. A span without standing trees can still be booked.
 - A plan is worked out afresh on each request, so there's none for a past year. It lists each span's
   next work only, and a span comes back once its cuts are recorded. Overdue work is planned for today.
 - A plan has only each circuit's next trim, so one on a 12-month cycle that's trimmed in 2027 adds

@@ -47,7 +47,7 @@ Send an `idempotency-key` header to make a write safe to retry for a day.
 | `GET /circuits`; `GET`, `PUT`, `DELETE /circuits/:id` | planner | A circuit, with its `booked_on` and the comparison of its costs |
 | `GET /circuits/:id/spans`; `GET`, `PUT`, `DELETE /spans/:id` | planner | A span, with its due date, `booked_on`, `trees`, `felled_trees` and landowners |
 | `POST /spans/:span/trees`; `GET`, `PUT`, `DELETE …/trees/:id` | crew, forester | `PUT` corrects a `species` and `label`, and `DELETE` marks the tree as felled, with `felled_on` and `felled_by` |
-| `POST …/trees/:id/restore` | crew, forester | Undoes a felling |
+| `POST …/trees/:id/restore` | crew, forester | Undoes a felling, but doesn't bring back a booking that it ended |
 | `DELETE …/trees/:id/record` | admin | Erases a felled tree and its readings for good |
 | `POST …/trees/:id/readings`; `DELETE …/readings/:reading` | crew, forester | A `measurement`, or a `cut` with the clearance that it left |
 | `PUT`, `DELETE /spans/:span/landowners/:id` | planner | Whom to notify |
@@ -67,6 +67,9 @@ visits, plus `early_cost` for the part of the cycle that's given up.
 
 A visit that would fall on a Saturday or a Sunday moves to the Friday before, unless that has passed
 or the visit is booked for its day or an earlier one. A weekend can still be booked. Trims don't move.
+
+Marking a tree as felled ends its span's visit booking if the booked day is today or has passed, or if
+it leaves the span with no standing tree. A trim's booking isn't affected.
 
 A year's notices have every deadline up to 31 December, even if the work is in the next year. The
 landowners of a visited span get two: one whose `method` is `visit`, and one for the `circuit_trim`.
@@ -145,13 +148,18 @@ The numbers are those of the rules in NOTES.md.
   along with its span. A span always has its circuit, a tree its span and growth rates, a landowner
   their span, a refusal or a letter its landowner, and a booking its circuit or span.
 - **Permissions (7, 11).** Nobody changes a record, a booking or a role without the permission for it,
-  except that recording a cut on a span can end its visit's booking. Which roles have each permission,
-  such as that only planners and admins may book, is only tested. So is which cuts end a booking.
+  except that recording a cut or a felling on a span can end its visit's booking. Which roles have each
+  permission, such as that only planners and admins may book, is only tested. So is which cuts end a
+  booking.
+- **Finished visits (19).** After a tree is marked as felled, its span's visit is only booked if that's
+  for a later day than the felling, and a tree still stands there. That such a booking does stay is
+  only tested.
 - **Felled trees (8).** No route changes a tree's readings, species or label as it's felled, while
   it's felled or as it's restored. So at the same rates and limit, a restored tree is due when it was
   before. No route erases a standing tree, or erases a felled one for anyone but an admin.
 
-The rules on records, permissions, felled trees, a letter's day and a new name are also checked on every write.
+The rules on records, permissions, felled trees, finished visits, a letter's day and a new name are
+also checked on every write.
 
 The proofs of the plan, the notices and the overdue list start once the data has been read, and end
 just before the reply is written as JSON. No proof says that a request succeeds: it could still be

@@ -161,9 +161,15 @@ def check_felling(client):
     path = f"/spans/{span_id(0)}"
     stood = client.call("GET", path)
     trees = [f"{path}/trees/{line['id']}" for line in json.loads(stood)["trees"]]
-    for tree_path in trees:
+    client.call("PUT", f"{path}/booking", {"on": VISIT_ON})
+    began = time.monotonic()
+    for tree_path in trees[:-1]:
         client.call("DELETE", tree_path, status=204)
-    assert len(timed(client, path)["felled_trees"]) == 500
+    print(f"felled 499 trees in {time.monotonic() - began:.2f} s", flush=True)
+    assert json.loads(client.call("GET", path))["booked_on"] == VISIT_ON
+    client.call("DELETE", trees[-1], status=204)
+    bare = timed(client, path)
+    assert len(bare["felled_trees"]) == 500 and bare["booked_on"] is None
     assert timed(client, "/plans/9999")["spans_without_trees"] == [span_id(0)]
     client.call("POST", f"/spans/{span_id(1)}/trees", tree(0), 409)
 

@@ -71,6 +71,9 @@ pub fn span_due_date(state: State, id: Code, span: Span) -> Date? {
 }
 
 pub fn has_standing_tree(state: State, span: Code) -> Bool {
+  claim result
+    == any (key, stored) in state.trees.entries() { key.0 == span and stored.felled is none }
+
   for row in state.trees.all().under(span) {
     if row.value().felled is none { return true }
   }

@@ -1570,11 +1570,11 @@ fn set_up_staff(name: Str) -> Customer {
   for id in ["north", "empty-{name}"] { book(planner, "/circuits/{id}", "2027-04-01") }
   _ = put_span(planner, "bare-{name}")
   path = add_span_due_in(admin, name, -1)
-  for id in [name, "bare-{name}"] { book(planner, "/spans/{id}", "2027-03-15") }
   _ = crew.post("{path}/readings", reading("cut", "2026-02-01", 4_000))
   _ = crew.put(path, `{"species":"willow","label":"by the barn"}`)
   _ = crew.delete(path)
   _ = forester.post("{path}/restore", "")
+  for id in [name, "bare-{name}"] { book(planner, "/spans/{id}", "2027-03-15") }
   _ = crew.delete(add_span_due_in(admin, "felled-{name}", -1))
   _ = planner.put("/spans/{name}/landowners/berg", farmer)
   _ = crew.put("/spans/{name}/landowners/berg/refusal", no_entry)

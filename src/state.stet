@@ -68,10 +68,14 @@ pub State is saved_state.Stored {
 
     is_planners = access.allows(before, tx, :book_work)
       or visit_bookings.all_changes(before.visit_bookings, (span, old_row, new_row) => {
-        new_row is none and old_row is some(booking) and records_cut(before, after, span, booking)
+        new_row is none
+          and old_row is some(booking)
+          and (records_cut(before, after, span, booking)
+            or records_felling(before, after, span, booking))
       })
 
-    kept_visits = tx.keeps_rule("only a planner or a cut changes a visit's booking", is_planners)
+    kept_visits =
+      tx.keeps_rule("only a planner, a cut or a felling changes a visit's booking", is_planners)
     proved require kept_visits
 
     // Otherwise a crew would be sent out again, for work that's done.
@@ -191,6 +195,15 @@ inline fn records_cut(before: State, after: State, span: Code, booking: Booking)
     added = now.readings[now.readings.size - 1]
     is_new = now.readings.size > (old_row?.readings.size else 0)
     not (on_span == span and is_new and added.kind is :cut and booking.is_ended_by(added.on))
+  })
+}
+
+// Whether the change fells one of the span's trees, and that felling ends the booking.
+inline fn records_felling(before: State, after: State, span: Code, booking: Booking) -> Bool {
+  is_bare = not forecast.has_standing_tree(after, span)
+  not after.trees.all_changes(before.trees, ((on_span, _), old_row, new_row) => {
+    felled_on = newly_felled_on(old_row, new_row) else return true
+    not (on_span == span and (booking.on <= felled_on or is_bare))
   })
 }
 

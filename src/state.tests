@@ -41,8 +41,9 @@ fn felled(tree: Tree, by: Str = "cal") -> Tree {
 }
 
 // The spans s1 and s4 each have a standing tree, s5 has a felled one, and s2 has a landowner who
-// has refused. The circuit and the span called booked each have a booking, and nothing else. Each
-// role's name is a member's id.
+// has refused. The circuit and the span called booked each have a booking, and nothing else. The
+// span one has a tree and two has two, and both are booked for March 1. Each role's name is a
+// member's id.
 fn is_allowed(user_id: Str, make_edit: fn(edit State)) -> Bool {
   var before = State {}
   for role in Role.all { before.roles.put(role.name, role) }
@@ -59,6 +60,14 @@ fn is_allowed(user_id: Str, make_edit: fn(edit State)) -> Bool {
   before.trees.put(("s4", "t"), with_readings("abc"))
   before.spans.put("s5", span)
   before.trees.put(("s5", "t"), felled(with_readings("abc")))
+  booked_spans: List<Code> = ["one", "two"]
+  for id in booked_spans {
+    before.spans.put(id, span)
+    before.visit_bookings.put(id, booking())
+    before.trees.put((id, "t"), willow())
+  }
+
+  before.trees.put(("two", "other"), willow())
   before.landowners.put(("s2", "berg"), owner)
   before.refusals.put(("s2", "berg"), refusal())
   before.landowners.put(("s2", "lund"), owner)
@@ -121,7 +130,7 @@ fn who_may_end_booking(on_span: Code, reading: Reading) -> Text {
   })
 }
 
-test "crew only end a booking with a cut on its span, from the day that it was made" {
+test "a reading only lets crew end a booking if it's a cut on its span, from the day that it was made" {
   cut = willow().latest()
   expect who_may_end_booking("booked", cut) == "crew forester admin"
   expect who_may_end_booking("s1", cut) == "admin"
@@ -131,6 +140,25 @@ test "crew only end a booking with a cut on its span, from the day that it was m
     state.trees.put(("booked", "new"), willow())
     state.visit_bookings.put("booked", booking("2027-03-02"))
   }) == "admin"
+}
+
+fn who_may_end_by_felling(booked: Code, felled_span: Code, on: Str) -> Text {
+  who_may(state => {
+    state.trees.put((felled_span, "t"), Tree {
+      ..willow(),
+      felled: Felling { on: date(on), by: "cal" },
+    })
+
+    state.visit_bookings.remove(booked)
+  })
+}
+
+test "a felling only lets crew end its own span's booking, from the booked day or by the last tree" {
+  expect who_may_end_by_felling("one", "one", "2027-02-28") == "crew forester admin"
+  expect who_may_end_by_felling("two", "two", each("2027-03-01", "2027-03-02"))
+    == "crew forester admin"
+  expect who_may_end_by_felling("two", "two", "2027-02-28") == "admin"
+  expect who_may_end_by_felling("booked", "s1", "2027-03-01") == "admin"
 }
 
 // Fells the only tree on s1, and leaves that span booked for this day.

@@ -155,6 +155,13 @@ fn fell_tree(caller: SignedIn<Text>, request: Request, span: Code, id: Str) -> R
     stored = standing_tree(state, span, id)
     felled = Felling { on: today, by: caller_name(tx) }
     state.trees.put((span, id), Tree { ..stored, felled })
+
+    // The felling was the visit if its day had come, and a bare span no longer needs one.
+    if state.booked_visit(span) is some(booked_on)
+        and (booked_on <= today or not forecast.has_standing_tree(state, span)) {
+      state.visit_bookings.remove(span)
+    }
+
     http.empty(204)
   })
 }

@@ -1490,6 +1490,34 @@ test "a felling leaves a trim's booking, and the bare span can be booked again" 
   })
 }
 
+fn withdrawals(log_lines: [Text]) -> List<Text> {
+  log_lines.filter_map(line => "{try line.cut_text("withdrew a reading: ").1}")
+}
+
+test "a withdrawal logs once who took which reading, and a refused one logs nothing"
+    with scenarios {
+  on_one_span((planner, tree) => {
+    _ = hire(log_in("admin"), "kim", "crew")
+    kim = log_in("kim")
+    measured = log_in("crew").post("{tree}/readings", reading("measurement", "2027-01-07", 2_900))
+    (first, second) = (measured.text_at("readings.0.id"), measured.text_at("readings.1.id"))
+
+    since = checkpoint()
+    expect planner.delete("{tree}/readings/{second}").status() == 403
+    for _ in 0..2 {
+      expect kim.with_header("idempotency-key", "k").delete("{tree}/readings/{second}").status()
+        == 204
+    }
+
+    expect kim.delete("{tree}/readings/{second}").status() == 404
+    expect kim.delete("{tree}/readings/{first}").status() == 409
+    expect withdrawals(since.log_lines()) == [
+      "by=kim span=a tree={measured.text_at("id")} kind=measurement on=2027-01-07 clearance_mm=2900",
+    ]
+    expect lines_at(kim.get(tree), "readings", ["id"]) == [first]
+  })
+}
+
 test "when two planners record a trim's notices as a third moves it, each is counted once"
     with scenarios {
   set_time_limit(5m)

@@ -1933,6 +1933,18 @@ fn expect_same_trees(admin: TestClient, plain: Model) {
   }
 }
 
+// Describes each reading that has gone from a tree that's still on record, whatever removed it.
+fn lost_readings(before: [model.Tree], after: [model.Tree]) -> List<Text> {
+  after.flat_map(tree => {
+    before
+      .filter(was => was.id == tree.id)
+      .flat_map(was => was.readings.filter(it => not tree.readings.has(it)))
+      .map(
+        it => "by=admin span={tree.span} tree={tree.id} kind={it.kind} on={it.on} clearance_mm={it.clearance_mm}"
+      )
+  })
+}
+
 fn expect_same_reports(admin: TestClient, plain: Model) {
   forecast = plain.forecast()
   for id, trim_on in forecast.trims {
@@ -2052,7 +2064,9 @@ test "every report agrees with a plain model, after each step" (steps: Steps) wi
     var admin = log_in("admin"), plain = Model { today: Date { year: 2027, month: 3, day: 1 } }
     for step in opening { take_step(edit admin, edit plain, step) }
     for step in steps {
+      (since, trees_before) = (checkpoint(), copy plain.trees)
       take_step(edit admin, edit plain, step)
+      expect withdrawals(since.log_lines()) == lost_readings(trees_before, plain.trees)
       expect_same_trees(admin, plain)
       expect_same_reports(admin, plain)
     }

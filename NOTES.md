@@ -47,7 +47,8 @@ There are none.
   trees, or whose trees never get there, has no due date.
 - Of two readings on the same day, the one entered last wins. A reading can't be dated after today
   or before 1900. A wrong one can be withdrawn, unless it's the tree's only one.
-- A withdrawn reading, or a felling that was undone, stays off the record.
+- A withdrawn reading, or a felling that was undone, stays off the record. Each withdrawal logs one
+  line, with the caller's name, the span, the tree's id, and the reading's kind, date and clearance.
 - A new growth rate or limit changes every prediction that uses it, at once.
 - A tree can't be recorded until its species has growth rates.
 - A felled tree keeps its readings, with the day that it was marked as felled and the name of who

@@ -100,7 +100,10 @@ To correct a mistyped `sent_on`, record the notices again with the right one, an
   an overdue span stays overdue until an old reading is withdrawn to make room.
 - **Withdrawn readings and undone fellings stay off the record.** Crew can clear an overdue span by
   withdrawing the reading that made it so, unless it's the tree's only one, and restoring a tree
-  forgets who felled it. Only the log shows that either was done.
+  forgets who felled it. Only the log shows that either was done, so keep it. A restoring has just the
+  caller's id there. A withdrawal has a line such as `withdrew a reading: by=kim span=n-17 tree=…
+  kind=measurement on=2027-01-07 clearance_mm=2900`. It's written once the withdrawal is saved, so a
+  crash at that moment can lose it.
 
 ## What's proved
 
@@ -176,6 +179,7 @@ waits, crashes and power failures. That and the other tests cover:
 - The dates that a booking or a letter may have, that a trim or a cut ends a booking just when it
   should, the count in `recorded`, each landowner's `told`, and `booked_on` outside a trim's work line.
 - The day and the name that are saved for a felling, and the list of `felled_trees`.
+- That each withdrawal logs one line, and a refused or repeated one logs none.
 - That there's always an admin (9), who may remove whom, and that a removed admin stays out under any
   spelling (16). This rests on the ranks and the record of names in server/members, and package.stet
   forbids the calls that go round the ranks.

@@ -182,6 +182,18 @@ def check_felling(client):
     client.call("POST", f"/spans/{span_id(1)}/trees", tree(0), 201)
 
 
+def check_withdrawals(client):
+    """Withdraws all that it may of a tree's 200 readings."""
+    path = f"/spans/{span_id(0)}"
+    tree_path = f"{path}/trees/{json.loads(client.call('GET', path))['trees'][0]['id']}"
+    last, *others = json.loads(client.call("GET", tree_path))["readings"]
+    began = time.monotonic()
+    for line in others:
+        client.call("DELETE", f"{tree_path}/readings/{line['id']}", status=204)
+    print(f"withdrew {len(others)} readings in {time.monotonic() - began:.2f} s", flush=True)
+    client.call("DELETE", f"{tree_path}/readings/{last['id']}", status=409)
+
+
 def book_visits(token, worker):
     """Books every circuit and span, and moves every span to the first circuit."""
     client = Client(token)
@@ -256,6 +268,7 @@ def main():
             server = start(folder)
             check(Client(token))
             check_felling(Client(token))
+            check_withdrawals(Client(token))
             with Pool(WORKERS) as pool:
                 pool.starmap(book_visits, [(token, worker) for worker in range(WORKERS)])
             tell_everyone(Client(token), TRIM_ON)

@@ -221,6 +221,12 @@ fn withdraw_reading(
 
     readings = stored.readings[..at] + stored.readings[at + 1..]
     state.trees.put((span, id), Tree { ..stored, readings })
+
+    // This is the reading's only record, so it has a name, which outlasts the caller's account.
+    Reading { kind, on, clearance_mm, .. } = stored.readings[at]
+    tx.log_after_commit(
+      "withdrew a reading: by={caller_name(tx)} span={span} tree={id} kind={kind.name} on={on} clearance_mm={clearance_mm}"
+    )
     http.empty(204)
   })
 }

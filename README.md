@@ -154,9 +154,9 @@ The numbers are those of the rules in NOTES.md.
   except that recording a cut or a felling on a span can end its visit's booking. Which roles have each
   permission, such as that only planners and admins may book, is only tested. So is which cuts end a
   booking.
-- **Finished visits (19).** After a tree is marked as felled, its span's visit is only booked if that's
-  for a later day than the felling, and a tree still stands there. That such a booking does stay is
-  only tested.
+- **Finished visits (19).** A write that marks a tree as felled only leaves its span's visit booked if
+  that's for a later day than the felling, and a tree still stands there. That such a booking does stay
+  is only tested. A booking that an earlier release left after a felling stays until it's cancelled.
 - **Felled trees (8).** No route changes a tree's readings, species or label as it's felled, while
   it's felled or as it's restored. So at the same rates and limit, a restored tree is due when it was
   before. No route erases a standing tree, or erases a felled one for anyone but an admin.

@@ -1,5 +1,8 @@
 # Reviews
 
+The bug and cases 1, 2 and 10 below have since been fixed, and a withdrawal's log line now has what
+cases 3 and 17 missed. The owner chose to leave the rest as they are.
+
 ## 2027-01-07, at 6ca0dd6
 
 **No bug was found.**

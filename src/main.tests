@@ -5,28 +5,22 @@ import time { Date }
 import server/access_test { Customer }
 import server/request_search
 import server/scenarios {
-  Reply, TestClient, anonymous, as_user, checkpoint, day, kill, move_clock, power_loss, start, wait,
+  Reply, TestClient, anonymous, checkpoint, day, kill, move_clock, power_loss, start, wait,
 }
 import ./model { Model }
+import ./scenes/fixtures {
+  due_around_weekend, in_january, on_main, on_one_span, unbooked_plan, with_circuit,
+}
+import ./scenes/requests {
+  add_even_tree, add_span_due_in, add_tree_on_a, all_notices, book, booked_on, choice, even, farmer,
+  hire, lines_at, log_in, new_tree, no_entry, north, notices, notices_of, put_circuit,
+  put_distant_main, put_main, put_owner, put_span, quote, reading, record, statuses_of, this_year,
+  try_booking, try_correcting, try_login, try_telling, willow, withdrawals,
+}
 
 const admin_settings: List<Text> = ["ADMIN_NAME=admin", "ADMIN_PASSWORD=admin password"]
 
-fn with_server(scene: fn()) { scenarios.run(main, settings: admin_settings, scene) }
-
-fn try_login(name: Str) -> Reply {
-  anonymous().post("/login", "name={name}&password={name}+password", :form)
-}
-
-fn log_in(name: Str) -> TestClient { as_user(name).with_login(try_login(name)) }
-
-// Returns the new member's id.
-fn hire(admin: TestClient, name: Str, role: Str) -> Text {
-  body = json.object().put("name", name).put("password", "{name} password").put("role", role)
-  admin.post("/staff", body.finish()).text_at("id")
-}
-
-// This grows 100 mm a month, and twice that for six months after a cut.
-const willow = `{"monthly_mm":[100,100,100,100,100,100,100,100,100,100,100,100],"extra_percent":100,"extra_months":6}`
+pub fn with_server(scene: fn()) { scenarios.run(main, settings: admin_settings, scene) }
 
 test "a species needs twelve rates, none of them negative" with scenarios {
   with_server(() => {
@@ -216,14 +210,6 @@ test "staff can replace the password that the admin gave them" with scenarios {
   })
 }
 
-// Its cycle ends on 2029-03-01, after 1,461 days, so each day that it's brought forward costs 10.
-const north = `{"name":"North","last_trimmed_on":"2025-03-01","cycle_months":48,"trim_cost":14610.00,"notice_days":30}`
-
-fn put_span(client: TestClient, id: Str, circuit: Str = "north", visit_cost: Int = 500) -> Reply {
-  poles = json.object().put("circuit", circuit).put("from_pole", "P1").put("to_pole", "P2")
-  client.put("/spans/{id}", poles.put("limit_mm", 3_000).put("visit_cost", visit_cost).finish())
-}
-
 test "a span is on exactly one circuit, which can't be removed from under it" with scenarios {
   with_server(() => {
     admin = log_in("admin")
@@ -248,34 +234,6 @@ test "today is the date in the contractor's time zone" with scenarios {
   scenarios.run(main, settings: admin_settings + ["TIME_ZONE={time_zone}"], () => {
     expect log_in("admin").put("/circuits/north", north.replace("2025", "2027")).status() == status
   })
-}
-
-// Runs a scene as the admin, on a server that knows willows and the circuit called north.
-fn with_circuit(scene: fn(TestClient)) {
-  with_server(() => {
-    admin = log_in("admin")
-    expect admin.put("/species/willow", willow).status() == 200
-    expect admin.put("/circuits/north", north).status() == 200
-    scene(admin)
-  })
-}
-
-fn reading(kind: Str, on: Str, clearance_mm: Int) -> Text {
-  json.object().put("kind", kind).put("on", on).put("clearance_mm", clearance_mm).finish()
-}
-
-fn new_tree(on: Str, clearance_mm: Int) -> Text {
-  `{"species":"willow","label":"by the gate","reading":`
-    + reading("measurement", on, clearance_mm)
-    + "}"
-}
-
-// Adds a span with one willow, which is due this many months from 2027-03-01. Returns the tree's
-// path.
-fn add_span_due_in(admin: TestClient, id: Str, months: Int, visit_cost: Int = 500) -> Text {
-  expect put_span(admin, id, visit_cost: visit_cost).status() == 200
-  added = admin.post("/spans/{id}/trees", new_tree("2027-01-01", 3_200 + 100 * months))
-  "/spans/{id}/trees/{added.text_at("id")}"
 }
 
 test "a span's due date follows its readings, its trees and the forester's rates" with scenarios {
@@ -335,9 +293,6 @@ test "correcting a tree keeps all of its readings, and the extra growth from its
     expect after.text_at("due_on") == "2027-04-01"
   })
 }
-
-const farmer = `{"name":"Ola Berg","contact":"ola@example.com"}`
-const no_entry = `{"reason":"nesting season"}`
 
 test "a span becomes overdue on its due date, and a refusal doesn't hide it" with scenarios {
   with_circuit(admin => {
@@ -424,13 +379,6 @@ test "the plan lists a refused span until it's cut" with scenarios {
   })
 }
 
-// Returns these fields of each item in one of the reply's lists, with a line for each item.
-fn lines_at(reply: Reply, list: Str, fields: [Str]) -> List<Text> {
-  List.filled_by(reply.int_at("{list}.size"), i => {
-    fields.map(field => reply.json_at("{list}.{i}.{field}").replace(`"`, "")).join(" ")
-  })
-}
-
 test "the pages of a circuit's spans show each one once, with its own due date" with scenarios {
   with_circuit(admin => {
     _ = add_span_due_in(admin, "s1", 2)
@@ -511,33 +459,6 @@ test "each landowner's deadline follows the work, and their own circuit's notice
   })
 }
 
-// This grows 1 mm a day, apart from a leap year's February.
-const even =
-  `{"monthly_mm":[31,28,31,30,31,30,31,31,30,31,30,31],"extra_percent":0,"extra_months":0}`
-
-// Runs a scene as the admin on 2027-01-06, on a server that knows the species called even.
-fn in_january(scene: fn(TestClient)) {
-  with_server(() => {
-    move_clock(day * -54)
-    admin = log_in("admin")
-    expect admin.put("/species/even", even).status() == 200
-    scene(admin)
-  })
-}
-
-// Adds or replaces a circuit with a 48-month cycle, and these spans of it.
-fn put_circuit(admin: TestClient, id: Str, trimmed_on: Str, spans: [Str], notice_days: Int = 60) {
-  cycle = json.object().put("name", id).put("last_trimmed_on", trimmed_on).put("cycle_months", 48)
-  body = cycle.put("trim_cost", 40_000).put("notice_days", notice_days).finish()
-  expect admin.put("/circuits/{id}", body).status() == 200
-  for span in spans { expect put_span(admin, span, id, 100).status() == 200 }
-}
-
-fn notices(client: TestClient, year: Int) -> List<Text> {
-  fields = ["landowner", "span", "method", "work_on", "notify_by"]
-  lines_at(client.get("/plans/{year}/notices"), "notices", fields)
-}
-
 fn nobody_to_tell(client: TestClient, year: Int) -> Text {
   client.get("/plans/{year}/notices").json_at("spans_without_landowners")
 }
@@ -567,12 +488,6 @@ test "a year's notices run to December 31, and no further" with scenarios {
     expect notices(admin, 2027) == []
     expect nobody_to_tell(admin, 2027) == "[]"
   })
-}
-
-// Adds a tree of the species called even, which was measured on 2027-01-01. Returns its path.
-fn add_even_tree(client: TestClient, span: Str, clearance_mm: Int) -> Text {
-  body = new_tree("2027-01-01", clearance_mm).replace("willow", "even")
-  "/spans/{span}/trees/{client.post("/spans/{span}/trees", body).text_at("id")}"
 }
 
 test "a visit doesn't hide the deadline for the trim that follows it" with scenarios {
@@ -717,58 +632,6 @@ test "when a tree is erased as it's restored, only one succeeds" with scenarios 
   })
 }
 
-fn put_main(client: TestClient, trimmed_on: Str = "2024-01-07", notice_days: Int = 30) {
-  cycle = json.object().put("name", "Main").put("last_trimmed_on", trimmed_on)
-  body = cycle.put("cycle_months", 48).put("trim_cost", 1_461).put("notice_days", notice_days)
-  expect client.put("/circuits/main", body.finish()).status() == 200
-}
-
-// Runs a scene as a planner on 2027-01-07. The circuit called main is scheduled for 2028-01-07, and
-// each day that it's brought forward costs 1. Its spans a, b and c are due today, on February 6 and
-// on March 8. The landowner x is on b, and y is on c.
-fn on_main(scene: fn(TestClient)) {
-  in_january(admin => {
-    for role in ["planner", "crew"] { _ = hire(admin, role, role) }
-    move_clock(day)
-    (planner, crew) = (log_in("planner"), log_in("crew"))
-    put_main(planner)
-    for (span, clearance_mm) in [("a", 3_000), ("b", 3_030), ("c", 3_060)] {
-      expect put_span(planner, span, "main", 200).status() == 200
-      tree = new_tree("2027-01-07", clearance_mm).replace("willow", "even")
-      expect crew.post("/spans/{span}/trees", tree).status() == 201
-    }
-
-    for path in ["b/landowners/x", "c/landowners/y"] {
-      expect planner.put("/spans/{path}", farmer).status() == 200
-    }
-
-    scene(planner)
-  })
-}
-
-fn choice(client: TestClient) -> Text { client.get("/circuits/main").text_at("comparison.choice") }
-
-fn quote(client: TestClient, option: Str) -> Text {
-  reply = client.get("/circuits/main")
-  if reply.json_at("comparison.{option}") == "null" { return "null" }
-  ["trim_on", "visits_cost", "early_cost", "total"]
-    .map(field => reply.json_at("comparison.{option}.{field}").replace(`"`, "").replace(".00", ""))
-    .join(" ")
-}
-
-// Returns 2027's work, and then its cost.
-fn this_year(client: TestClient) -> List<Text> {
-  reply = client.get("/plans/2027")
-  lines_at(reply, "work", ["span", "method", "work_on", "booked_on"]) + [reply.json_at("cost")]
-}
-
-const unbooked_plan: List<Text> = [
-  "a visit 2027-01-07 null",
-  "b circuit_trim 2027-02-06 null",
-  "c circuit_trim 2027-02-06 null",
-  "1661.00",
-]
-
 test "a trim is only brought forward to a day that leaves time for notice" with scenarios {
   on_main(planner => {
     expect choice(planner) == "bring_forward"
@@ -786,27 +649,6 @@ test "a trim is only brought forward to a day that leaves time for notice" with 
       expect choice(planner) == chosen and quote(planner, "bring_forward") == forward
     }
   })
-}
-
-// `path` is a circuit's or a span's.
-fn try_booking(client: TestClient, path: Str, on: Str) -> Reply {
-  client.put("{path}/booking", json.object().put("on", on).finish())
-}
-
-fn book(client: TestClient, path: Str, on: Str) {
-  reply = try_booking(client, path, on)
-  expect reply.status() == 200 and reply.text_at("booked_on") == on
-}
-
-fn booked_on(client: TestClient, path: Str) -> Text {
-  client.get(path).json_at("booked_on").replace(`"`, "")
-}
-
-// Crew add a reading to the span's first tree.
-fn record(span: Str, kind: Str, on: Str, clearance_mm: Int) {
-  crew = log_in("crew")
-  tree = "/spans/{span}/trees/{crew.get("/spans/{span}").text_at("trees.0.id")}"
-  expect crew.post("{tree}/readings", reading(kind, on, clearance_mm)).status() == 201
 }
 
 test "a planner can book any day from today to the end of 2999" with scenarios {
@@ -950,14 +792,6 @@ test "a booking stays with its span when that moves, and is removed with its spa
   })
 }
 
-// `path` is a circuit's or a span's.
-fn try_telling(client: TestClient, path: Str, work_on: Str, sent_on: Str = "2027-01-07") -> Reply {
-  client.post(
-    "{path}/notices",
-    json.object().put("work_on", work_on).put("sent_on", sent_on).finish(),
-  )
-}
-
 // Returns what the span's first landowner has been told.
 fn told(client: TestClient, span: Str) -> List<Text> {
   lines_at(client.get("/spans/{span}"), "landowners.0.told", ["method", "work_on", "sent_on"])
@@ -1008,11 +842,6 @@ test "a landowner keeps their latest letter for each method, until it's forgotte
     expect planner.delete("{x}/notices").status() == 404
     expect told(planner, "c") == ["circuit_trim 2027-03-01 2027-01-07"]
   })
-}
-
-fn statuses_of(client: TestClient) -> List<Text> {
-  fields = ["landowner", "method", "notify_by", "status", "sent_on"]
-  lines_at(client.get("/plans/2027/notices"), "notices", fields)
 }
 
 // Runs a scene in which main's trim is booked for March 1, and x and y were told of that today.
@@ -1132,34 +961,6 @@ test "a letter for a missed visit counts for that visit, but not for a trim that
     book(later, "/circuits/main", "2027-01-09")
     expect statuses_of(later) == ["x", "y"].map(id => "{id} circuit_trim 2026-12-10 missed null")
   })
-}
-
-// Adds or replaces the circuit called main, with a cycle that ends on 2030-01-07.
-fn put_distant_main(client: TestClient, trim_cost: Str = "100000") {
-  body = north.replace("2025-03-01", "2026-01-07").replace("14610.00", trim_cost)
-  expect client.put("/circuits/main", body).status() == 200
-}
-
-// Runs a scene as `on_main` does, on Thursday 2027-01-07. Here main's trim is too costly to bring
-// forward, and a, b and c are due on Friday March 5, Saturday March 6 and Monday March 8. The only
-// landowner is x, on b.
-fn due_around_weekend(scene: fn(TestClient)) {
-  on_main(planner => {
-    put_distant_main(planner)
-    for (span, clearance_mm) in [("a", 3_057), ("b", 3_058)] {
-      record(span, "measurement", "2027-01-07", clearance_mm)
-    }
-
-    expect planner.delete("/spans/c/landowners/y").status() == 204
-    scene(planner)
-  })
-}
-
-// Returns this year's notices for one method.
-fn notices_of(client: TestClient, method: Str) -> List<Text> {
-  fields = ["method", "landowner", "work_on", "notify_by", "status", "sent_on"]
-  lines_at(client.get("/plans/2027/notices"), "notices", fields)
-    .filter_map(line => "{try line.strip_prefix("{method} ")}")
 }
 
 test "a short notice stays short once its booked day has passed, and a sent one stays sent"
@@ -1294,40 +1095,6 @@ test "a letter for a Saturday only counts while the booking keeps the visit ther
   })
 }
 
-// Runs a scene as `on_main` does, on Thursday 2027-01-07. Here main's trim is too costly to bring
-// forward, and its only span is a, which is due on March 8. The landowner x is on a. The scene is
-// also given the path of a's tree.
-fn on_one_span(scene: fn(TestClient, Str)) {
-  in_january(admin => {
-    for role in ["planner", "crew"] { _ = hire(admin, role, role) }
-    move_clock(day)
-    planner = log_in("planner")
-    put_distant_main(planner)
-    expect put_span(planner, "a", "main", 200).status() == 200
-    _ = put_owner(planner, "x", "Ola")
-    scene(planner, add_tree_on_a(3_060))
-  })
-}
-
-// Crew add a tree that they measured today. Returns its path.
-fn add_tree_on_a(clearance_mm: Int) -> Text {
-  tree = new_tree("2027-01-07", clearance_mm).replace("willow", "even")
-  "/spans/a/trees/{log_in("crew").post("/spans/a/trees", tree).text_at("id")}"
-}
-
-fn put_owner(client: TestClient, id: Str, name: Str, contact: Str = "ola@example.com") -> Reply {
-  body = json.object().put("name", name).put("contact", contact)
-  reply = client.put("/spans/a/landowners/{id}", body.finish())
-  expect reply.status() == 200
-  reply
-}
-
-// Returns every notice up to the scheduled trim.
-fn all_notices(client: TestClient) -> List<Text> {
-  fields = ["name", "method", "status", "sent_on", "has_refused"]
-  lines_at(client.get("/plans/2030/notices"), "notices", fields)
-}
-
 test "a new name forgets a landowner's letters but not their refusal, and a new contact keeps both"
     with scenarios {
   on_one_span((planner, _) => {
@@ -1361,18 +1128,6 @@ test "any change of name forgets both letters, and the old name doesn't bring th
         == ["visit", "circuit_trim"].map(method => "{name} {method} unsent null false")
     }
   })
-}
-
-// `path` is a circuit's or a span's.
-fn try_correcting(
-  client: TestClient,
-  path: Str,
-  work_on: Str,
-  sent_on: Str,
-  replaces: Str,
-) -> Reply {
-  body = json.object().put("work_on", work_on).put("sent_on", sent_on).put("replaces", replaces)
-  client.post("{path}/notices", body.finish())
 }
 
 test "a mistyped date is corrected for just the landowners whose letters have it" with scenarios {
@@ -1488,10 +1243,6 @@ test "a felling leaves a trim's booking, and the bare span can be booked again" 
     expect log_in("admin").delete("{tree}/record").status() == 204
     expect booked_on(planner, "/spans/a") == "2027-01-07"
   })
-}
-
-fn withdrawals(log_lines: [Text]) -> List<Text> {
-  log_lines.filter_map(line => "{try line.cut_text("withdrew a reading: ").1}")
 }
 
 test "a withdrawal logs once who took which reading, and a refused one logs nothing"

@@ -1,0 +1,204 @@
+// The requests that several subjects' scenes send, and how they read the replies.
+import json
+import server/scenarios { Reply, TestClient, anonymous, as_user }
+
+pub fn try_login(name: Str) -> Reply {
+  anonymous().post("/login", "name={name}&password={name}+password", :form)
+}
+
+pub fn log_in(name: Str) -> TestClient { as_user(name).with_login(try_login(name)) }
+
+// Returns the new member's id.
+pub fn hire(admin: TestClient, name: Str, role: Str) -> Text {
+  body = json.object().put("name", name).put("password", "{name} password").put("role", role)
+  admin.post("/staff", body.finish()).text_at("id")
+}
+
+// Returns these fields of each item in one of the reply's lists, with a line for each item.
+pub fn lines_at(reply: Reply, list: Str, fields: [Str]) -> List<Text> {
+  List.filled_by(reply.int_at("{list}.size"), i => {
+    fields.map(field => reply.json_at("{list}.{i}.{field}").replace(`"`, "")).join(" ")
+  })
+}
+
+// This grows 100 mm a month, and twice that for six months after a cut.
+pub const willow = `{"monthly_mm":[100,100,100,100,100,100,100,100,100,100,100,100],"extra_percent":100,"extra_months":6}`
+
+// This grows 1 mm a day, apart from a leap year's February.
+pub const even =
+  `{"monthly_mm":[31,28,31,30,31,30,31,31,30,31,30,31],"extra_percent":0,"extra_months":0}`
+
+// Its cycle ends on 2029-03-01, after 1,461 days, so each day that it's brought forward costs 10.
+pub const north = `{"name":"North","last_trimmed_on":"2025-03-01","cycle_months":48,"trim_cost":14610.00,"notice_days":30}`
+
+pub fn put_span(
+  client: TestClient,
+  id: Str,
+  circuit: Str = "north",
+  visit_cost: Int = 500,
+) -> Reply {
+  poles = json.object().put("circuit", circuit).put("from_pole", "P1").put("to_pole", "P2")
+  client.put("/spans/{id}", poles.put("limit_mm", 3_000).put("visit_cost", visit_cost).finish())
+}
+
+// Adds or replaces a circuit with a 48-month cycle, and these spans of it.
+pub fn put_circuit(
+  admin: TestClient,
+  id: Str,
+  trimmed_on: Str,
+  spans: [Str],
+  notice_days: Int = 60,
+) {
+  cycle = json.object().put("name", id).put("last_trimmed_on", trimmed_on).put("cycle_months", 48)
+  body = cycle.put("trim_cost", 40_000).put("notice_days", notice_days).finish()
+  expect admin.put("/circuits/{id}", body).status() == 200
+  for span in spans { expect put_span(admin, span, id, 100).status() == 200 }
+}
+
+pub fn put_main(client: TestClient, trimmed_on: Str = "2024-01-07", notice_days: Int = 30) {
+  cycle = json.object().put("name", "Main").put("last_trimmed_on", trimmed_on)
+  body = cycle.put("cycle_months", 48).put("trim_cost", 1_461).put("notice_days", notice_days)
+  expect client.put("/circuits/main", body.finish()).status() == 200
+}
+
+// Adds or replaces the circuit called main, with a cycle that ends on 2030-01-07.
+pub fn put_distant_main(client: TestClient, trim_cost: Str = "100000") {
+  body = north.replace("2025-03-01", "2026-01-07").replace("14610.00", trim_cost)
+  expect client.put("/circuits/main", body).status() == 200
+}
+
+pub fn reading(kind: Str, on: Str, clearance_mm: Int) -> Text {
+  json.object().put("kind", kind).put("on", on).put("clearance_mm", clearance_mm).finish()
+}
+
+pub fn new_tree(on: Str, clearance_mm: Int) -> Text {
+  `{"species":"willow","label":"by the gate","reading":`
+    + reading("measurement", on, clearance_mm)
+    + "}"
+}
+
+// Adds a span with one willow, which is due this many months from 2027-03-01. Returns the tree's
+// path.
+pub fn add_span_due_in(admin: TestClient, id: Str, months: Int, visit_cost: Int = 500) -> Text {
+  expect put_span(admin, id, visit_cost: visit_cost).status() == 200
+  added = admin.post("/spans/{id}/trees", new_tree("2027-01-01", 3_200 + 100 * months))
+  "/spans/{id}/trees/{added.text_at("id")}"
+}
+
+// Adds a tree of the species called even, which was measured on 2027-01-01. Returns its path.
+pub fn add_even_tree(client: TestClient, span: Str, clearance_mm: Int) -> Text {
+  body = new_tree("2027-01-01", clearance_mm).replace("willow", "even")
+  "/spans/{span}/trees/{client.post("/spans/{span}/trees", body).text_at("id")}"
+}
+
+// Crew add a tree that they measured today. Returns its path.
+pub fn add_tree_on_a(clearance_mm: Int) -> Text {
+  tree = new_tree("2027-01-07", clearance_mm).replace("willow", "even")
+  "/spans/a/trees/{log_in("crew").post("/spans/a/trees", tree).text_at("id")}"
+}
+
+// Crew add a reading to the span's first tree.
+pub fn record(span: Str, kind: Str, on: Str, clearance_mm: Int) {
+  crew = log_in("crew")
+  tree = "/spans/{span}/trees/{crew.get("/spans/{span}").text_at("trees.0.id")}"
+  expect crew.post("{tree}/readings", reading(kind, on, clearance_mm)).status() == 201
+}
+
+pub const farmer = `{"name":"Ola Berg","contact":"ola@example.com"}`
+pub const no_entry = `{"reason":"nesting season"}`
+
+pub fn put_owner(
+  client: TestClient,
+  id: Str,
+  name: Str,
+  contact: Str = "ola@example.com",
+) -> Reply {
+  body = json.object().put("name", name).put("contact", contact)
+  reply = client.put("/spans/a/landowners/{id}", body.finish())
+  expect reply.status() == 200
+  reply
+}
+
+// `path` is a circuit's or a span's.
+pub fn try_booking(client: TestClient, path: Str, on: Str) -> Reply {
+  client.put("{path}/booking", json.object().put("on", on).finish())
+}
+
+pub fn book(client: TestClient, path: Str, on: Str) {
+  reply = try_booking(client, path, on)
+  expect reply.status() == 200 and reply.text_at("booked_on") == on
+}
+
+pub fn booked_on(client: TestClient, path: Str) -> Text {
+  client.get(path).json_at("booked_on").replace(`"`, "")
+}
+
+// `path` is a circuit's or a span's.
+pub fn try_telling(
+  client: TestClient,
+  path: Str,
+  work_on: Str,
+  sent_on: Str = "2027-01-07",
+) -> Reply {
+  client.post(
+    "{path}/notices",
+    json.object().put("work_on", work_on).put("sent_on", sent_on).finish(),
+  )
+}
+
+// `path` is a circuit's or a span's.
+pub fn try_correcting(
+  client: TestClient,
+  path: Str,
+  work_on: Str,
+  sent_on: Str,
+  replaces: Str,
+) -> Reply {
+  body = json.object().put("work_on", work_on).put("sent_on", sent_on).put("replaces", replaces)
+  client.post("{path}/notices", body.finish())
+}
+
+pub fn choice(client: TestClient) -> Text {
+  client.get("/circuits/main").text_at("comparison.choice")
+}
+
+pub fn quote(client: TestClient, option: Str) -> Text {
+  reply = client.get("/circuits/main")
+  if reply.json_at("comparison.{option}") == "null" { return "null" }
+  ["trim_on", "visits_cost", "early_cost", "total"]
+    .map(field => reply.json_at("comparison.{option}.{field}").replace(`"`, "").replace(".00", ""))
+    .join(" ")
+}
+
+// Returns 2027's work, and then its cost.
+pub fn this_year(client: TestClient) -> List<Text> {
+  reply = client.get("/plans/2027")
+  lines_at(reply, "work", ["span", "method", "work_on", "booked_on"]) + [reply.json_at("cost")]
+}
+
+pub fn notices(client: TestClient, year: Int) -> List<Text> {
+  fields = ["landowner", "span", "method", "work_on", "notify_by"]
+  lines_at(client.get("/plans/{year}/notices"), "notices", fields)
+}
+
+pub fn statuses_of(client: TestClient) -> List<Text> {
+  fields = ["landowner", "method", "notify_by", "status", "sent_on"]
+  lines_at(client.get("/plans/2027/notices"), "notices", fields)
+}
+
+// Returns this year's notices for one method.
+pub fn notices_of(client: TestClient, method: Str) -> List<Text> {
+  fields = ["method", "landowner", "work_on", "notify_by", "status", "sent_on"]
+  lines_at(client.get("/plans/2027/notices"), "notices", fields)
+    .filter_map(line => "{try line.strip_prefix("{method} ")}")
+}
+
+// Returns every notice up to the scheduled trim.
+pub fn all_notices(client: TestClient) -> List<Text> {
+  fields = ["name", "method", "status", "sent_on", "has_refused"]
+  lines_at(client.get("/plans/2030/notices"), "notices", fields)
+}
+
+pub fn withdrawals(log_lines: [Text]) -> List<Text> {
+  log_lines.filter_map(line => "{try line.cut_text("withdrew a reading: ").1}")
+}

@@ -2,8 +2,6 @@
 import json
 import tasks
 import time { Date }
-import server/access_test { Customer }
-import server/request_search
 import server/scenarios {
   Reply, TestClient, anonymous, checkpoint, day, kill, move_clock, power_loss, start, wait,
 }
@@ -15,107 +13,15 @@ import ./scenes/requests {
   add_even_tree, add_span_due_in, add_tree_on_a, all_notices, book, booked_on, choice, even, farmer,
   hire, lines_at, log_in, new_tree, no_entry, north, notices, notices_of, put_circuit,
   put_distant_main, put_main, put_owner, put_span, quote, reading, record, statuses_of, this_year,
-  try_booking, try_correcting, try_login, try_telling, willow, withdrawals,
+  try_booking, try_correcting, try_telling, willow, withdrawals,
 }
 
 const admin_settings: List<Text> = ["ADMIN_NAME=admin", "ADMIN_PASSWORD=admin password"]
 
 pub fn with_server(scene: fn()) { scenarios.run(main, settings: admin_settings, scene) }
 
-test "a species needs twelve rates, none of them negative" with scenarios {
-  with_server(() => {
-    admin = log_in("admin")
-    expect anonymous().put("/species/willow", willow).status() == 401
-    expect admin.put("/species/willow", willow).int_at("monthly_mm.size") == 12
-    expect admin.put("/species/willow", willow.replace("[100,", "[")).status() == 400
-    expect admin.put("/species/willow", willow.replace("[100,", "[-1,")).status() == 400
-  })
-}
-
-test "only a forester sets growth rates, and a change of role applies at once" with scenarios {
-  with_server(() => {
-    admin = log_in("admin")
-    id = hire(admin, "fay", "crew")
-    fay = log_in("fay")
-    expect fay.put("/species/willow", willow).status() == 403
-    expect fay.put("/staff/{id}", `{"role":"forester"}`).status() == 403
-    expect admin.put("/staff/{id}", `{"role":"forester"}`).status() == 204
-    expect fay.put("/species/willow", willow).status() == 200
-    expect fay.get("/species").text_at("items.0.id") == "willow"
-
-    expect admin.get("/staff").int_at("staff.size") == 2
-    expect admin.delete("/staff/{id}").status() == 204
-    expect fay.get("/species").status() == 401
-    expect admin.delete("/staff/{admin.get("/staff").text_at("staff.0.id")}").status() == 403
-  })
-}
-
-fn start_with_admin(name: Str) {
-  start(["ADMIN_NAME={name}", "ADMIN_PASSWORD={name} password"])
-}
-
-fn staff_path(name: Str) -> Text { "/staff/{try_login(name).text_at("id")}" }
-
-test "an admin can remove an earlier one for good, but not themselves or a later one"
-    with scenarios {
-  scenarios.run(main, autostart: false, () => {
-    // Starting with an earlier admin's name again doesn't make them the latest.
-    for name in ["first", "second", "first"] { start_with_admin(name) }
-    (first, second) = (log_in("first"), log_in("second"))
-    expect first.delete(staff_path("second")).status() == 403
-    expect first.delete(staff_path("first")).status() == 403
-    expect second.delete(staff_path("second")).status() == 403
-    expect second.put(staff_path("first"), `{"role":"crew"}`).status() == 404
-
-    path = staff_path("first")
-    expect second.delete(path).status() == 204
-    expect second.delete(path).status() == 404
-    expect first.get("/species").status() == 401
-    expect try_login("first").status() == 401
-
-    power_loss()
-    start_with_admin(each("first", "First"))
-    expect first.get("/species").status() == 401
-    expect try_login("first").status() == 401
-    _ = hire(second, "cal", "crew")
-    expect lines_at(second.get("/staff"), "staff", ["name", "role"]) == ["second admin", "cal crew"]
-  })
-}
-
-// Tries `name` with the password that `start_with_admin` gives to `started_as`.
-fn try_admin_login(name: Str, started_as: Str) -> Reply {
-  body = json.object().put("name", name).put("password", "{started_as} password")
-  anonymous().post("/login", body.finish())
-}
-
-test "a removed admin stays out under another spelling of a name that isn't ASCII" with scenarios {
-  (name, other) = each(("Åsa", "åsa"), ("Åsa", "ÅSA"), ("Åsa", "A\u{30a}sa"), ("José", "JOSÉ"))
-  scenarios.run(main, autostart: false, () => {
-    for admin in [name, "boss", name] { start_with_admin(admin) }
-    boss = log_in("boss")
-    expect boss.delete(staff_path(name)).status() == 204
-
-    since = checkpoint()
-    start_with_admin(other)
-    expect since.was_logged("ADMIN_NAME adds nobody, because it isn't ASCII")
-    for spelling in [name, other] { expect try_admin_login(spelling, other).status() == 401 }
-    expect lines_at(boss.get("/staff"), "staff", ["name"]) == ["boss"]
-
-    start_with_admin("chief")
-    expect log_in("chief").delete(staff_path("boss")).status() == 204
-  })
-}
-
-test "a later admin is shown with the same role as the first" with scenarios {
-  with_server(() => {
-    _ = hire(log_in("admin"), "cal", "crew")
-    start_with_admin("second")
-    expect ["cal", "admin", "second"].map(name => try_login(name).int_at("role")) == [0, 1, 1]
-
-    change = `{"old_password":"second password","password":"a new password"}`
-    expect log_in("second").put("/password", change).int_at("role") == 1
-  })
-}
+// The scene starts the server itself, and so chooses its first admin.
+pub fn before_first_start(scene: fn()) { scenarios.run(main, autostart: false, scene) }
 
 // Adds the admins called ann and bo as earlier releases did, at one rank.
 fn add_old_admins() {
@@ -131,82 +37,18 @@ fn main_on_old_admins() -> u8 {
   main()
 }
 
-test "admins from an earlier release can't remove each other, and a new one can remove them"
-    with scenarios {
-  old_admins = ["ANN=ann", "ANN_PASSWORD=ann password", "BO=bo", "BO_PASSWORD=bo password"]
-  scenarios.run(main_on_old_admins, settings: old_admins, () => {
-    start_with_admin("cy")
-    expect log_in("ann").delete(staff_path("bo")).status() == 403
-    expect log_in("bo").delete(staff_path("ann")).status() == 403
-    for name in ["ann", "bo"] { expect log_in("cy").delete(staff_path(name)).status() == 204 }
-  })
+// `settings` gives ANN and BO their names and passwords.
+pub fn with_old_admins(settings: [Str], scene: fn()) {
+  scenarios.run(main_on_old_admins, settings: settings, scene)
 }
 
-// Each row has ways of writing a part of a name, which a login may or may not tell apart.
-table Part | spellings: List<Text> {
-  plain    | ["a", "A", "\u{ff41}"]
-  ring     | ["å", "Å", "a\u{30a}", "A\u{30a}", "\u{212b}"]
-  stroke   | ["ø", "Ø"]
-  kelvin   | ["k", "K", "\u{212a}"]
-  sharp    | ["ss", "SS", "ß", "ẞ", "ſs"]
-  dotted   | ["i", "I", "İ", "ı"]
-  sigma    | ["σ", "ς", "Σ"]
-  hangul   | ["한", "\u{1112}\u{1161}\u{11ab}"]
-}
-
-table Padding | text: Str {
-  bare        | ""
-  space       | " "
-  tab         | "\t"
-  no_break    | "\u{a0}"
-}
-
-type Parts = List<Part> where 1 <= it.size <= 3
-type Spelling = [Pick; 3]
-
-fn spell(parts: Parts, picks: Spelling) -> Text {
-  List.filled_by(parts.size, i => parts[i].spellings[picks[i] % parts[i].spellings.size]).join("")
-}
-
-// The admin is added as by an earlier release, which took any name and kept no record of its own.
-test "no restart lets anyone log in as a removed admin" (
-  parts: Parts,
-  first: Spelling,
-  others: [(Spelling, Padding); 4],
-) with scenarios {
-  set_time_limit(5m)
-  name = spell(parts, first)
-  old_admin = ["ANN={name}", "ANN_PASSWORD={name} password"]
-  scenarios.run(main_on_old_admins, settings: old_admin, () => {
-    start_with_admin("boss")
-    expect log_in("boss").delete(staff_path(name)).status() == 204
-    for (picks, padding) in others {
-      other = spell(parts, picks) + padding.text
-      start_with_admin(other)
-      expect try_admin_login(name, other).status() == 401
-    }
-  })
-}
-
-test "when every admin tries to remove every admin at once, just the latest is left"
-    with scenarios {
-  set_time_limit(5m)
+test "a species needs twelve rates, none of them negative" with scenarios {
   with_server(() => {
-    names = ["admin", "second", "third"]
-    for name in names[1..] { start_with_admin(name) }
-    (admins, paths) = (names.map(name => log_in(name)), names.map(name => staff_path(name)))
-    _ = simulate(only: [], () => tasks.map_index(9, i => admins[i / 3].delete(paths[i % 3])))
-    expect lines_at(admins[2].get("/staff"), "staff", ["name", "role"]) == ["third admin"]
-  })
-}
-
-test "staff can replace the password that the admin gave them" with scenarios {
-  with_server(() => {
-    _ = hire(log_in("admin"), "cal", "crew")
-    change = `{"old_password":"cal password","password":"only cal knows"}`
-    expect log_in("cal").put("/password", change).status() == 200
-    expect anonymous().post("/login", "name=cal&password=cal+password", :form).status() == 401
-    expect anonymous().post("/login", "name=cal&password=only+cal+knows", :form).status() == 200
+    admin = log_in("admin")
+    expect anonymous().put("/species/willow", willow).status() == 401
+    expect admin.put("/species/willow", willow).int_at("monthly_mm.size") == 12
+    expect admin.put("/species/willow", willow.replace("[100,", "[")).status() == 400
+    expect admin.put("/species/willow", willow.replace("[100,", "[-1,")).status() == 400
   })
 }
 
@@ -1330,67 +1172,6 @@ test "when a span is removed as a tree is added to it, only one succeeds" with s
 
     expect statuses == [204, 404] or statuses == [409, 201]
   })
-}
-
-// The two tests below find each route by themselves. This sends the requests that they can't guess.
-fn set_up_staff(name: Str) -> Customer {
-  admin = log_in("admin")
-  for role in ["crew", "forester", "planner"] { _ = hire(admin, "{name}-{role}", role) }
-  (crew, forester, planner) =
-    (log_in("{name}-crew"), log_in("{name}-forester"), log_in("{name}-planner"))
-  _ = hire(admin, "{name}-spare", "crew")
-  _ = log_in("{name}-spare").put(
-    "/password",
-    "\{\"old_password\":\"{name}-spare password\",\"password\":\"a new password\"}",
-  )
-  _ = forester.put("/species/willow", willow)
-  _ = planner.put("/circuits/north", north)
-  _ = planner.put("/circuits/empty-{name}", north)
-  for id in ["north", "empty-{name}"] { book(planner, "/circuits/{id}", "2027-04-01") }
-  _ = put_span(planner, "bare-{name}")
-  path = add_span_due_in(admin, name, -1)
-  _ = crew.post("{path}/readings", reading("cut", "2026-02-01", 4_000))
-  _ = crew.put(path, `{"species":"willow","label":"by the barn"}`)
-  _ = crew.delete(path)
-  _ = forester.post("{path}/restore", "")
-  for id in [name, "bare-{name}"] { book(planner, "/spans/{id}", "2027-03-15") }
-  _ = crew.delete(add_span_due_in(admin, "felled-{name}", -1))
-  _ = planner.put("/spans/{name}/landowners/berg", farmer)
-  _ = crew.put("/spans/{name}/landowners/berg/refusal", no_entry)
-  _ = try_telling(planner, "/circuits/north", "2027-04-01")
-  _ = try_telling(planner, "/spans/{name}", "2027-03-15")
-  for report in ["/plans/2027", "/plans/2027/notices"] { _ = planner.get(report) }
-
-  Customer {
-    people: [admin, planner, forester, crew],
-    refused: [
-      (
-        crew,
-        "PUT DELETE /species/:id /circuits/:id /spans/:id /spans/:span/landowners/:id /staff/:id",
-      ),
-      (crew, "PUT DELETE /circuits/:id/booking /spans/:id/booking"),
-      (forester, "PUT DELETE /circuits/:id/booking /spans/:id/booking"),
-      (
-        crew,
-        "POST DELETE /circuits/:id/notices /spans/:id/notices /spans/:span/landowners/:id/notices",
-      ),
-      (forester, "POST /circuits/:id/notices /spans/:id/notices"),
-      (crew, "DELETE /spans/:span/trees/:id/record"),
-      (forester, "DELETE /spans/:span/trees/:id/record"),
-      (forester, "PUT DELETE /circuits/:id /spans/:id /spans/:span/landowners/* /staff/:id"),
-      (planner, "POST PUT DELETE /species/:id /spans/:span/trees/* /staff/*"),
-    ],
-  }
-}
-
-test "guests see nothing, and each role is refused what isn't its job" with scenarios {
-  set_time_limit(5m)
-  access_test.run(with_server, set_up_staff, [:shared("/*")])
-}
-
-test "no sequence of requests breaks a rule" (seed: request_search.Seed) with scenarios {
-  set_time_limit(5m)
-  request_search.run(with_server, seed, set_up_staff)
 }
 
 // There are few of each, so that steps often meet. One span's id starts with another's.

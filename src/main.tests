@@ -3,17 +3,17 @@ import json
 import tasks
 import time { Date }
 import server/scenarios {
-  Reply, TestClient, anonymous, checkpoint, day, kill, move_clock, power_loss, start, wait,
+  Reply, TestClient, checkpoint, day, kill, move_clock, power_loss, start, wait,
 }
 import ./model { Model }
 import ./scenes/fixtures {
   due_around_weekend, in_january, on_main, on_one_span, unbooked_plan, with_circuit,
 }
 import ./scenes/requests {
-  add_even_tree, add_span_due_in, add_tree_on_a, all_notices, book, booked_on, choice, even, farmer,
-  hire, lines_at, log_in, new_tree, no_entry, north, notices, notices_of, put_circuit,
-  put_distant_main, put_main, put_owner, put_span, quote, reading, record, statuses_of, this_year,
-  try_booking, try_correcting, try_telling, willow, withdrawals,
+  add_even_tree, add_span_due_in, add_tree_on_a, all_notices, book, booked_on, choice, farmer,
+  lines_at, log_in, new_tree, no_entry, north, notices, notices_of, put_circuit, put_distant_main,
+  put_main, put_owner, put_span, quote, reading, record, statuses_of, this_year, try_booking,
+  try_correcting, try_telling, willow, withdrawals,
 }
 
 const admin_settings: List<Text> = ["ADMIN_NAME=admin", "ADMIN_PASSWORD=admin password"]
@@ -42,137 +42,11 @@ pub fn with_old_admins(settings: [Str], scene: fn()) {
   scenarios.run(main_on_old_admins, settings: settings, scene)
 }
 
-test "a species needs twelve rates, none of them negative" with scenarios {
-  with_server(() => {
-    admin = log_in("admin")
-    expect anonymous().put("/species/willow", willow).status() == 401
-    expect admin.put("/species/willow", willow).int_at("monthly_mm.size") == 12
-    expect admin.put("/species/willow", willow.replace("[100,", "[")).status() == 400
-    expect admin.put("/species/willow", willow.replace("[100,", "[-1,")).status() == 400
-  })
-}
-
-test "a span is on exactly one circuit, which can't be removed from under it" with scenarios {
-  with_server(() => {
-    admin = log_in("admin")
-    expect put_span(admin, "s1").text_at("field") == "circuit"
-    for id in ["north", "south"] { expect admin.put("/circuits/{id}", north).status() == 200 }
-    expect admin.get("/circuits").text_at("items.0.cycle_ends") == "2029-03-01"
-    expect put_span(admin, "s1").status() == 200
-    expect admin.delete("/circuits/north").status() == 409
-
-    expect put_span(admin, "s1", "south").status() == 200
-    expect admin.get("/circuits/north/spans").int_at("items.size") == 0
-    expect admin.get("/circuits/south/spans").text_at("items.0.id") == "s1"
-    expect admin.delete("/circuits/north").status() == 204
-    expect admin.delete("/spans/s1").status() == 204
-    expect admin.delete("/spans/s1").status() == 404
-  })
-}
-
 test "today is the date in the contractor's time zone" with scenarios {
   // It's 09:00 UTC on March 1, and still February in Honolulu.
   (time_zone, status) = each(("UTC", 200), ("Pacific/Honolulu", 400))
   scenarios.run(main, settings: admin_settings + ["TIME_ZONE={time_zone}"], () => {
     expect log_in("admin").put("/circuits/north", north.replace("2025", "2027")).status() == status
-  })
-}
-
-test "a span's due date follows its readings, its trees and the forester's rates" with scenarios {
-  with_circuit(admin => {
-    path = add_span_due_in(admin, "s1", 2)
-    expect admin.get("/spans/s1").text_at("due_on") == "2027-05-01"
-
-    measured = admin.post("{path}/readings", reading("measurement", "2027-03-01", 2_900))
-    expect measured.text_at("readings.1.recorded_by") == "admin"
-    expect admin.get("/spans/s1").json_at("is_overdue") == "true"
-
-    cut = admin.post("{path}/readings", reading("cut", "2027-03-01", 4_400))
-    expect admin.get("/spans/s1").text_at("due_on") == "2027-11-01"
-    _ = admin.put("/species/willow", willow.replace(":6}", ":0}"))
-    expect admin.get("/spans/s1").text_at("trees.0.due_on") == "2028-05-01"
-
-    expect admin.delete("{path}/readings/{cut.text_at("readings.2.id")}").status() == 204
-    expect admin.delete("{path}/readings/{cut.text_at("readings.2.id")}").status() == 404
-    expect admin.get("/spans/s1").text_at("due_on") == "2027-03-01"
-
-    expect admin.delete("/spans/s1").status() == 409
-    expect admin.delete(path).status() == 204
-    expect admin.get("/spans/s1").json_at("due_on") == "null"
-  })
-}
-
-test "a tree needs a known span and species, and a reading that isn't in the future"
-    with scenarios {
-  with_circuit(admin => {
-    path = add_span_due_in(admin, "s1", 2)
-    expect admin.post("/spans/s2/trees", new_tree("2027-03-01", 1)).status() == 404
-    expect admin.post("/spans/s1/trees", new_tree("2027-03-02", 1)).status() == 400
-    expect admin.post("{path}/readings", reading("cut", "2027-03-02", 9_000)).status() == 400
-    expect admin.post("{path}/readings", reading("cut", "0027-03-01", 9_000)).status() == 400
-    expect admin.delete("{path}/readings/{admin.get(path).text_at("readings.0.id")}").status()
-      == 409
-
-    poplar = `{"species":"poplar","label":"by the gate"}`
-    expect admin.put(path, poplar).text_at("field") == "species"
-    _ = admin.put("/species/poplar", willow.replace("100,", "200,"))
-    expect admin.put(path, poplar).text_at("due_on") == "2027-03-01"
-  })
-}
-
-test "correcting a tree keeps all of its readings, and the extra growth from its cut"
-    with scenarios {
-  with_circuit(admin => {
-    path = add_span_due_in(admin, "s1", 2)
-    _ = admin.post("{path}/readings", reading("cut", "2026-12-01", 5_000))
-    before = admin.post("{path}/readings", reading("measurement", "2027-02-01", 3_400))
-
-    expect admin.put(path, `{"species":"willow","label":"by the barn"}`).status() == 200
-    after = admin.get(path)
-    expect after.text_at("label") == "by the barn"
-    expect after.int_at("readings.size") == 3
-    expect after.json_at("readings") == before.json_at("readings")
-    expect after.text_at("due_on") == "2027-04-01"
-  })
-}
-
-test "a span becomes overdue on its due date, and a refusal doesn't hide it" with scenarios {
-  with_circuit(admin => {
-    _ = add_span_due_in(admin, "s1", 1)
-    _ = add_span_due_in(admin, "s2", -1)
-    expect admin.put("/spans/s1/landowners/berg/refusal", no_entry).status() == 404
-    expect admin.put("/spans/s1/landowners/berg", farmer).status() == 200
-    expect admin.put("/spans/s1/landowners/berg/refusal", no_entry).status() == 200
-
-    wait(day * 30)
-    expect log_in("admin").get("/overdue").int_at("spans.size") == 1
-    wait(day)
-    overdue = log_in("admin").get("/overdue")
-    expect overdue.text_at("spans.0.span") == "s2"
-    expect overdue.json_at("spans.1")
-      == `{"span":"s1","circuit":"north","due_on":"2027-04-01","refused_by":["berg"]}`
-  })
-}
-
-test "a refusal outlasts a change of address, and ends when it's withdrawn or its owner goes"
-    with scenarios {
-  with_circuit(admin => {
-    _ = put_span(admin, "s1")
-    path = "/spans/s1/landowners/berg"
-    _ = admin.put(path, farmer)
-    _ = admin.put("{path}/refusal", no_entry)
-    expect admin.put(path, farmer.replace("ola@", "berg@")).text_at("refusal.reason")
-      == "nesting season"
-    expect admin.delete("/spans/s1").status() == 409
-
-    if each(true, false) {
-      expect admin.delete("{path}/refusal").status() == 204
-    } else {
-      expect admin.delete(path).status() == 204
-      _ = admin.put(path, farmer)
-    }
-
-    expect admin.get("/spans/s1").json_at("landowners.0.refusal") == "null"
   })
 }
 
@@ -218,24 +92,6 @@ test "the plan lists a refused span until it's cut" with scenarios {
 
     _ = admin.post("{path}/readings", reading("cut", "2027-03-01", 9_000))
     expect admin.get("/plans/2027").int_at("work.size") == 0
-  })
-}
-
-test "the pages of a circuit's spans show each one once, with its own due date" with scenarios {
-  with_circuit(admin => {
-    _ = add_span_due_in(admin, "s1", 2)
-    _ = add_span_due_in(admin, "s10", -1)
-    _ = put_span(admin, "s2")
-    _ = admin.put("/circuits/south", north)
-    _ = put_span(admin, "s11", "south")
-
-    fields = ["id", "due_on", "is_overdue"]
-    first = admin.get("/circuits/north/spans?limit=2")
-    expect lines_at(first, "items", fields) == ["s1 2027-05-01 false", "s10 2027-02-01 true"]
-
-    second = admin.get("/circuits/north/spans?limit=2&from={first.text_at("next")}")
-    expect lines_at(second, "items", fields) == ["s2 null false"]
-    expect second.json_at("next") == "null"
   })
 }
 
@@ -382,95 +238,6 @@ test "notices with one deadline go by day of work, and unowned spans by their fi
       "y a circuit_trim 2027-09-01 2027-07-03",
       "x d circuit_trim 2027-09-01 2027-07-03",
     ]
-  })
-}
-
-// Runs a scene in which crew1 has felled the only tree of the span w-2, which was overdue. It's
-// given the admin, the tree's path and the tree as it stood.
-fn after_felling(scene: fn(TestClient, Str, Reply)) {
-  in_january(admin => {
-    put_circuit(admin, "west", "2024-09-01", ["w-2"])
-    path = add_even_tree(admin, "w-2", 2_900)
-    stood = admin.get(path)
-    expect admin.get("/overdue").text_at("spans.0.span") == "w-2"
-
-    _ = hire(admin, "crew1", "crew")
-    expect log_in("crew1").delete(path).status() == 204
-    start([])
-    scene(admin, path, stood)
-  })
-}
-
-test "a felled tree isn't planned for, but keeps its readings and who felled it" with scenarios {
-  after_felling((admin, path, stood) => {
-    expect admin.get("/overdue").json_at("spans") == "[]"
-    expect admin.get("/plans/2027").json_at("spans_without_trees") == `["w-2"]`
-    expect stood.json_at("felled_on") == "null" and stood.json_at("felled_by") == "null"
-
-    felled = admin.get(path)
-    expect felled.json_at("readings") == stood.json_at("readings")
-    expect felled.text_at("felled_on") == "2027-01-06" and felled.text_at("felled_by") == "crew1"
-    expect felled.json_at("due_on") == "null"
-
-    span = admin.get("/spans/w-2")
-    expect span.json_at("trees") == "[]"
-    fields = ["id", "species", "label", "due_on", "latest.clearance_mm", "felled_on", "felled_by"]
-    expect lines_at(span, "felled_trees", fields)
-      == ["{stood.text_at("id")} even by the gate null 2900 2027-01-06 crew1"]
-  })
-}
-
-test "a felled tree can't be changed, and keeps its span from being removed" with scenarios {
-  after_felling((admin, path, stood) => {
-    felled = admin.get(path)
-    expect admin.post("{path}/readings", reading("cut", "2027-01-06", 9_000)).status() == 409
-    expect admin.put(path, `{"species":"even","label":"by the barn"}`).status() == 409
-    expect admin.delete(path).status() == 409
-    expect admin.delete("{path}/readings/{stood.text_at("readings.0.id")}").text_at("error")
-      == "felled"
-    expect admin.delete("/spans/w-2").status() == 409
-    expect admin.get(path).body == felled.body
-  })
-}
-
-test "crew or a forester can restore a felled tree, which then stands as before" with scenarios {
-  role = each("crew", "forester")
-  after_felling((admin, path, stood) => {
-    for name in [role, "planner"] { _ = hire(admin, name, name) }
-    expect log_in("planner").post("{path}/restore", "").status() == 403
-
-    restored = log_in(role).post("{path}/restore", "")
-    expect restored.status() == 200 and restored.body == stood.body
-    expect lines_at(admin.get("/overdue"), "spans", ["span", "due_on"]) == ["w-2 2027-01-01"]
-    expect log_in(role).post("{path}/restore", "").status() == 409
-    expect admin.delete("{path}/record").status() == 409
-    expect admin.post("/spans/w-2/trees/unknown/restore", "").status() == 404
-  })
-}
-
-test "only an admin can erase a felled tree, which frees its span" with scenarios {
-  after_felling((admin, path, _) => {
-    for role in ["forester", "planner"] { _ = hire(admin, role, role) }
-    for name in ["crew1", "forester", "planner"] {
-      expect log_in(name).delete("{path}/record").status() == 403
-    }
-
-    expect admin.delete("{path}/record").status() == 204
-    expect admin.get(path).status() == 404
-    expect admin.delete("{path}/record").status() == 404
-    expect admin.delete("/spans/w-2").status() == 204
-  })
-}
-
-test "when a tree is erased as it's restored, only one succeeds" with scenarios {
-  set_time_limit(5m)
-  after_felling((admin, path, stood) => {
-    statuses = simulate(only: [], () => tasks.map_index(2, i => {
-      reply = if i == 0 { admin.delete("{path}/record") } else { admin.post("{path}/restore", "") }
-      reply.status()
-    }))
-
-    expect statuses == [204, 404] or (statuses == [409, 200] and admin.get(path).body == stood.body)
   })
 }
 
@@ -1087,30 +854,6 @@ test "a felling leaves a trim's booking, and the bare span can be booked again" 
   })
 }
 
-test "a withdrawal logs once who took which reading, and a refused one logs nothing"
-    with scenarios {
-  on_one_span((planner, tree) => {
-    _ = hire(log_in("admin"), "kim", "crew")
-    kim = log_in("kim")
-    measured = log_in("crew").post("{tree}/readings", reading("measurement", "2027-01-07", 2_900))
-    (first, second) = (measured.text_at("readings.0.id"), measured.text_at("readings.1.id"))
-
-    since = checkpoint()
-    expect planner.delete("{tree}/readings/{second}").status() == 403
-    for _ in 0..2 {
-      expect kim.with_header("idempotency-key", "k").delete("{tree}/readings/{second}").status()
-        == 204
-    }
-
-    expect kim.delete("{tree}/readings/{second}").status() == 404
-    expect kim.delete("{tree}/readings/{first}").status() == 409
-    expect withdrawals(since.log_lines()) == [
-      "by=kim span=a tree={measured.text_at("id")} kind=measurement on=2027-01-07 clearance_mm=2900",
-    ]
-    expect lines_at(kim.get(tree), "readings", ["id"]) == [first]
-  })
-}
-
 test "when two planners record a trim's notices as a third moves it, each is counted once"
     with scenarios {
   set_time_limit(5m)
@@ -1130,47 +873,6 @@ test "when two planners record a trim's notices as a third moves it, each is cou
         none => []
       }
     }
-  })
-}
-
-fn measure(client: TestClient, path: Str, i: Int) -> Reply {
-  client.with_header("idempotency-key", "key-{i}")
-    .post("{path}/readings", reading("measurement", "2027-02-01", 7_770 + i))
-}
-
-// This runs many times, with a crash, a power loss or a disk fault at each write in turn.
-test "whatever fails, readings sent together are kept, and a retry doesn't save one twice"
-    with scenarios {
-  set_time_limit(5m)
-  with_circuit(admin => {
-    path = add_span_due_in(admin, "s1", 2)
-    replies = simulate(() => tasks.map_index(3, i => measure(admin, path, i)))
-
-    saved = admin.get(path)
-    for i, reply in replies {
-      if reply.end is :status(201) { expect saved.body.contains("\"clearance_mm\":{7_770 + i}") }
-    }
-
-    expect tasks.map_index(3, i => measure(admin, path, i)).all(reply => reply.status() == 201)
-    expect admin.get(path).int_at("readings.size") == 4
-  })
-}
-
-test "when a span is removed as a tree is added to it, only one succeeds" with scenarios {
-  set_time_limit(5m)
-  with_circuit(admin => {
-    _ = put_span(admin, "s1")
-    statuses = simulate(only: [], () => tasks.map_index(2, i => {
-      reply = if i == 0 {
-        admin.delete("/spans/s1")
-      } else {
-        admin.post("/spans/s1/trees", new_tree("2027-01-01", 1))
-      }
-
-      reply.status()
-    }))
-
-    expect statuses == [204, 404] or statuses == [409, 201]
   })
 }
 

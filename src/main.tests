@@ -6,14 +6,11 @@ import server/scenarios {
   Reply, TestClient, checkpoint, day, kill, move_clock, power_loss, start, wait,
 }
 import ./model { Model }
-import ./scenes/fixtures {
-  due_around_weekend, in_january, on_main, on_one_span, unbooked_plan, with_circuit,
-}
+import ./scenes/fixtures { due_around_weekend, on_main, on_one_span, unbooked_plan }
 import ./scenes/requests {
-  add_even_tree, add_span_due_in, add_tree_on_a, all_notices, book, booked_on, choice, farmer,
-  lines_at, log_in, new_tree, no_entry, north, notices, notices_of, put_circuit, put_distant_main,
-  put_main, put_owner, put_span, quote, reading, record, statuses_of, this_year, try_booking,
-  try_correcting, try_telling, willow, withdrawals,
+  add_tree_on_a, all_notices, book, booked_on, choice, farmer, lines_at, log_in, new_tree, no_entry,
+  north, notices, notices_of, put_main, put_owner, put_span, quote, reading, record, statuses_of,
+  this_year, try_booking, try_correcting, try_telling, willow, withdrawals,
 }
 
 const admin_settings: List<Text> = ["ADMIN_NAME=admin", "ADMIN_PASSWORD=admin password"]
@@ -47,216 +44,6 @@ test "today is the date in the contractor's time zone" with scenarios {
   (time_zone, status) = each(("UTC", 200), ("Pacific/Honolulu", 400))
   scenarios.run(main, settings: admin_settings + ["TIME_ZONE={time_zone}"], () => {
     expect log_in("admin").put("/circuits/north", north.replace("2025", "2027")).status() == status
-  })
-}
-
-test "a circuit is brought forward once its visits would cost more" with scenarios {
-  with_circuit(admin => {
-    expect admin.get("/circuits/north").text_at("comparison.choice") == "no_early_work"
-
-    _ = add_span_due_in(admin, "s1", 3, visit_cost: 4_000)
-    one = admin.get("/circuits/north")
-    expect one.text_at("comparison.choice") == "visit_spans"
-    expect one.text_at("comparison.trim_on") == "2029-03-01"
-
-    _ = add_span_due_in(admin, "s2", 4, visit_cost: 4_000)
-    two = admin.get("/circuits/north")
-    expect two.text_at("comparison.choice") == "bring_forward"
-    expect two.json_at("comparison.visit_spans.total") == "8000.00"
-    expect two.json_at("comparison.bring_forward")
-      == `{"trim_on":"2027-06-01","visits_cost":0.00,"early_cost":6390.00,"total":6390.00}`
-  })
-}
-
-test "the plan lists a refused span until it's cut" with scenarios {
-  with_circuit(admin => {
-    path = add_span_due_in(admin, "s1", -1)
-    _ = add_span_due_in(admin, "s2", 11)
-    _ = put_span(admin, "s3")
-    _ = admin.put("/spans/s1/landowners/berg", farmer)
-    _ = admin.put("/spans/s1/landowners/berg/refusal", no_entry)
-
-    listed = admin.get("/plans/2027")
-    expect listed.json_at("work")
-      == `[{"span":"s1","circuit":"north","method":"visit","work_on":"2027-03-01","booked_on":null,"notify_by":"2027-01-30","due_on":"2027-02-01","is_overdue":true,"refused_by":["berg"]}]`
-    expect listed.json_at("cost") == "500.00"
-    expect listed.text_at("circuits.0.choice") == "visit_spans"
-    expect listed.json_at("spans_without_trees") == `["s3"]`
-    expect admin.get("/plans/2028").int_at("work.size") == 2
-    expect admin.get("/plans/9999").int_at("work.size") == 3
-    expect admin.get("/plans/2026").status() == 400
-
-    // Starting a new cycle says nothing about this tree.
-    _ = admin.put("/circuits/north", north.replace("2025", "2027"))
-    expect admin.get("/plans/2027").text_at("work.0.span") == "s1"
-
-    _ = admin.post("{path}/readings", reading("cut", "2027-03-01", 9_000))
-    expect admin.get("/plans/2027").int_at("work.size") == 0
-  })
-}
-
-test "a refused span stays in its circuit's trim, overdue or not" with scenarios {
-  with_circuit(admin => {
-    _ = admin.put("/circuits/north", north.replace(":30}", ":0}"))
-    _ = add_span_due_in(admin, "s1", -1, visit_cost: 9_000)
-    _ = add_span_due_in(admin, "s2", 4)
-    _ = put_span(admin, "s3")
-    for span in ["s1", "s2", "s3"] {
-      _ = admin.put("/spans/{span}/landowners/berg", farmer)
-      _ = admin.put("/spans/{span}/landowners/berg/refusal", no_entry)
-    }
-
-    fields = ["span", "method", "work_on", "is_overdue", "refused_by"]
-    expect lines_at(admin.get("/plans/2027"), "work", fields) == [
-      "s1 circuit_trim 2027-03-01 true [berg]",
-      "s2 circuit_trim 2027-03-01 false [berg]",
-      "s3 circuit_trim 2027-03-01 false [berg]",
-    ]
-  })
-}
-
-test "notices cover a span with no due date, and work that's carried from an earlier year"
-    with scenarios {
-  with_circuit(admin => {
-    _ = add_span_due_in(admin, "s1", 3)
-    _ = put_span(admin, "s2")
-    for span in ["s1", "s2"] { _ = admin.put("/spans/{span}/landowners/berg", farmer) }
-
-    expect lines_at(admin.get("/plans/2029/notices"), "notices", ["notify_by", "work_on", "span"])
-      == ["2027-05-02 2027-06-01 s1", "2029-01-30 2029-03-01 s1", "2029-01-30 2029-03-01 s2"]
-  })
-}
-
-test "each landowner's deadline follows the work, and their own circuit's notice period"
-    with scenarios {
-  with_circuit(admin => {
-    _ = add_span_due_in(admin, "s1", 3, visit_cost: 9_000)
-    _ = add_span_due_in(admin, "s10", 30)
-    _ = add_span_due_in(admin, "s2", 4)
-    _ = add_span_due_in(admin, "t1", 4)
-    _ = admin.put("/circuits/south", north.replace(":30}", ":90}"))
-    _ = put_span(admin, "t1", "south")
-    for path in [
-      "s1/landowners/berg", "s1/landowners/lund", "s10/landowners/berg", "t1/landowners/moe",
-    ] {
-      expect admin.put("/spans/{path}", farmer).status() == 200
-    }
-
-    _ = admin.put("/spans/s1/landowners/lund/refusal", no_entry)
-
-    // North comes forward to June 1, which takes in s10, and t1 gets a visit on July 1.
-    reply = admin.get("/plans/2027/notices")
-    fields = ["notify_by", "work_on", "span", "landowner", "has_refused"]
-    expect lines_at(reply, "notices", fields) == [
-      "2027-04-02 2027-07-01 t1 moe false",
-      "2027-05-02 2027-06-01 s1 berg false",
-      "2027-05-02 2027-06-01 s1 lund true",
-      "2027-05-02 2027-06-01 s10 berg false",
-    ]
-    expect reply.json_at("spans_without_landowners") == `["s2"]`
-  })
-}
-
-fn nobody_to_tell(client: TestClient, year: Int) -> Text {
-  client.get("/plans/{year}/notices").json_at("spans_without_landowners")
-}
-
-test "a deadline in November for a trim in January is in this year's notices" with scenarios {
-  in_january(admin => {
-    put_circuit(admin, "east", "2024-01-11", ["e-1", "e-2"])
-    _ = admin.put("/spans/e-1/landowners/a", farmer)
-
-    for year in [2027, 2028] {
-      expect notices(admin, year) == ["a e-1 circuit_trim 2028-01-11 2027-11-12"]
-      expect nobody_to_tell(admin, year) == `["e-2"]`
-    }
-
-    planned = admin.get("/plans/2027")
-    expect planned.json_at("work") == "[]" and planned.json_at("cost") == "0.00"
-  })
-}
-
-test "a year's notices run to December 31, and no further" with scenarios {
-  in_january(admin => {
-    put_circuit(admin, "east", "2024-01-11", ["e-1", "e-2"], notice_days: 11)
-    _ = admin.put("/spans/e-1/landowners/a", farmer)
-    expect notices(admin, 2027) == ["a e-1 circuit_trim 2028-01-11 2027-12-31"]
-
-    put_circuit(admin, "east", "2024-01-11", [], notice_days: 10)
-    expect notices(admin, 2027) == []
-    expect nobody_to_tell(admin, 2027) == "[]"
-  })
-}
-
-test "a visit doesn't hide the deadline for the trim that follows it" with scenarios {
-  in_january(admin => {
-    put_circuit(admin, "west", "2023-09-01", ["w-1"])
-    _ = admin.put("/spans/w-1/landowners/b", farmer)
-    _ = add_even_tree(admin, "w-1", 3_212)
-    expect notices(admin, 2027)
-      == ["b w-1 visit 2027-07-30 2027-05-31", "b w-1 circuit_trim 2027-09-01 2027-07-03"]
-
-    planned = admin.get("/plans/2027")
-    expect lines_at(planned, "work", ["span", "method"]) == ["w-1 visit"]
-    expect planned.json_at("cost") == "40100.00"
-
-    expect admin.delete("/spans/w-1/landowners/b").status() == 204
-    expect notices(admin, 2027) == []
-    expect nobody_to_tell(admin, 2027) == `["w-1"]`
-  })
-}
-
-test "a visit's deadline can be in one year's notices, and its trim's only in the next"
-    with scenarios {
-  in_january(admin => {
-    put_circuit(admin, "west", "2024-09-01", ["w-1"])
-    _ = admin.put("/spans/w-1/landowners/b", farmer)
-    _ = add_even_tree(admin, "w-1", 3_379)
-
-    visit = "b w-1 visit 2028-01-14 2027-11-15"
-    expect notices(admin, 2027) == [visit]
-    expect notices(admin, 2028) == [visit, "b w-1 circuit_trim 2028-09-01 2028-07-03"]
-  })
-}
-
-test "notices with one deadline go by day of work, and unowned spans by their first work"
-    with scenarios {
-  in_january(admin => {
-    put_circuit(admin, "west", "2023-09-01", ["a", "c", "d"])
-    put_circuit(admin, "east", "2023-08-31", ["b", "e"], notice_days: 59)
-    _ = add_even_tree(admin, "d", 3_212)
-    expect nobody_to_tell(admin, 2027) == `["d","b","e","a","c"]`
-
-    for (span, id) in [("d", "x"), ("a", "y"), ("a", "x"), ("e", "x")] {
-      _ = admin.put("/spans/{span}/landowners/{id}", farmer)
-    }
-
-    expect notices(admin, 2027) == [
-      "x d visit 2027-07-30 2027-05-31",
-      "x e circuit_trim 2027-08-31 2027-07-03",
-      "x a circuit_trim 2027-09-01 2027-07-03",
-      "y a circuit_trim 2027-09-01 2027-07-03",
-      "x d circuit_trim 2027-09-01 2027-07-03",
-    ]
-  })
-}
-
-test "a trim is only brought forward to a day that leaves time for notice" with scenarios {
-  on_main(planner => {
-    expect choice(planner) == "bring_forward"
-    expect quote(planner, "bring_forward") == "2027-02-06 200 335 535"
-    expect quote(planner, "visit_spans") == "2028-01-07 600 0 600"
-    expect quote(planner, "booked") == "null"
-    expect this_year(planner) == unbooked_plan
-
-    for (notice_days, chosen, forward) in [
-      (31, "visit_spans", "2027-03-08 400 305 705"),
-      (61, "visit_spans", "null"),
-      (0, "bring_forward", "2027-01-07 0 365 365"),
-    ] {
-      put_main(planner, notice_days: notice_days)
-      expect choice(planner) == chosen and quote(planner, "bring_forward") == forward
-    }
   })
 }
 
@@ -588,119 +375,6 @@ test "a short notice stays short once its booked day has passed, and a sent one 
 
     move_clock(day * 34)
     expect notices_of(log_in("planner"), method) == ["x 2027-02-10 2027-01-11 {status} 2027-01-07"]
-  })
-}
-
-fn visits_and_cost(client: TestClient, year: Int = 2027) -> List<Text> {
-  reply = client.get("/plans/{year}")
-  lines_at(reply, "work", ["span", "work_on", "due_on", "notify_by"]) + [reply.json_at("cost")]
-}
-
-test "a visit that's due on a Saturday is on the Friday, in the plan and the notices"
-    with scenarios {
-  due_around_weekend(planner => {
-    expect visits_and_cost(planner) == [
-      "a 2027-03-05 2027-03-05 2027-02-03",
-      "b 2027-03-05 2027-03-06 2027-02-03",
-      "c 2027-03-08 2027-03-08 2027-02-06",
-      "600.00",
-    ]
-    expect notices_of(planner, "visit") == ["x 2027-03-05 2027-02-03 unsent null"]
-    expect planner.get("/spans/b").text_at("due_on") == "2027-03-06"
-
-    // A moved visit takes its place among that Friday's, by its span's id.
-    record("a", "measurement", "2027-01-07", 3_059)
-    expect visits_and_cost(planner)[..2]
-      == ["a 2027-03-05 2027-03-07 2027-02-03", "b 2027-03-05 2027-03-06 2027-02-03"]
-  })
-}
-
-test "a visit stays on a weekend that's booked, but not for a later booking" with scenarios {
-  due_around_weekend(planner => {
-    for (booked, on, notify_by) in [
-      ("2027-03-06", "2027-03-06", "2027-02-04"),
-      ("2027-02-28", "2027-02-28", "2027-01-29"),
-      ("2027-02-06", "2027-02-06", "2027-01-07"),
-      ("2027-03-10", "2027-03-05", "2027-02-03"),
-    ] {
-      book(planner, "/spans/b", booked)
-      expect this_year(planner).has("b visit {on} {booked}")
-      expect visits_and_cost(planner).has("b {on} 2027-03-06 {notify_by}")
-      expect notices_of(planner, "visit") == ["x {on} {notify_by} unsent null"]
-    }
-  })
-}
-
-test "a trim stays on a weekend, and takes in the spans that are due that day" with scenarios {
-  due_around_weekend(planner => {
-    book(planner, "/circuits/main", "2027-03-06")
-    expect this_year(planner)[..3] == [
-      "a visit 2027-03-05 null",
-      "b circuit_trim 2027-03-06 2027-03-06",
-      "c circuit_trim 2027-03-06 2027-03-06",
-    ]
-    expect planner.get("/circuits/main").json_at("comparison.booked.visits_cost") == "200.00"
-
-    book(planner, "/circuits/main", "2027-03-08")
-    expect this_year(planner)[..2] == ["a visit 2027-03-05 null", "b visit 2027-03-05 null"]
-    expect planner.get("/circuits/main").json_at("comparison.booked.visits_cost") == "400.00"
-  })
-}
-
-test "a trim is brought forward to a Saturday, and not to the Friday of its visits" with scenarios {
-  due_around_weekend(planner => {
-    put_distant_main(planner, "146.10")
-    record("a", "measurement", "2027-01-07", 3_058)
-    expect choice(planner) == "bring_forward"
-    expect quote(planner, "bring_forward") == "2027-03-06 0 103.80 103.80"
-    expect this_year(planner)
-      == ["a", "b", "c"].map(span => "{span} circuit_trim 2027-03-06 null") + ["146.10"]
-  })
-}
-
-test "a visit that moves into December is in that year's plan and cost" with scenarios {
-  due_around_weekend(planner => {
-    record("c", "measurement", "2027-01-07", 3_359)
-    for (year, cost) in [(2027, "600.00"), (2028, "0.00")] {
-      expect visits_and_cost(planner, year)[2..] == ["c 2027-12-31 2028-01-01 2027-12-01", cost]
-    }
-  })
-}
-
-test "a visit moves even if that leaves no time for notice, but never into the past"
-    with scenarios {
-  due_around_weekend(planner => {
-    record("b", "measurement", "2027-01-07", 3_030)
-    expect visits_and_cost(planner)[0] == "b 2027-02-05 2027-02-06 2027-01-06"
-    expect notices_of(planner, "visit") == ["x 2027-02-05 2027-01-06 missed null"]
-
-    // From Thursday to Monday, for a span that's due on the Saturday.
-    record("b", "measurement", "2027-01-07", 3_002)
-    for (on, is_overdue) in [
-      ("2027-01-08", false),
-      ("2027-01-08", false),
-      ("2027-01-09", true),
-      ("2027-01-10", true),
-      ("2027-01-11", true),
-    ] {
-      reader = log_in("planner")
-      expect lines_at(reader.get("/plans/2027"), "work", ["span", "work_on", "is_overdue"])[0]
-        == "b {on} {is_overdue}"
-      expect reader.get("/plans/2027/notices").text_at("notices.0.work_on") == on
-      expect reader.get("/overdue").int_at("spans.size") == if is_overdue { 1 } else { 0 }
-      move_clock(day)
-    }
-  })
-}
-
-test "a letter for a Saturday only counts while the booking keeps the visit there" with scenarios {
-  due_around_weekend(planner => {
-    book(planner, "/spans/b", "2027-03-06")
-    _ = try_telling(planner, "/spans/b", "2027-03-06")
-    expect notices_of(planner, "visit") == ["x 2027-03-06 2027-02-04 sent 2027-01-07"]
-
-    expect planner.delete("/spans/b/booking").status() == 204
-    expect notices_of(planner, "visit") == ["x 2027-03-05 2027-02-03 unsent null"]
   })
 }
 

@@ -1,0 +1,285 @@
+// The writes that model_comparison.tests draws, each taken on both the server and the model.
+import json
+import time { Date }
+import server/scenarios { Reply, TestClient, day, kill, power_loss, start, wait }
+import ../model { Model }
+import ./requests {
+  log_in, no_entry, north, reading, try_booking, try_correcting, try_telling, willow,
+}
+
+// There are few of each, so that steps often meet. One span's id starts with another's.
+pub type SpeciesId = willow | poplar
+pub type CircuitId = north | south
+pub type SpanId = s1 | s10 | s2
+pub type OwnerId = berg | lund
+pub type OwnerName = ola | bo
+type Pick = Int where 0 <= it <= 5
+
+pub table Rates | monthly_mm: List<Int>                                        | extra_months: Int {
+  steady        | [100, 100, 100, 100, 100, 100, 100, 100, 100, 100, 100, 100] | 6
+  summer        | [0, 0, 30, 120, 400, 400, 300, 100, 50, 0, 0, 0]             | 18
+  dormant       | [0, 0, 0, 0, 0, 0, 0, 0, 0, 0, 0, 0]                         | 0
+}
+
+type Days = Int where 0 <= it <= 365
+type Ahead = Int where -1 <= it <= 1_200
+type Months = Int where 1 <= it <= 36
+type Price = Int where 0 <= it <= 5_000
+type Clearance = Int where 2_500 <= it <= 5_500
+pub data Seen { is_cut: Bool, days_ago: Days, clearance_mm: Clearance }
+
+pub type Step =
+  | set_growth(SpeciesId, Rates)
+  | set_circuit(CircuitId, days_ago: Days, Months, trim_cost: Price, notice_days: Days)
+  | set_span(SpanId, CircuitId, limit_mm: Clearance, visit_cost: Price)
+  | remove_circuit(CircuitId)
+  | remove_span(SpanId)
+  | add_tree(SpanId, SpeciesId, Seen)
+  | correct_tree(Pick, SpeciesId)
+  | fell_tree(Pick)
+  | restore_tree(Pick)
+  | erase_tree(Pick)
+  | add_reading(Pick, Seen)
+  | withdraw_reading(tree: Pick, reading: Pick)
+  | set_landowner(SpanId, OwnerId, OwnerName, contact: Pick)
+  | remove_landowner(SpanId, OwnerId)
+  | refuse(SpanId, OwnerId)
+  | withdraw_refusal(SpanId, OwnerId)
+  | book_trim(CircuitId, days_ahead: Ahead)
+  | cancel_trim(CircuitId)
+  | book_visit(SpanId, days_ahead: Ahead)
+  | cancel_visit(SpanId)
+  | tell_of_trim(CircuitId, is_booked_day: Bool, days_ago: Days)
+  | tell_of_visit(SpanId, is_booked_day: Bool, days_ago: Days)
+  | correct_trim(CircuitId, like_letter: Pick, days_ago: Days)
+  | correct_visit(SpanId, like_letter: Pick, days_ago: Days)
+  | forget_letters(SpanId, OwnerId)
+  | wait(Days)
+  | crash(loses_power: Bool)
+
+fn Seen.reading(self, today: Date) -> model.Reading {
+  kind = if @is_cut { "cut" } else { "measurement" }
+  model.Reading { id: "", kind, on: model.add_days(today, -@days_ago), clearance_mm: @clearance_mm }
+}
+
+pub fn tree_path(tree: model.Tree) -> Text { "/spans/{tree.span}/trees/{tree.id}" }
+
+// Picks today, or the date of any letter, whoever it was to and whatever it was about.
+fn a_sent_date(plain: Model, pick: Pick) -> Date {
+  plain.letters.get(pick % (plain.letters.size + 1))?.sent_on else plain.today
+}
+
+// Expects the status for a request that's allowed, or else the refusal. Returns `is_allowed`.
+fn answers(reply: Reply, is_allowed: Bool, success: Int, refusal: Int) -> Bool {
+  expect reply.status() == if is_allowed { success } else { refusal }
+  is_allowed
+}
+
+// Takes the step on both the server and the model.
+pub fn take_step(edit admin: TestClient, edit plain: Model, step: Step) {
+  match step {
+    :set_growth(id, rates) => {
+      species = model.Species {
+        monthly_mm: rates.monthly_mm,
+        extra_percent: 70,
+        extra_months: rates.extra_months,
+      }
+
+      expect admin.put("/species/{id.name}", json.encode(species)).status() == 200
+      plain.species[id.name] = species
+    }
+    :set_circuit(id, days_ago, cycle_months, trim_cost, notice_days) => {
+      last_trimmed_on = model.add_days(plain.today, -days_ago)
+      circuit = model.Circuit { last_trimmed_on, cycle_months, trim_cost, notice_days }
+      expect admin.put("/circuits/{id.name}", json.encode(circuit)).status() == 200
+      if plain.trim_bookings.get(id.name) is some(booking)
+          and last_trimmed_on != plain.circuits[id.name].last_trimmed_on
+          and not (last_trimmed_on < booking.made_on) {
+        _ = plain.trim_bookings.swap_remove(id.name)
+      }
+
+      plain.circuits[id.name] = circuit
+    }
+    :set_span(id, circuit, limit_mm, visit_cost) => {
+      span = model.Span { circuit: circuit.name, limit_mm, visit_cost }
+      reply = admin.put("/spans/{id.name}", json.encode(span))
+      if answers(reply, plain.circuits.has(circuit.name), 200, 400) { plain.spans[id.name] = span }
+    }
+    :remove_circuit(id) => {
+      is_used = plain.spans.any((_, span) => span.circuit == id.name)
+      status = if is_used { 409 } else if plain.circuits.has(id.name) { 204 } else { 404 }
+      expect admin.delete("/circuits/{id.name}").status() == status
+      if status == 204 {
+        _ = plain.circuits.swap_remove(id.name)
+        _ = plain.trim_bookings.swap_remove(id.name)
+      }
+    }
+    :remove_span(id) => {
+      is_used =
+        plain.trees.any(tree => tree.span == id.name) or not plain.landowners(id.name).is_empty()
+      status = if is_used { 409 } else if plain.spans.has(id.name) { 204 } else { 404 }
+      expect admin.delete("/spans/{id.name}").status() == status
+      if status == 204 {
+        _ = plain.spans.swap_remove(id.name)
+        _ = plain.visit_bookings.swap_remove(id.name)
+      }
+    }
+    :add_tree(span, species, seen) => {
+      sent = seen.reading(plain.today)
+      first = reading(sent.kind, "{sent.on}", sent.clearance_mm)
+      body = "\{\"species\":\"{species.name}\",\"label\":\"tree\",\"reading\":{first}}"
+      reply = admin.post("/spans/{span.name}/trees", body)
+      if answers(reply, plain.spans.has(span.name), 201, 404) {
+        plain.note_reading(span.name, sent)
+        plain.trees.push(model.Tree {
+          span: span.name,
+          id: reply.text_at("id"),
+          species: species.name,
+          readings: [model.Reading { ..sent, id: reply.text_at("readings.0.id") }],
+        })
+      }
+    }
+    :correct_tree(pick, species) => if not plain.trees.is_empty() {
+      edit tree = plain.trees[pick % plain.trees.size]
+      body = json.object().put("species", species.name).put("label", "corrected").finish()
+      if answers(admin.put(tree_path(tree), body), tree.felled_on is none, 200, 409) {
+        tree.species = species.name
+      }
+    }
+    :fell_tree(pick) => if not plain.trees.is_empty() {
+      edit tree = plain.trees[pick % plain.trees.size]
+      if answers(admin.delete(tree_path(tree)), tree.felled_on is none, 204, 409) {
+        tree.felled_on = plain.today
+        plain.note_felling(copy tree.span)
+      }
+    }
+    :restore_tree(pick) => if not plain.trees.is_empty() {
+      edit tree = plain.trees[pick % plain.trees.size]
+      reply = admin.post("{tree_path(tree)}/restore", "")
+      if answers(reply, tree.felled_on is not none, 200, 409) { tree.felled_on = none }
+    }
+    :erase_tree(pick) => if not plain.trees.is_empty() {
+      at = pick % plain.trees.size
+      reply = admin.delete("{tree_path(plain.trees[at])}/record")
+      if answers(reply, plain.trees[at].felled_on is not none, 204, 409) {
+        _ = plain.trees.remove(at)
+      }
+    }
+    :add_reading(pick, seen) => if not plain.trees.is_empty() {
+      sent = seen.reading(plain.today)
+      edit tree = plain.trees[pick % plain.trees.size]
+      body = reading(sent.kind, "{sent.on}", sent.clearance_mm)
+      reply = admin.post("{tree_path(tree)}/readings", body)
+      if answers(reply, tree.felled_on is none, 201, 409) {
+        id = reply.text_at("readings.{tree.readings.size}.id")
+        tree.readings.push(model.Reading { ..sent, id })
+        plain.note_reading(copy tree.span, sent)
+      }
+    }
+    :withdraw_reading(pick, which) => if not plain.trees.is_empty() {
+      edit tree = plain.trees[pick % plain.trees.size]
+      at = which % tree.readings.size
+      reply = admin.delete("{tree_path(tree)}/readings/{tree.readings[at].id}")
+      is_allowed = tree.felled_on is none and tree.readings.size > 1
+      if answers(reply, is_allowed, 204, 409) { _ = tree.readings.remove(at) }
+    }
+    :set_landowner(span, id, owner, contact) => {
+      body = json.object().put("name", owner.name).put("contact", "box {contact}").finish()
+      reply = admin.put("/spans/{span.name}/landowners/{id.name}", body)
+      if answers(reply, plain.spans.has(span.name), 200, 404) {
+        plain.save_landowner(span.name, id.name, owner.name)
+      }
+    }
+    :remove_landowner(span, id) => {
+      _ = plain.forget(span.name, id.name)
+      was_there = plain.has_refused.swap_remove((span.name, id.name)) is not none
+      _ = answers(admin.delete("/spans/{span.name}/landowners/{id.name}"), was_there, 204, 404)
+    }
+    :refuse(span, id) => {
+      reply = admin.put("/spans/{span.name}/landowners/{id.name}/refusal", no_entry)
+      if answers(reply, plain.has_refused.has((span.name, id.name)), 200, 404) {
+        plain.has_refused[(span.name, id.name)] = true
+      }
+    }
+    :withdraw_refusal(span, id) => {
+      reply = admin.delete("/spans/{span.name}/landowners/{id.name}/refusal")
+      if answers(reply, plain.has_refused.get((span.name, id.name)) == true, 204, 404) {
+        plain.has_refused[(span.name, id.name)] = false
+      }
+    }
+    :book_trim(id, days_ahead) => {
+      on = model.add_days(plain.today, days_ahead)
+      reply = try_booking(admin, "/circuits/{id.name}", "{on}")
+      refusal = if days_ahead < 0 { 400 } else { 404 }
+      if answers(reply, days_ahead >= 0 and plain.circuits.has(id.name), 200, refusal) {
+        plain.trim_bookings[id.name] = model.Booking { on, made_on: plain.today }
+      }
+    }
+    :cancel_trim(id) => {
+      was_there = plain.trim_bookings.swap_remove(id.name) is not none
+      _ = answers(admin.delete("/circuits/{id.name}/booking"), was_there, 204, 404)
+    }
+    :book_visit(id, days_ahead) => {
+      on = model.add_days(plain.today, days_ahead)
+      reply = try_booking(admin, "/spans/{id.name}", "{on}")
+      refusal = if days_ahead < 0 { 400 } else { 404 }
+      if answers(reply, days_ahead >= 0 and plain.spans.has(id.name), 200, refusal) {
+        plain.visit_bookings[id.name] = model.Booking { on, made_on: plain.today }
+      }
+    }
+    :cancel_visit(id) => {
+      was_there = plain.visit_bookings.swap_remove(id.name) is not none
+      _ = answers(admin.delete("/spans/{id.name}/booking"), was_there, 204, 404)
+    }
+    :tell_of_trim(id, is_booked_day, days_ago) => {
+      booked = plain.trim_bookings.get(id.name)?.on
+      work_on = if is_booked_day { booked else plain.today } else { plain.today }
+      sent_on = model.add_days(plain.today, -days_ago)
+      reply = try_telling(admin, "/circuits/{id.name}", "{work_on}", "{sent_on}")
+      if answers(
+        reply,
+        booked == work_on,
+        200,
+        if plain.circuits.has(id.name) { 409 } else { 404 },
+      ) {
+        spans = plain.spans.keys().filter(span => plain.spans[span].circuit == id.name)
+        expect reply.int_at("recorded") == plain.tell(spans, "circuit_trim", work_on, sent_on)
+      }
+    }
+    :tell_of_visit(id, is_booked_day, days_ago) => {
+      booked = plain.visit_bookings.get(id.name)?.on
+      work_on = if is_booked_day { booked else plain.today } else { plain.today }
+      sent_on = model.add_days(plain.today, -days_ago)
+      reply = try_telling(admin, "/spans/{id.name}", "{work_on}", "{sent_on}")
+      if answers(reply, booked == work_on, 200, if plain.spans.has(id.name) { 409 } else { 404 }) {
+        expect reply.int_at("recorded") == plain.tell([id.name], "visit", work_on, sent_on)
+      }
+    }
+    :correct_trim(id, pick, days_ago) => if plain.trim_bookings.get(id.name)?.on is some(work_on) {
+      (wrong, sent_on) = (a_sent_date(plain, pick), model.add_days(plain.today, -days_ago))
+      reply = try_correcting(admin, "/circuits/{id.name}", "{work_on}", "{sent_on}", "{wrong}")
+      spans = plain.spans.keys().filter(span => plain.spans[span].circuit == id.name)
+      expect reply.int_at("recorded")
+        == plain.redate(spans, "circuit_trim", work_on, wrong, sent_on)
+    }
+    :correct_visit(id, pick, days_ago) => if plain.visit_bookings.get(id.name)?.on
+        is some(work_on) {
+      (wrong, sent_on) = (a_sent_date(plain, pick), model.add_days(plain.today, -days_ago))
+      reply = try_correcting(admin, "/spans/{id.name}", "{work_on}", "{sent_on}", "{wrong}")
+      expect reply.int_at("recorded") == plain.redate([id.name], "visit", work_on, wrong, sent_on)
+    }
+    :forget_letters(span, id) => {
+      reply = admin.delete("/spans/{span.name}/landowners/{id.name}/notices")
+      _ = answers(reply, plain.forget(span.name, id.name), 204, 404)
+    }
+    :wait(days) => {
+      wait(day * days)
+      plain.today = model.add_days(plain.today, days)
+      admin = log_in("admin")
+    }
+    :crash(loses_power) => {
+      if loses_power { power_loss() } else { kill() }
+      start([])
+    }
+  }
+}

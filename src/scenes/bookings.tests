@@ -1,9 +1,9 @@
 // Booking a trim or a visit, what that does to the plan, and what ends a booking.
 import server/scenarios { day, move_clock, start, wait }
-import ./fixtures { on_main, on_one_span, unbooked_plan }
+import ./fixtures { cheap_main, on_main, on_one_span, unbooked_plan }
 import ./requests {
-  add_tree_on_a, book, booked_on, choice, lines_at, log_in, new_tree, north, notices, put_main,
-  put_span, quote, record, this_year, try_booking,
+  Circuit, add_tree, book, booked_on, choice, lines_at, log_in, new_tree, north, notices,
+  put_circuit, put_span, quote, record, this_year, try_booking,
 }
 
 test "a planner can book any day from today to the end of 2999" with scenarios {
@@ -93,7 +93,7 @@ test "a trim can come forward to a span's booked day, and takes the visit's plac
     book(planner, "/spans/c", "2027-02-07")
     expect this_year(planner) == unbooked_plan
 
-    put_main(planner, notice_days: 31)
+    put_circuit(planner, "main", Circuit { ..cheap_main, notice_days: 31 })
     expect quote(planner, "bring_forward") == "2027-02-07 400 334 734"
     expect planner.delete("/spans/c/booking").status() == 204
     expect planner.delete("/spans/c/booking").status() == 404
@@ -121,14 +121,19 @@ test "a trim's booking ends when the last trim is changed to the day it was made
     with scenarios {
   on_main(planner => {
     book(planner, "/circuits/main", "2027-03-01")
-    put_main(planner, "2027-01-06")
+    put_circuit(planner, "main", Circuit { ..cheap_main, last_trimmed_on: "2027-01-06" })
     expect booked_on(planner, "/circuits/main") == "2027-03-01"
-    put_main(planner, "2027-01-07")
+    put_circuit(planner, "main", Circuit { ..cheap_main, last_trimmed_on: "2027-01-07" })
     expect booked_on(planner, "/circuits/main") == "null"
 
     // The next trim is booked on the day of the last, which an edit then leaves as it is.
     book(planner, "/circuits/main", "2031-01-07")
-    put_main(planner, "2027-01-07", notice_days: 60)
+    put_circuit(planner, "main", Circuit {
+      ..cheap_main,
+      last_trimmed_on: "2027-01-07",
+      notice_days: 60,
+    })
+
     expect choice(planner) == "booked"
   })
 }
@@ -136,7 +141,7 @@ test "a trim's booking ends when the last trim is changed to the day it was made
 test "a new tree's first reading ends a visit's booking too, if it's a cut" with scenarios {
   on_main(planner => {
     book(planner, "/spans/b", "2027-02-06")
-    measured = new_tree("2027-01-07", 5_000).replace("willow", "even")
+    measured = new_tree("2027-01-07", 5_000, "even")
     for (tree, left) in [
       (measured, "2027-02-06"),
       (measured.replace("measurement", "cut"), "null"),
@@ -171,7 +176,7 @@ test "felling one of two trees only ends a visit's booking once its day has come
     ("2027-01-07", 1, "2027-05-07 null"),
   )
   on_one_span((planner, tree) => {
-    _ = add_tree_on_a(3_120)
+    _ = add_tree(log_in("crew"), "a", "2027-01-07", 3_120)
     book(planner, "/spans/a", on)
     move_clock(day * days_later)
     expect log_in("crew").delete(tree).status() == 204

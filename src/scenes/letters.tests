@@ -1,10 +1,11 @@
 // Recording, correcting and forgetting letters, and the status that they give a notice.
 import tasks
 import server/scenarios { TestClient, day, move_clock, start }
-import ./fixtures { due_around_weekend, on_main, on_one_span }
+import ./fixtures { cheap_main, due_around_weekend, on_main, on_one_span }
 import ./requests {
-  all_notices, book, booked_on, farmer, lines_at, log_in, no_entry, north, notices_of, put_main,
-  put_owner, put_span, record, statuses_of, this_year, try_booking, try_correcting, try_telling,
+  Circuit, all_notices, book, booked_on, farmer, lines_at, log_in, no_entry, north, notices_of,
+  put_circuit, put_owner, put_span, record, statuses_of, this_year, try_booking, try_correcting,
+  try_telling,
 }
 
 // Returns what the span's first landowner has been told.
@@ -123,7 +124,7 @@ test "a letter goes with its span to another circuit, and only counts there for 
 test "a trim whose booked day has passed is planned for today, and its letters still count"
     with scenarios {
   after_telling(_ => {
-    put_main(log_in("planner"), "2024-01-08")
+    put_circuit(log_in("planner"), "main", Circuit { ..cheap_main, last_trimmed_on: "2024-01-08" })
     expect booked_on(log_in("planner"), "/circuits/main") == "2027-03-01"
 
     move_clock(day * 55)
@@ -133,7 +134,7 @@ test "a trim whose booked day has passed is planned for today, and its letters s
     expect statuses_of(planner)
       == ["x", "y"].map(id => "{id} circuit_trim 2027-02-01 sent 2027-01-07")
 
-    put_main(planner, "2027-03-02")
+    put_circuit(planner, "main", Circuit { ..cheap_main, last_trimmed_on: "2027-03-02" })
     expect booked_on(planner, "/circuits/main") == "null"
     expect lines_at(planner.get("/plans/2027"), "work", ["span", "method", "is_overdue"])
       == ["a visit true", "b visit true", "c visit false"]
@@ -226,10 +227,10 @@ test "a new name forgets a landowner's letters but not their refusal, and a new 
     _ = try_telling(planner, "/circuits/main", "2027-03-08")
     _ = planner.put("/spans/a/landowners/x/refusal", no_entry)
 
-    _ = put_owner(planner, "x", "Ola", "berg@example.com")
+    _ = put_owner(planner, "a", "x", "Ola", "berg@example.com")
     expect all_notices(planner) == ["Ola circuit_trim sent 2027-01-07 true"]
 
-    expect put_owner(planner, "x", "Bo", "bo@example.com").json_at("told") == "[]"
+    expect put_owner(planner, "a", "x", "Bo", "bo@example.com").json_at("told") == "[]"
     expect all_notices(planner) == ["Bo circuit_trim unsent null true"]
 
     expect try_telling(planner, "/circuits/main", "2027-03-08").int_at("recorded") == 1
@@ -247,7 +248,7 @@ test "any change of name forgets both letters, and the old name doesn't bring th
     }
 
     for name in [changed, "Ola"] {
-      _ = put_owner(planner, "x", name)
+      _ = put_owner(planner, "a", "x", name)
       expect all_notices(planner)
         == ["visit", "circuit_trim"].map(method => "{name} {method} unsent null false")
     }
@@ -259,9 +260,9 @@ test "a mistyped date is corrected for just the landowners whose letters have it
   on_one_span((planner, _) => {
     book(planner, path, "2027-02-01")
     _ = try_telling(planner, path, "2027-02-01", "2026-01-07")
-    _ = put_owner(planner, "y", "Bo")
+    _ = put_owner(planner, "a", "y", "Bo")
     _ = try_telling(planner, path, "2027-02-01", "2027-01-01")
-    _ = put_owner(planner, "z", "Cy")
+    _ = put_owner(planner, "a", "z", "Cy")
 
     for count in [1, 0] {
       reply = try_correcting(planner, path, "2027-02-01", "2027-01-07", replaces: "2026-01-07")
@@ -307,10 +308,10 @@ test "when two planners correct a date as a third renames a landowner, no letter
   set_time_limit(5m)
   on_one_span((planner, _) => {
     book(planner, "/spans/a", "2027-02-01")
-    _ = put_owner(planner, "y", "Bo")
+    _ = put_owner(planner, "a", "y", "Bo")
     _ = try_telling(planner, "/spans/a", "2027-02-01", "2026-01-07")
     replies = simulate(only: [], () => tasks.map_index(3, i => {
-      if i == 2 { return put_owner(planner, "x", "Cy") }
+      if i == 2 { return put_owner(planner, "a", "x", "Cy") }
       try_correcting(planner, "/spans/a", "2027-02-01", "2027-01-0{i + 1}", replaces: "2026-01-07")
     }))
 

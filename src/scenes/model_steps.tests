@@ -4,7 +4,7 @@ import time { Date }
 import server/scenarios { Reply, TestClient, day, kill, power_loss, start, wait }
 import ../model { Model }
 import ./requests {
-  log_in, no_entry, north, reading, try_booking, try_correcting, try_telling, willow,
+  add_tree, log_in, no_entry, north, reading, try_booking, try_correcting, try_telling, willow,
 }
 
 // There are few of each, so that steps often meet. One span's id starts with another's.

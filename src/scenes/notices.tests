@@ -3,7 +3,8 @@
 import server/scenarios { TestClient }
 import ./fixtures { in_january, with_circuit }
 import ./requests {
-  add_even_tree, add_span_due_in, farmer, lines_at, no_entry, north, notices, put_circuit, put_span,
+  Circuit, add_span_due_in, add_tree, farmer, lines_at, no_entry, north, notices, put_circuit,
+  put_span,
 }
 
 fn nobody_to_tell(client: TestClient, year: Int) -> Text {
@@ -54,7 +55,7 @@ test "each landowner's deadline follows the work, and their own circuit's notice
 
 test "a deadline in November for a trim in January is in this year's notices" with scenarios {
   in_january(admin => {
-    put_circuit(admin, "east", "2024-01-11", ["e-1", "e-2"])
+    put_circuit(admin, "east", Circuit { last_trimmed_on: "2024-01-11" }, ["e-1", "e-2"])
     _ = admin.put("/spans/e-1/landowners/a", farmer)
 
     for year in [2027, 2028] {
@@ -69,11 +70,13 @@ test "a deadline in November for a trim in January is in this year's notices" wi
 
 test "a year's notices run to December 31, and no further" with scenarios {
   in_january(admin => {
-    put_circuit(admin, "east", "2024-01-11", ["e-1", "e-2"], notice_days: 11)
+    put_circuit(admin, "east", Circuit { last_trimmed_on: "2024-01-11", notice_days: 11 }, [
+      "e-1", "e-2",
+    ])
     _ = admin.put("/spans/e-1/landowners/a", farmer)
     expect notices(admin, 2027) == ["a e-1 circuit_trim 2028-01-11 2027-12-31"]
 
-    put_circuit(admin, "east", "2024-01-11", [], notice_days: 10)
+    put_circuit(admin, "east", Circuit { last_trimmed_on: "2024-01-11", notice_days: 10 })
     expect notices(admin, 2027) == []
     expect nobody_to_tell(admin, 2027) == "[]"
   })
@@ -81,9 +84,9 @@ test "a year's notices run to December 31, and no further" with scenarios {
 
 test "a visit doesn't hide the deadline for the trim that follows it" with scenarios {
   in_january(admin => {
-    put_circuit(admin, "west", "2023-09-01", ["w-1"])
+    put_circuit(admin, "west", Circuit { last_trimmed_on: "2023-09-01" }, ["w-1"])
     _ = admin.put("/spans/w-1/landowners/b", farmer)
-    _ = add_even_tree(admin, "w-1", 3_212)
+    _ = add_tree(admin, "w-1", "2027-01-01", 3_212)
     expect notices(admin, 2027)
       == ["b w-1 visit 2027-07-30 2027-05-31", "b w-1 circuit_trim 2027-09-01 2027-07-03"]
 
@@ -100,9 +103,9 @@ test "a visit doesn't hide the deadline for the trim that follows it" with scena
 test "a visit's deadline can be in one year's notices, and its trim's only in the next"
     with scenarios {
   in_january(admin => {
-    put_circuit(admin, "west", "2024-09-01", ["w-1"])
+    put_circuit(admin, "west", Circuit { last_trimmed_on: "2024-09-01" }, ["w-1"])
     _ = admin.put("/spans/w-1/landowners/b", farmer)
-    _ = add_even_tree(admin, "w-1", 3_379)
+    _ = add_tree(admin, "w-1", "2027-01-01", 3_379)
 
     visit = "b w-1 visit 2028-01-14 2027-11-15"
     expect notices(admin, 2027) == [visit]
@@ -113,9 +116,11 @@ test "a visit's deadline can be in one year's notices, and its trim's only in th
 test "notices with one deadline go by day of work, and unowned spans by their first work"
     with scenarios {
   in_january(admin => {
-    put_circuit(admin, "west", "2023-09-01", ["a", "c", "d"])
-    put_circuit(admin, "east", "2023-08-31", ["b", "e"], notice_days: 59)
-    _ = add_even_tree(admin, "d", 3_212)
+    put_circuit(admin, "west", Circuit { last_trimmed_on: "2023-09-01" }, ["a", "c", "d"])
+    put_circuit(admin, "east", Circuit { last_trimmed_on: "2023-08-31", notice_days: 59 }, [
+      "b", "e",
+    ])
+    _ = add_tree(admin, "d", "2027-01-01", 3_212)
     expect nobody_to_tell(admin, 2027) == `["d","b","e","a","c"]`
 
     for (span, id) in [("d", "x"), ("a", "y"), ("a", "x"), ("e", "x")] {

@@ -1,9 +1,9 @@
 // The work list, and the choice between visits and an early trim.
 import server/scenarios
-import ./fixtures { on_main, unbooked_plan, with_circuit }
+import ./fixtures { cheap_main, on_main, unbooked_plan, with_circuit }
 import ./requests {
-  add_span_due_in, choice, farmer, lines_at, no_entry, north, put_main, put_span, quote, reading,
-  this_year,
+  Circuit, add_span_due_in, choice, farmer, lines_at, no_entry, north, put_circuit, put_span, quote,
+  reading, this_year,
 }
 
 test "a circuit is brought forward once its visits would cost more" with scenarios {
@@ -37,7 +37,7 @@ test "a trim is only brought forward to a day that leaves time for notice" with 
       (61, "visit_spans", "null"),
       (0, "bring_forward", "2027-01-07 0 365 365"),
     ] {
-      put_main(planner, notice_days: notice_days)
+      put_circuit(planner, "main", Circuit { ..cheap_main, notice_days })
       expect choice(planner) == chosen and quote(planner, "bring_forward") == forward
     }
   })

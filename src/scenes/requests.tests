@@ -1,5 +1,5 @@
 // The requests that several subjects' scenes send, and how they read the replies.
-import json
+import json { Json }
 import server/scenarios { Reply, TestClient, anonymous, as_user }
 
 pub fn try_login(name: Str) -> Reply {
@@ -41,67 +41,61 @@ pub fn put_span(
   client.put("/spans/{id}", poles.put("limit_mm", 3_000).put("visit_cost", visit_cost).finish())
 }
 
-// Adds or replaces a circuit with a 48-month cycle, and these spans of it.
-pub fn put_circuit(
-  admin: TestClient,
-  id: Str,
-  trimmed_on: Str,
-  spans: [Str],
+pub type Money = Decimal(2)
+
+pub data Circuit is Json {
+  name: Text = "Feeder",
+  last_trimmed_on: Text,
+  cycle_months: Int = 48,
+  trim_cost: Money = 40_000,
   notice_days: Int = 60,
-) {
-  cycle = json.object().put("name", id).put("last_trimmed_on", trimmed_on).put("cycle_months", 48)
-  body = cycle.put("trim_cost", 40_000).put("notice_days", notice_days).finish()
-  expect admin.put("/circuits/{id}", body).status() == 200
-  for span in spans { expect put_span(admin, span, id, 100).status() == 200 }
 }
 
-pub fn put_main(client: TestClient, trimmed_on: Str = "2024-01-07", notice_days: Int = 30) {
-  cycle = json.object().put("name", "Main").put("last_trimmed_on", trimmed_on)
-  body = cycle.put("cycle_months", 48).put("trim_cost", 1_461).put("notice_days", notice_days)
-  expect client.put("/circuits/main", body.finish()).status() == 200
-}
-
-// Adds or replaces the circuit called main, with a cycle that ends on 2030-01-07.
-pub fn put_distant_main(client: TestClient, trim_cost: Str = "100000") {
-  body = north.replace("2025-03-01", "2026-01-07").replace("14610.00", trim_cost)
-  expect client.put("/circuits/main", body).status() == 200
+// Adds or replaces a circuit, and these spans of it, which each cost 100 to visit.
+pub fn put_circuit(client: TestClient, id: Str, circuit: Circuit, spans: [Str] = []) {
+  expect client.put("/circuits/{id}", json.encode(circuit)).status() == 200
+  for span in spans { expect put_span(client, span, id, 100).status() == 200 }
 }
 
 pub fn reading(kind: Str, on: Str, clearance_mm: Int) -> Text {
   json.object().put("kind", kind).put("on", on).put("clearance_mm", clearance_mm).finish()
 }
 
-pub fn new_tree(on: Str, clearance_mm: Int) -> Text {
-  `{"species":"willow","label":"by the gate","reading":`
-    + reading("measurement", on, clearance_mm)
-    + "}"
+pub fn new_tree(on: Str, clearance_mm: Int, species: Str = "willow") -> Text {
+  first = reading("measurement", on, clearance_mm)
+  "\{\"species\":\"{species}\",\"label\":\"by the gate\",\"reading\":{first}}"
+}
+
+// Adds a tree that was measured on this day, and returns its path.
+pub fn add_tree(
+  client: TestClient,
+  span: Str,
+  on: Str,
+  clearance_mm: Int,
+  species: Str = "even",
+) -> Text {
+  added = client.post("/spans/{span}/trees", new_tree(on, clearance_mm, species))
+  expect added.status() == 201
+  "/spans/{span}/trees/{added.text_at("id")}"
 }
 
 // Adds a span with one willow, which is due this many months from 2027-03-01. Returns the tree's
 // path.
 pub fn add_span_due_in(admin: TestClient, id: Str, months: Int, visit_cost: Int = 500) -> Text {
   expect put_span(admin, id, visit_cost: visit_cost).status() == 200
-  added = admin.post("/spans/{id}/trees", new_tree("2027-01-01", 3_200 + 100 * months))
-  "/spans/{id}/trees/{added.text_at("id")}"
+  add_tree(admin, id, "2027-01-01", 3_200 + 100 * months, "willow")
 }
 
-// Adds a tree of the species called even, which was measured on 2027-01-01. Returns its path.
-pub fn add_even_tree(client: TestClient, span: Str, clearance_mm: Int) -> Text {
-  body = new_tree("2027-01-01", clearance_mm).replace("willow", "even")
-  "/spans/{span}/trees/{client.post("/spans/{span}/trees", body).text_at("id")}"
-}
-
-// Crew add a tree that they measured today. Returns its path.
-pub fn add_tree_on_a(clearance_mm: Int) -> Text {
-  tree = new_tree("2027-01-07", clearance_mm).replace("willow", "even")
-  "/spans/a/trees/{log_in("crew").post("/spans/a/trees", tree).text_at("id")}"
+// Returns the path of the span's first tree.
+pub fn first_tree(client: TestClient, span: Str) -> Text {
+  "/spans/{span}/trees/{client.get("/spans/{span}").text_at("trees.0.id")}"
 }
 
 // Crew add a reading to the span's first tree.
 pub fn record(span: Str, kind: Str, on: Str, clearance_mm: Int) {
   crew = log_in("crew")
-  tree = "/spans/{span}/trees/{crew.get("/spans/{span}").text_at("trees.0.id")}"
-  expect crew.post("{tree}/readings", reading(kind, on, clearance_mm)).status() == 201
+  reply = crew.post("{first_tree(crew, span)}/readings", reading(kind, on, clearance_mm))
+  expect reply.status() == 201
 }
 
 pub const farmer = `{"name":"Ola Berg","contact":"ola@example.com"}`
@@ -109,12 +103,13 @@ pub const no_entry = `{"reason":"nesting season"}`
 
 pub fn put_owner(
   client: TestClient,
+  span: Str,
   id: Str,
-  name: Str,
+  name: Str = "Ola Berg",
   contact: Str = "ola@example.com",
 ) -> Reply {
   body = json.object().put("name", name).put("contact", contact)
-  reply = client.put("/spans/a/landowners/{id}", body.finish())
+  reply = client.put("/spans/{span}/landowners/{id}", body.finish())
   expect reply.status() == 200
   reply
 }

@@ -3,7 +3,7 @@ import tasks
 import server/scenarios { Reply, TestClient, checkpoint, day, start, wait }
 import ./fixtures { in_january, on_one_span, with_circuit }
 import ./requests {
-  add_even_tree, add_span_due_in, even, farmer, hire, lines_at, log_in, new_tree, no_entry,
+  Circuit, add_span_due_in, add_tree, even, farmer, hire, lines_at, log_in, new_tree, no_entry,
   put_circuit, reading, willow, withdrawals,
 }
 
@@ -134,8 +134,8 @@ test "whatever fails, readings sent together are kept, and a retry doesn't save 
 // given the admin, the tree's path and the tree as it stood.
 fn after_felling(scene: fn(TestClient, Str, Reply)) {
   in_january(admin => {
-    put_circuit(admin, "west", "2024-09-01", ["w-2"])
-    path = add_even_tree(admin, "w-2", 2_900)
+    put_circuit(admin, "west", Circuit { last_trimmed_on: "2024-09-01" }, ["w-2"])
+    path = add_tree(admin, "w-2", "2027-01-01", 2_900)
     stood = admin.get(path)
     expect admin.get("/overdue").text_at("spans.0.span") == "w-2"
 

@@ -1,8 +1,8 @@
 // Work that would fall on a Saturday or a Sunday.
 import server/scenarios { TestClient, day, move_clock }
-import ./fixtures { due_around_weekend }
+import ./fixtures { costly_main, due_around_weekend }
 import ./requests {
-  book, choice, lines_at, log_in, notices_of, put_distant_main, quote, record, this_year,
+  Circuit, book, choice, lines_at, log_in, notices_of, put_circuit, quote, record, this_year,
   try_telling,
 }
 
@@ -64,7 +64,7 @@ test "a trim stays on a weekend, and takes in the spans that are due that day" w
 
 test "a trim is brought forward to a Saturday, and not to the Friday of its visits" with scenarios {
   due_around_weekend(planner => {
-    put_distant_main(planner, "146.10")
+    put_circuit(planner, "main", Circuit { ..costly_main, trim_cost: 146.10 })
     record("a", "measurement", "2027-01-07", 3_058)
     expect choice(planner) == "bring_forward"
     expect quote(planner, "bring_forward") == "2027-03-06 0 103.80 103.80"

@@ -2,8 +2,8 @@
 import server/scenarios { day, move_clock, start, wait }
 import ./fixtures { cheap_main, on_main, on_one_span, unbooked_plan }
 import ./requests {
-  Circuit, add_tree, book, booked_on, choice, lines_at, log_in, new_tree, north, notices,
-  put_circuit, put_span, quote, record, this_year, try_booking,
+  Circuit, add_tree, book, booked_on, choice, deadline_fields, lines_at, log_in, new_tree, north,
+  notices, put_circuit, put_span, quote, record, this_year, try_booking,
 }
 
 test "a planner can book any day from today to the end of 2999" with scenarios {
@@ -160,7 +160,7 @@ test "felling a span's last tree ends its visit's booking, and restoring it does
     expect log_in("crew").delete(tree).status() == 204
     move_clock(day * days_later)
     expect booked_on(planner, "/spans/a") == "null"
-    expect this_year(planner) == ["0.00"] and notices(planner, 2027) == []
+    expect this_year(planner) == ["0.00"] and notices(planner, deadline_fields, 2027) == []
 
     expect log_in("crew").post("{tree}/restore", "").status() == 200
     expect this_year(planner) == ["a visit 2027-03-08 null", "200.00"]

@@ -3,8 +3,8 @@ import tasks
 import server/scenarios { TestClient, day, move_clock, start }
 import ./fixtures { cheap_main, due_around_weekend, on_main, on_one_span }
 import ./requests {
-  Circuit, all_notices, book, booked_on, farmer, lines_at, log_in, no_entry, north, notices_of,
-  put_circuit, put_owner, put_span, record, statuses_of, this_year, try_booking, try_correcting,
+  Circuit, book, booked_on, farmer, lines_at, log_in, name_fields, no_entry, north, notices,
+  put_circuit, put_owner, put_span, record, status_fields, this_year, timing_fields, try_booking,
   try_telling,
 }
 
@@ -77,34 +77,37 @@ const told_in_time: List<Text> = [
 test "a landowner who comes after the letters went is missed, and then gets short notice"
     with scenarios {
   after_telling(_ => {
-    expect statuses_of(log_in("planner")) == ["x visit 2027-01-06 missed null"] + told_in_time
+    expect notices(log_in("planner"), status_fields)
+      == ["x visit 2027-01-06 missed null"] + told_in_time
 
     move_clock(day * 25)
     planner = log_in("planner")
     _ = planner.put("/spans/c/landowners/z", farmer)
     others = ["x visit 2027-01-06 missed null"] + told_in_time
-    expect statuses_of(planner) == others + ["z circuit_trim 2027-01-30 missed null"]
+    expect notices(planner, status_fields) == others + ["z circuit_trim 2027-01-30 missed null"]
 
     expect try_telling(planner, "/circuits/main", "2027-03-01", "2027-02-01").int_at("recorded")
       == 1
-    expect statuses_of(planner) == others + ["z circuit_trim 2027-01-30 short 2027-02-01"]
+    expect notices(planner, status_fields)
+      == others + ["z circuit_trim 2027-01-30 short 2027-02-01"]
   })
 }
 
 test "a letter only counts while the trim is on its day, and until it's forgotten" with scenarios {
   after_telling(planner => {
     book(planner, "/circuits/main", "2027-03-15")
-    trims = statuses_of(planner).filter(line => line.contains("circuit_trim"))
+    trims = notices(planner, status_fields).filter(line => line.contains("circuit_trim"))
     expect trims
       == ["x circuit_trim 2027-02-13 unsent null", "y circuit_trim 2027-02-13 unsent null"]
     expect told(planner, "c") == ["circuit_trim 2027-03-01 2027-01-07"]
 
     book(planner, "/circuits/main", "2027-03-01")
-    expect statuses_of(planner)[1..] == told_in_time
+    expect notices(planner, status_fields)[1..] == told_in_time
 
     expect planner.delete("/spans/c/landowners/y/notices").status() == 204
     expect planner.delete("/spans/c/landowners/y/notices").status() == 404
-    expect statuses_of(planner)[1..] == [told_in_time[0], "y circuit_trim 2027-01-30 unsent null"]
+    expect notices(planner, status_fields)[1..]
+      == [told_in_time[0], "y circuit_trim 2027-01-30 unsent null"]
     expect told(planner, "c") == []
   })
 }
@@ -115,9 +118,9 @@ test "a letter goes with its span to another circuit, and only counts there for 
     _ = planner.put("/circuits/north", north)
     _ = put_span(planner, "c", "north")
     book(planner, "/circuits/north", "2027-03-02")
-    expect statuses_of(planner).last() == "y circuit_trim 2027-01-31 unsent null"
+    expect notices(planner, status_fields).last() == "y circuit_trim 2027-01-31 unsent null"
     book(planner, "/circuits/north", "2027-03-01")
-    expect statuses_of(planner).last() == told_in_time[1]
+    expect notices(planner, status_fields).last() == told_in_time[1]
   })
 }
 
@@ -131,7 +134,7 @@ test "a trim whose booked day has passed is planned for today, and its letters s
     planner = log_in("planner")
     expect this_year(planner)[..3]
       == ["a", "b", "c"].map(span => "{span} circuit_trim 2027-03-03 2027-03-01")
-    expect statuses_of(planner)
+    expect notices(planner, status_fields)
       == ["x", "y"].map(id => "{id} circuit_trim 2027-02-01 sent 2027-01-07")
 
     put_circuit(planner, "main", Circuit { ..cheap_main, last_trimmed_on: "2027-03-02" })
@@ -149,12 +152,12 @@ test "a visit's letter stops counting if the span can't wait for it, and a cut e
     book(planner, "/circuits/main", "2027-03-01")
     book(planner, "/spans/b", "2027-02-06")
     expect try_telling(planner, "/spans/b", "2027-02-06").int_at("recorded") == 1
-    expect statuses_of(planner)[..2]
+    expect notices(planner, status_fields)[..2]
       == ["x visit 2027-01-07 sent 2027-01-07", "x circuit_trim 2027-01-30 unsent null"]
 
     record("b", "measurement", "2027-01-07", 3_020)
     expect this_year(planner)[1] == "b visit 2027-01-27 2027-02-06"
-    expect statuses_of(planner)[0] == "x visit 2026-12-28 missed null"
+    expect notices(planner, status_fields)[0] == "x visit 2026-12-28 missed null"
 
     record("b", "cut", "2027-01-06", 5_000)
     expect booked_on(planner, "/spans/b") == "2027-02-06"
@@ -172,10 +175,11 @@ test "a letter for a missed visit counts for that visit, but not for a trim that
     move_clock(day * 2)
     later = log_in("planner")
     expect this_year(later)[1] == "b visit 2027-01-09 2027-01-08"
-    expect statuses_of(later)[0] == "x visit 2026-12-10 short 2027-01-07"
+    expect notices(later, status_fields)[0] == "x visit 2026-12-10 short 2027-01-07"
 
     book(later, "/circuits/main", "2027-01-09")
-    expect statuses_of(later) == ["x", "y"].map(id => "{id} circuit_trim 2026-12-10 missed null")
+    expect notices(later, status_fields)
+      == ["x", "y"].map(id => "{id} circuit_trim 2026-12-10 missed null")
   })
 }
 
@@ -191,10 +195,12 @@ test "a short notice stays short once its booked day has passed, and a sent one 
   due_around_weekend(planner => {
     book(planner, path, on)
     expect try_telling(planner, path, on).int_at("recorded") == 1
-    expect notices_of(planner, method) == ["x {on} {notify_by} {status} 2027-01-07"]
+    expect notices(planner, timing_fields, method: method)
+      == ["x {on} {notify_by} {status} 2027-01-07"]
 
     move_clock(day * 34)
-    expect notices_of(log_in("planner"), method) == ["x 2027-02-10 2027-01-11 {status} 2027-01-07"]
+    expect notices(log_in("planner"), timing_fields, method: method)
+      == ["x 2027-02-10 2027-01-11 {status} 2027-01-07"]
   })
 }
 
@@ -228,13 +234,13 @@ test "a new name forgets a landowner's letters but not their refusal, and a new 
     _ = planner.put("/spans/a/landowners/x/refusal", no_entry)
 
     _ = put_owner(planner, "a", "x", "Ola", "berg@example.com")
-    expect all_notices(planner) == ["Ola circuit_trim sent 2027-01-07 true"]
+    expect notices(planner, name_fields, 2030) == ["Ola circuit_trim sent 2027-01-07 true"]
 
     expect put_owner(planner, "a", "x", "Bo", "bo@example.com").json_at("told") == "[]"
-    expect all_notices(planner) == ["Bo circuit_trim unsent null true"]
+    expect notices(planner, name_fields, 2030) == ["Bo circuit_trim unsent null true"]
 
     expect try_telling(planner, "/circuits/main", "2027-03-08").int_at("recorded") == 1
-    expect all_notices(planner) == ["Bo circuit_trim sent 2027-01-07 true"]
+    expect notices(planner, name_fields, 2030) == ["Bo circuit_trim sent 2027-01-07 true"]
   })
 }
 
@@ -249,7 +255,7 @@ test "any change of name forgets both letters, and the old name doesn't bring th
 
     for name in [changed, "Ola"] {
       _ = put_owner(planner, "a", "x", name)
-      expect all_notices(planner)
+      expect notices(planner, name_fields, 2030)
         == ["visit", "circuit_trim"].map(method => "{name} {method} unsent null false")
     }
   })
@@ -265,9 +271,9 @@ test "a mistyped date is corrected for just the landowners whose letters have it
     _ = put_owner(planner, "a", "z", "Cy")
 
     for count in [1, 0] {
-      reply = try_correcting(planner, path, "2027-02-01", "2027-01-07", replaces: "2026-01-07")
+      reply = try_telling(planner, path, "2027-02-01", "2027-01-07", replaces: "2026-01-07")
       expect reply.status() == 200 and reply.int_at("recorded") == count
-      expect notices_of(planner, method) == [
+      expect notices(planner, timing_fields, method: method) == [
         "x 2027-02-01 2027-01-02 short 2027-01-07",
         "y 2027-02-01 2027-01-02 sent 2027-01-01",
         "z 2027-02-01 2027-01-02 missed null",
@@ -290,15 +296,15 @@ test "correcting a visit's letter leaves the trim's, and has the usual checks" w
       ("planner", "2027-02-01", "2027-01-07", "2026-02-30", 400),
       ("planner", "2027-02-01", "2027-01-07", "", 400),
     ] {
-      expect try_correcting(log_in(name), "/spans/a", work_on, sent_on, replaces).status() == status
+      expect try_telling(log_in(name), "/spans/a", work_on, sent_on, replaces).status() == status
     }
 
     with_null = `{"work_on":"2027-02-01","sent_on":"2027-01-07","replaces":null}`
     expect planner.post("/spans/a/notices", with_null).status() == 400
 
-    reply = try_correcting(planner, "/spans/a", "2027-02-01", "2027-01-07", replaces: "2026-01-07")
+    reply = try_telling(planner, "/spans/a", "2027-02-01", "2027-01-07", replaces: "2026-01-07")
     expect reply.status() == 200 and reply.int_at("recorded") == 1
-    expect all_notices(planner)
+    expect notices(planner, name_fields, 2030)
       == ["Ola visit short 2027-01-07 false", "Ola circuit_trim sent 2026-01-07 false"]
   })
 }
@@ -312,12 +318,12 @@ test "when two planners correct a date as a third renames a landowner, no letter
     _ = try_telling(planner, "/spans/a", "2027-02-01", "2026-01-07")
     replies = simulate(only: [], () => tasks.map_index(3, i => {
       if i == 2 { return put_owner(planner, "a", "x", "Cy") }
-      try_correcting(planner, "/spans/a", "2027-02-01", "2027-01-0{i + 1}", replaces: "2026-01-07")
+      try_telling(planner, "/spans/a", "2027-02-01", "2027-01-0{i + 1}", replaces: "2026-01-07")
     }))
 
     first = if replies[0].int_at("recorded") > 0 { 0 } else { 1 }
     expect replies[1 - first].int_at("recorded") == 0
-    expect notices_of(planner, "visit") == [
+    expect notices(planner, timing_fields, method: "visit") == [
       "x 2027-02-01 2027-01-02 missed null",
       "y 2027-02-01 2027-01-02 sent 2027-01-0{first + 1}",
     ]

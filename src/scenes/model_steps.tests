@@ -3,9 +3,7 @@ import json
 import time { Date }
 import server/scenarios { Reply, TestClient, day, kill, power_loss, start, wait }
 import ../model { Model }
-import ./requests {
-  add_tree, log_in, no_entry, north, reading, try_booking, try_correcting, try_telling, willow,
-}
+import ./requests { add_tree, log_in, no_entry, north, reading, try_booking, try_telling, willow }
 
 // There are few of each, so that steps often meet. One span's id starts with another's.
 pub type SpeciesId = willow | poplar
@@ -257,7 +255,7 @@ pub fn take_step(edit admin: TestClient, edit plain: Model, step: Step) {
     }
     :correct_trim(id, pick, days_ago) => if plain.trim_bookings.get(id.name)?.on is some(work_on) {
       (wrong, sent_on) = (a_sent_date(plain, pick), model.add_days(plain.today, -days_ago))
-      reply = try_correcting(admin, "/circuits/{id.name}", "{work_on}", "{sent_on}", "{wrong}")
+      reply = try_telling(admin, "/circuits/{id.name}", "{work_on}", "{sent_on}", "{wrong}")
       spans = plain.spans.keys().filter(span => plain.spans[span].circuit == id.name)
       expect reply.int_at("recorded")
         == plain.redate(spans, "circuit_trim", work_on, wrong, sent_on)
@@ -265,7 +263,7 @@ pub fn take_step(edit admin: TestClient, edit plain: Model, step: Step) {
     :correct_visit(id, pick, days_ago) => if plain.visit_bookings.get(id.name)?.on
         is some(work_on) {
       (wrong, sent_on) = (a_sent_date(plain, pick), model.add_days(plain.today, -days_ago))
-      reply = try_correcting(admin, "/spans/{id.name}", "{work_on}", "{sent_on}", "{wrong}")
+      reply = try_telling(admin, "/spans/{id.name}", "{work_on}", "{sent_on}", "{wrong}")
       expect reply.int_at("recorded") == plain.redate([id.name], "visit", work_on, wrong, sent_on)
     }
     :forget_letters(span, id) => {

@@ -3,8 +3,8 @@
 import server/scenarios { TestClient }
 import ./fixtures { in_january, with_circuit }
 import ./requests {
-  Circuit, add_span_due_in, add_tree, farmer, lines_at, no_entry, north, notices, put_circuit,
-  put_span,
+  Circuit, add_span_due_in, add_tree, deadline_fields, farmer, lines_at, no_entry, north, notices,
+  put_circuit, put_span,
 }
 
 fn nobody_to_tell(client: TestClient, year: Int) -> Text {
@@ -59,7 +59,7 @@ test "a deadline in November for a trim in January is in this year's notices" wi
     _ = admin.put("/spans/e-1/landowners/a", farmer)
 
     for year in [2027, 2028] {
-      expect notices(admin, year) == ["a e-1 circuit_trim 2028-01-11 2027-11-12"]
+      expect notices(admin, deadline_fields, year) == ["a e-1 circuit_trim 2028-01-11 2027-11-12"]
       expect nobody_to_tell(admin, year) == `["e-2"]`
     }
 
@@ -74,10 +74,10 @@ test "a year's notices run to December 31, and no further" with scenarios {
       "e-1", "e-2",
     ])
     _ = admin.put("/spans/e-1/landowners/a", farmer)
-    expect notices(admin, 2027) == ["a e-1 circuit_trim 2028-01-11 2027-12-31"]
+    expect notices(admin, deadline_fields, 2027) == ["a e-1 circuit_trim 2028-01-11 2027-12-31"]
 
     put_circuit(admin, "east", Circuit { last_trimmed_on: "2024-01-11", notice_days: 10 })
-    expect notices(admin, 2027) == []
+    expect notices(admin, deadline_fields, 2027) == []
     expect nobody_to_tell(admin, 2027) == "[]"
   })
 }
@@ -87,7 +87,7 @@ test "a visit doesn't hide the deadline for the trim that follows it" with scena
     put_circuit(admin, "west", Circuit { last_trimmed_on: "2023-09-01" }, ["w-1"])
     _ = admin.put("/spans/w-1/landowners/b", farmer)
     _ = add_tree(admin, "w-1", "2027-01-01", 3_212)
-    expect notices(admin, 2027)
+    expect notices(admin, deadline_fields, 2027)
       == ["b w-1 visit 2027-07-30 2027-05-31", "b w-1 circuit_trim 2027-09-01 2027-07-03"]
 
     planned = admin.get("/plans/2027")
@@ -95,7 +95,7 @@ test "a visit doesn't hide the deadline for the trim that follows it" with scena
     expect planned.json_at("cost") == "40100.00"
 
     expect admin.delete("/spans/w-1/landowners/b").status() == 204
-    expect notices(admin, 2027) == []
+    expect notices(admin, deadline_fields, 2027) == []
     expect nobody_to_tell(admin, 2027) == `["w-1"]`
   })
 }
@@ -108,8 +108,9 @@ test "a visit's deadline can be in one year's notices, and its trim's only in th
     _ = add_tree(admin, "w-1", "2027-01-01", 3_379)
 
     visit = "b w-1 visit 2028-01-14 2027-11-15"
-    expect notices(admin, 2027) == [visit]
-    expect notices(admin, 2028) == [visit, "b w-1 circuit_trim 2028-09-01 2028-07-03"]
+    expect notices(admin, deadline_fields, 2027) == [visit]
+    expect notices(admin, deadline_fields, 2028)
+      == [visit, "b w-1 circuit_trim 2028-09-01 2028-07-03"]
   })
 }
 
@@ -127,7 +128,7 @@ test "notices with one deadline go by day of work, and unowned spans by their fi
       _ = admin.put("/spans/{span}/landowners/{id}", farmer)
     }
 
-    expect notices(admin, 2027) == [
+    expect notices(admin, deadline_fields, 2027) == [
       "x d visit 2027-07-30 2027-05-31",
       "x e circuit_trim 2027-08-31 2027-07-03",
       "x a circuit_trim 2027-09-01 2027-07-03",

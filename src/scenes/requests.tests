@@ -128,28 +128,16 @@ pub fn booked_on(client: TestClient, path: Str) -> Text {
   client.get(path).json_at("booked_on").replace(`"`, "")
 }
 
-// `path` is a circuit's or a span's.
+// `path` is a circuit's or a span's. With `replaces`, this corrects that date.
 pub fn try_telling(
   client: TestClient,
   path: Str,
   work_on: Str,
   sent_on: Str = "2027-01-07",
+  replaces: Str? = none,
 ) -> Reply {
-  client.post(
-    "{path}/notices",
-    json.object().put("work_on", work_on).put("sent_on", sent_on).finish(),
-  )
-}
-
-// `path` is a circuit's or a span's.
-pub fn try_correcting(
-  client: TestClient,
-  path: Str,
-  work_on: Str,
-  sent_on: Str,
-  replaces: Str,
-) -> Reply {
-  body = json.object().put("work_on", work_on).put("sent_on", sent_on).put("replaces", replaces)
+  var body = json.object().put("work_on", work_on).put("sent_on", sent_on)
+  if replaces is some(wrong) { body = body.put("replaces", wrong) }
   client.post("{path}/notices", body.finish())
 }
 
@@ -171,27 +159,26 @@ pub fn this_year(client: TestClient) -> List<Text> {
   lines_at(reply, "work", ["span", "method", "work_on", "booked_on"]) + [reply.json_at("cost")]
 }
 
-pub fn notices(client: TestClient, year: Int) -> List<Text> {
-  fields = ["landowner", "span", "method", "work_on", "notify_by"]
-  lines_at(client.get("/plans/{year}/notices"), "notices", fields)
-}
+// The fields that `notices` can be asked to show.
+pub const deadline_fields: List<Text> = ["landowner", "span", "method", "work_on", "notify_by"]
+pub const status_fields: List<Text> = ["landowner", "method", "notify_by", "status", "sent_on"]
+pub const timing_fields: List<Text> = ["landowner", "work_on", "notify_by", "status", "sent_on"]
+pub const name_fields: List<Text> = ["name", "method", "status", "sent_on", "has_refused"]
 
-pub fn statuses_of(client: TestClient) -> List<Text> {
-  fields = ["landowner", "method", "notify_by", "status", "sent_on"]
-  lines_at(client.get("/plans/2027/notices"), "notices", fields)
-}
+// Returns a line for each of the year's notices, or for just those of one method.
+pub fn notices(
+  client: TestClient,
+  fields: [Text],
+  year: Int = 2027,
+  method: Str? = none,
+) -> List<Text> {
+  reply = client.get("/plans/{year}/notices")
+  var lines = List<Text>()
+  for at, line in lines_at(reply, "notices", fields) {
+    if method is none or method == reply.text_at("notices.{at}.method") { lines.push(line) }
+  }
 
-// Returns this year's notices for one method.
-pub fn notices_of(client: TestClient, method: Str) -> List<Text> {
-  fields = ["method", "landowner", "work_on", "notify_by", "status", "sent_on"]
-  lines_at(client.get("/plans/2027/notices"), "notices", fields)
-    .filter_map(line => "{try line.strip_prefix("{method} ")}")
-}
-
-// Returns every notice up to the scheduled trim.
-pub fn all_notices(client: TestClient) -> List<Text> {
-  fields = ["name", "method", "status", "sent_on", "has_refused"]
-  lines_at(client.get("/plans/2030/notices"), "notices", fields)
+  lines
 }
 
 pub fn withdrawals(log_lines: [Text]) -> List<Text> {

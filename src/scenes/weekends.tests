@@ -2,8 +2,8 @@
 import server/scenarios { TestClient, day, move_clock }
 import ./fixtures { costly_main, due_around_weekend }
 import ./requests {
-  Circuit, book, choice, lines_at, log_in, notices_of, put_circuit, quote, record, this_year,
-  try_telling,
+  Circuit, book, choice, lines_at, log_in, notices, put_circuit, quote, record, this_year,
+  timing_fields, try_telling,
 }
 
 fn visits_and_cost(client: TestClient, year: Int = 2027) -> List<Text> {
@@ -20,7 +20,8 @@ test "a visit that's due on a Saturday is on the Friday, in the plan and the not
       "c 2027-03-08 2027-03-08 2027-02-06",
       "600.00",
     ]
-    expect notices_of(planner, "visit") == ["x 2027-03-05 2027-02-03 unsent null"]
+    expect notices(planner, timing_fields, method: "visit")
+      == ["x 2027-03-05 2027-02-03 unsent null"]
     expect planner.get("/spans/b").text_at("due_on") == "2027-03-06"
 
     // A moved visit takes its place among that Friday's, by its span's id.
@@ -41,7 +42,7 @@ test "a visit stays on a weekend that's booked, but not for a later booking" wit
       book(planner, "/spans/b", booked)
       expect this_year(planner).has("b visit {on} {booked}")
       expect visits_and_cost(planner).has("b {on} 2027-03-06 {notify_by}")
-      expect notices_of(planner, "visit") == ["x {on} {notify_by} unsent null"]
+      expect notices(planner, timing_fields, method: "visit") == ["x {on} {notify_by} unsent null"]
     }
   })
 }
@@ -87,7 +88,8 @@ test "a visit moves even if that leaves no time for notice, but never into the p
   due_around_weekend(planner => {
     record("b", "measurement", "2027-01-07", 3_030)
     expect visits_and_cost(planner)[0] == "b 2027-02-05 2027-02-06 2027-01-06"
-    expect notices_of(planner, "visit") == ["x 2027-02-05 2027-01-06 missed null"]
+    expect notices(planner, timing_fields, method: "visit")
+      == ["x 2027-02-05 2027-01-06 missed null"]
 
     // From Thursday to Monday, for a span that's due on the Saturday.
     record("b", "measurement", "2027-01-07", 3_002)
@@ -112,9 +114,11 @@ test "a letter for a Saturday only counts while the booking keeps the visit ther
   due_around_weekend(planner => {
     book(planner, "/spans/b", "2027-03-06")
     _ = try_telling(planner, "/spans/b", "2027-03-06")
-    expect notices_of(planner, "visit") == ["x 2027-03-06 2027-02-04 sent 2027-01-07"]
+    expect notices(planner, timing_fields, method: "visit")
+      == ["x 2027-03-06 2027-02-04 sent 2027-01-07"]
 
     expect planner.delete("/spans/b/booking").status() == 204
-    expect notices_of(planner, "visit") == ["x 2027-03-05 2027-02-03 unsent null"]
+    expect notices(planner, timing_fields, method: "visit")
+      == ["x 2027-03-05 2027-02-03 unsent null"]
   })
 }

@@ -1,9 +1,10 @@
 // Staff accounts, and adding and removing admins.
 import json
 import tasks
-import server/scenarios { Reply, anonymous, checkpoint, power_loss, start }
+import server/scenarios { Reply, anonymous, checkpoint, day, move_clock, power_loss, start }
 import ../main { before_first_start, with_old_admins, with_server }
-import ./requests { hire, lines_at, log_in, try_login, willow }
+import ./fixtures { costly_main, in_january }
+import ./requests { book, hire, lines_at, log_in, put_circuit, try_login, willow }
 
 test "only a forester sets growth rates, and a change of role applies at once" with scenarios {
   with_server(() => {
@@ -52,6 +53,20 @@ test "an admin can remove an earlier one for good, but not themselves or a later
     expect try_login("first").status() == 401
     _ = hire(second, "cal", "crew")
     expect lines_at(second.get("/staff"), "staff", ["name", "role"]) == ["second admin", "cal crew"]
+  })
+}
+
+test "the accounts that a removed admin added still work" with scenarios {
+  in_january(admin => {
+    move_clock(day)
+    put_circuit(admin, "main", costly_main, ["a"])
+    _ = hire(admin, "pat", "planner")
+
+    start_with_admin("boss")
+    boss = log_in("boss")
+    expect boss.delete(staff_path("admin")).status() == 204
+    expect lines_at(boss.get("/staff"), "staff", ["name", "role"]) == ["pat planner", "boss admin"]
+    book(log_in("pat"), "/spans/a", "2027-02-01")
   })
 }
 

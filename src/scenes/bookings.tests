@@ -1,9 +1,9 @@
 // Booking a trim or a visit, what that does to the plan, and what ends a booking.
-import server/scenarios { day, move_clock, start, wait }
+import server/scenarios { checkpoint, day, move_clock, start, wait }
 import ./fixtures { cheap_main, on_main, on_one_span, unbooked_plan }
 import ./requests {
-  Circuit, add_tree, book, booked_on, choice, deadline_fields, lines_at, log_in, new_tree, north,
-  notices, put_circuit, put_span, quote, record, this_year, try_booking,
+  Circuit, add_tree, book, booked_on, choice, deadline_fields, hire, lines_at, log_in, new_tree,
+  north, notices, put_circuit, put_span, quote, record, this_year, try_booking, withdrawals,
 }
 
 test "a planner can book any day from today to the end of 2999" with scenarios {
@@ -149,6 +149,24 @@ test "a new tree's first reading ends a visit's booking too, if it's a cut" with
       expect log_in("crew").post("/spans/b/trees", tree).status() == 201
       expect booked_on(planner, "/spans/b") == left
     }
+  })
+}
+
+test "withdrawing a cut doesn't bring back the booking that it ended, and the log says who did it"
+    with scenarios {
+  on_one_span((planner, tree) => {
+    book(planner, "/spans/a", "2027-02-01")
+    record("a", "cut", "2027-01-07", 5_000)
+    _ = hire(log_in("admin"), "Kim Lee", "crew")
+    (saved, since) = (planner.get(tree), checkpoint())
+    expect log_in("Kim Lee").delete("{tree}/readings/{saved.text_at("readings.1.id")}").status()
+      == 204
+
+    expect booked_on(planner, "/spans/a") == "null"
+    expect this_year(planner) == ["a visit 2027-03-08 null", "200.00"]
+    expect withdrawals(since.log_lines()) == [
+      "by=\"Kim Lee\" span=a tree={saved.text_at("id")} kind=cut on=2027-01-07 clearance_mm=5000",
+    ]
   })
 }
 

@@ -1,7 +1,7 @@
 // Recording, correcting and forgetting letters, and the status that they give a notice.
 import tasks
 import server/scenarios { TestClient, day, move_clock, start }
-import ./fixtures { cheap_main, due_around_weekend, on_main, on_one_span }
+import ./fixtures { cheap_main, costly_main, due_around_weekend, on_main, on_one_span }
 import ./requests {
   Circuit, book, booked_on, farmer, lines_at, log_in, name_fields, no_entry, north, notices,
   put_circuit, put_owner, put_span, record, status_fields, this_year, timing_fields, try_booking,
@@ -204,6 +204,33 @@ test "a short notice stays short once its booked day has passed, and a sent one 
   })
 }
 
+test "a letter is judged by the circuit's notice period as it is now" with scenarios {
+  on_one_span((planner, _) => {
+    book(planner, "/circuits/main", "2027-02-01")
+    _ = try_telling(planner, "/circuits/main", "2027-02-01")
+    expect notices(planner, status_fields) == ["x circuit_trim 2027-01-02 short 2027-01-07"]
+
+    for (notice_days, notify_by, status) in [
+      (25, "2027-01-07", "sent"),
+      (26, "2027-01-06", "short"),
+    ] {
+      put_circuit(planner, "main", Circuit { ..costly_main, notice_days })
+      expect notices(planner, status_fields) == ["x circuit_trim {notify_by} {status} 2027-01-07"]
+    }
+  })
+}
+
+test "letters can be recorded for a booked day that the span can't wait for, and don't count"
+    with scenarios {
+  on_one_span((planner, _) => {
+    book(planner, "/spans/a", "2027-03-22")
+    expect try_telling(planner, "/spans/a", "2027-03-22").int_at("recorded") == 1
+    expect try_telling(planner, "/spans/a", "2027-03-08").status() == 409
+    expect this_year(planner) == ["a visit 2027-03-08 2027-03-22", "200.00"]
+    expect notices(planner, timing_fields) == ["x 2027-03-08 2027-02-06 unsent null"]
+  })
+}
+
 test "when two planners record a trim's notices as a third moves it, each is counted once"
     with scenarios {
   set_time_limit(5m)
@@ -306,6 +333,26 @@ test "correcting a visit's letter leaves the trim's, and has the usual checks" w
     expect reply.status() == 200 and reply.int_at("recorded") == 1
     expect notices(planner, name_fields, 2030)
       == ["Ola visit short 2027-01-07 false", "Ola circuit_trim sent 2026-01-07 false"]
+  })
+}
+
+test "a moved span's letter is corrected on its new circuit, and counted even if its date stays"
+    with scenarios {
+  on_one_span((planner, _) => {
+    put_circuit(planner, "other", costly_main)
+    for id in ["main", "other"] { book(planner, "/circuits/{id}", "2027-02-01") }
+    _ = try_telling(planner, "/circuits/main", "2027-02-01", "2026-01-07")
+    expect put_span(planner, "a", "other", 200).status() == 200
+
+    for (id, replaces, count, shown) in [
+      ("main", "2026-01-07", 0, "sent 2026-01-07"),
+      ("other", "2026-01-07", 1, "short 2027-01-07"),
+      ("other", "2027-01-07", 1, "short 2027-01-07"),
+    ] {
+      reply = try_telling(planner, "/circuits/{id}", "2027-02-01", "2027-01-07", replaces)
+      expect reply.int_at("recorded") == count
+      expect notices(planner, timing_fields) == ["x 2027-02-01 2027-01-02 {shown}"]
+    }
   })
 }
 

@@ -4,7 +4,7 @@ import server/scenarios { Reply, TestClient, checkpoint, day, start, wait }
 import ./fixtures { in_january, on_one_span, with_circuit }
 import ./requests {
   Circuit, add_span_due_in, add_tree, even, farmer, hire, lines_at, log_in, new_tree, no_entry,
-  put_circuit, reading, willow, withdrawals,
+  put_circuit, reading, record, this_year, willow, withdrawals,
 }
 
 test "a span's due date follows its readings, its trees and the forester's rates" with scenarios {
@@ -46,6 +46,37 @@ test "a span becomes overdue on its due date, and a refusal doesn't hide it" wit
     expect overdue.text_at("spans.0.span") == "s2"
     expect overdue.json_at("spans.1")
       == `{"span":"s1","circuit":"north","due_on":"2027-04-01","refused_by":["berg"]}`
+  })
+}
+
+test "a measurement that's entered after the same day's cut replaces it, until it's withdrawn"
+    with scenarios {
+  on_one_span((planner, tree) => {
+    record("a", "cut", "2027-01-07", 3_120)
+    record("a", "measurement", "2027-01-07", 2_700)
+    expect lines_at(planner.get("/overdue"), "spans", ["span"]) == ["a"]
+    expect this_year(planner) == ["a visit 2027-01-07 null", "200.00"]
+
+    measurement = planner.get(tree).text_at("readings.2.id")
+    expect log_in("crew").delete("{tree}/readings/{measurement}").status() == 204
+    expect planner.get("/overdue").json_at("spans") == "[]"
+    expect this_year(planner) == ["a visit 2027-05-07 null", "200.00"]
+  })
+}
+
+test "rates of zero leave a span with no due date and in no list, until it's measured at the limit"
+    with scenarios {
+  on_one_span((planner, _) => {
+    dormant = `{"monthly_mm":[0,0,0,0,0,0,0,0,0,0,0,0],"extra_percent":0,"extra_months":0}`
+    expect log_in("admin").put("/species/even", dormant).status() == 200
+    expect planner.get("/spans/a").json_at("due_on") == "null"
+    expect planner.get("/overdue").json_at("spans") == "[]"
+    planned = planner.get("/plans/2027")
+    expect planned.json_at("work") == "[]" and planned.json_at("spans_without_trees") == "[]"
+
+    record("a", "measurement", "2027-01-07", 3_000)
+    expect lines_at(planner.get("/overdue"), "spans", ["span"]) == ["a"]
+    expect this_year(planner) == ["a visit 2027-01-07 null", "200.00"]
   })
 }
 

@@ -32,6 +32,8 @@ pub data Tree {
   felled_on: Date? = none,
 }
 
+pub data Landowner { name: Text, has_refused: Bool }
+
 pub data Booking { on: Date, made_on: Date }
 
 pub data Letter { span: Text, landowner: Text, method: Text, work_on: Date, sent_on: Date }
@@ -42,8 +44,7 @@ pub data Model {
   circuits: Map<Text, Circuit> = Map(),
   spans: Map<Text, Span> = Map(),
   trees: List<Tree> = [],
-  has_refused: Map<(Text, Text), Bool> = Map(),  // for every landowner, by span and id
-  names: Map<(Text, Text), Text> = Map(),        // the name that each was last saved with
+  landowners: Map<(Text, Text), Landowner> = Map(),  // by span and id
   trim_bookings: Map<Text, Booking> = Map(),
   visit_bookings: Map<Text, Booking> = Map(),
   letters: List<Letter> = [],  // every one that was recorded and not forgotten, oldest first
@@ -71,6 +72,16 @@ pub fn Model.tree_due(self, tree: Tree) -> Date? {
   }
 
   day
+}
+
+// A trim, a cut and a felling can each end a booking.
+pub fn Model.save_circuit(edit self, id: Str, circuit: Circuit) {
+  trimmed_on = circuit.last_trimmed_on
+  if @circuits.get(id)?.last_trimmed_on != trimmed_on {
+    @trim_bookings.retain((booked, booking) => booked != id or trimmed_on < booking.made_on)
+  }
+
+  @circuits[id] = circuit
 }
 
 pub fn Model.note_reading(edit self, span: Str, reading: Reading) {
@@ -182,12 +193,12 @@ pub fn Model.spans_without_trees(self) -> List<Text> {
   @spans.keys().filter(id => not @trees.any(it => it.span == id and it.felled_on is none)).sorted()
 }
 
-pub fn Model.landowners(self, span: Str) -> List<Text> {
-  @has_refused.keys().filter(key => key.0 == span).map(key => key.1).sorted()
+pub fn Model.owners_of(self, span: Str) -> List<Text> {
+  @landowners.keys().filter(key => key.0 == span).map(key => key.1).sorted()
 }
 
 pub fn Model.refused_by(self, span: Str) -> List<Text> {
-  @landowners(span).filter(id => @has_refused[(span, id)])
+  @owners_of(span).filter(id => @landowners[(span, id)].has_refused)
 }
 
 pub fn Model.latest_letter(self, span: Str, id: Str, method: Str) -> Letter? {
@@ -197,7 +208,7 @@ pub fn Model.latest_letter(self, span: Str, id: Str, method: Str) -> Letter? {
 // Returns how many landowners hadn't been told.
 pub fn Model.tell(edit self, spans: [Text], method: Str, work_on: Date, sent_on: Date) -> Int {
   new = spans.flat_map(span => {
-    @landowners(span)
+    @owners_of(span)
       .filter(id => @latest_letter(span, id, method)?.work_on != work_on)
       .map(landowner => Letter { span, landowner, method, work_on, sent_on })
   })
@@ -216,7 +227,7 @@ pub fn Model.redate(
   sent_on: Date,
 ) -> Int {
   mended = spans
-    .flat_map(span => @landowners(span).filter_map(id => @latest_letter(span, id, method)))
+    .flat_map(span => @owners_of(span).filter_map(id => @latest_letter(span, id, method)))
     .filter(it => it.work_on == work_on and it.sent_on == wrong)
     .map(it => Letter { ..it, sent_on })
   @letters.extend(mended)
@@ -224,9 +235,15 @@ pub fn Model.redate(
 }
 
 pub fn Model.save_landowner(edit self, span: Str, id: Str, name: Str) {
-  if @names.get((span, id)) != name { _ = @forget(span, id) }
-  @names[(span, id)] = name
-  _ = @has_refused.get_or_insert((span, id), false)
+  was = copy @landowners.get((span, id))
+  if was?.name != name { _ = @forget(span, id) }
+  @landowners[(span, id)] = Landowner { name, has_refused: was?.has_refused else false }
+}
+
+// Returns whether they were there.
+pub fn Model.remove_landowner(edit self, span: Str, id: Str) -> Bool {
+  _ = @forget(span, id)
+  @landowners.swap_remove((span, id)) is not none
 }
 
 // Returns whether there was anything to forget.

@@ -50,7 +50,7 @@ fn expect_same_reports(admin: TestClient, plain: Model) {
     expect reply.json_at("is_overdue") == "{plain.is_overdue(job)}"
     expect reply.json_at("booked_on") == json.encode(plain.visit_bookings.get(job.span)?.on)
 
-    for at, id in plain.landowners(job.span) {
+    for at, id in plain.owners_of(job.span) {
       expect lines_at(reply, "landowners.{at}.told", ["method", "work_on", "sent_on"])
         == ["visit", "circuit_trim"]
           .filter_map(method => plain.latest_letter(job.span, id, method))
@@ -96,9 +96,9 @@ fn expect_same_reports(admin: TestClient, plain: Model) {
 }
 
 fn expect_same_notices(admin: TestClient, plain: Model, jobs: [model.Job], year: Int) {
-  lines = jobs.flat_map(job => plain.landowners(job.span).map(id => {
+  lines = jobs.flat_map(job => plain.owners_of(job.span).map(id => {
     "{plain.notify_by(job)} {job.on} {job.span} {id} {job.method()}"
-      + " {plain.has_refused[(job.span, id)]} {or_null(plain.sent_on(job, id))} {plain.status(job, id)}"
+      + " {plain.landowners[(job.span, id)].has_refused} {or_null(plain.sent_on(job, id))} {plain.status(job, id)}"
   }))
 
   listed = admin.get("/plans/{year}/notices")
@@ -109,7 +109,7 @@ fn expect_same_notices(admin: TestClient, plain: Model, jobs: [model.Job], year:
 
   unowned = plain.spans.keys().filter_map(span => {
     first_work = try jobs.filter(job => job.span == span).map(job => job.on).min()
-    if plain.landowners(span).is_empty() { (first_work, span) } else { none }
+    if plain.owners_of(span).is_empty() { (first_work, span) } else { none }
   })
 
   expect listed.json_at("spans_without_landowners") == json.encode(unowned.sorted().map(it => it.1))

@@ -90,13 +90,7 @@ pub fn take_step(edit admin: TestClient, edit plain: Model, step: Step) {
       last_trimmed_on = model.add_days(plain.today, -days_ago)
       circuit = model.Circuit { last_trimmed_on, cycle_months, trim_cost, notice_days }
       expect admin.put("/circuits/{id.name}", json.encode(circuit)).status() == 200
-      if plain.trim_bookings.get(id.name) is some(booking)
-          and last_trimmed_on != plain.circuits[id.name].last_trimmed_on
-          and not (last_trimmed_on < booking.made_on) {
-        _ = plain.trim_bookings.swap_remove(id.name)
-      }
-
-      plain.circuits[id.name] = circuit
+      plain.save_circuit(id.name, circuit)
     }
     :set_span(id, circuit, limit_mm, visit_cost) => {
       span = model.Span { circuit: circuit.name, limit_mm, visit_cost }
@@ -114,7 +108,7 @@ pub fn take_step(edit admin: TestClient, edit plain: Model, step: Step) {
     }
     :remove_span(id) => {
       is_used =
-        plain.trees.any(tree => tree.span == id.name) or not plain.landowners(id.name).is_empty()
+        plain.trees.any(tree => tree.span == id.name) or not plain.owners_of(id.name).is_empty()
       status = if is_used { 409 } else if plain.spans.has(id.name) { 204 } else { 404 }
       expect admin.delete("/spans/{id.name}").status() == status
       if status == 204 {
@@ -189,20 +183,19 @@ pub fn take_step(edit admin: TestClient, edit plain: Model, step: Step) {
       }
     }
     :remove_landowner(span, id) => {
-      _ = plain.forget(span.name, id.name)
-      was_there = plain.has_refused.swap_remove((span.name, id.name)) is not none
+      was_there = plain.remove_landowner(span.name, id.name)
       _ = answers(admin.delete("/spans/{span.name}/landowners/{id.name}"), was_there, 204, 404)
     }
     :refuse(span, id) => {
       reply = admin.put("/spans/{span.name}/landowners/{id.name}/refusal", no_entry)
-      if answers(reply, plain.has_refused.has((span.name, id.name)), 200, 404) {
-        plain.has_refused[(span.name, id.name)] = true
+      if answers(reply, plain.landowners.has((span.name, id.name)), 200, 404) {
+        plain.landowners[(span.name, id.name)].has_refused = true
       }
     }
     :withdraw_refusal(span, id) => {
       reply = admin.delete("/spans/{span.name}/landowners/{id.name}/refusal")
-      if answers(reply, plain.has_refused.get((span.name, id.name)) == true, 204, 404) {
-        plain.has_refused[(span.name, id.name)] = false
+      if answers(reply, plain.landowners.get((span.name, id.name))?.has_refused == true, 204, 404) {
+        plain.landowners[(span.name, id.name)].has_refused = false
       }
     }
     :book_trim(id, days_ahead) => {

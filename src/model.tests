@@ -34,6 +34,13 @@ pub data Tree {
 
 pub data Landowner { name: Text, has_refused: Bool }
 
+// What can be booked, and what landowners can be told of.
+pub type Work = trim(circuit: Text) | visit(span: Text)
+
+pub fn Work.method(self) -> Text {
+  if self is :visit(_) { "visit" } else { "circuit_trim" }
+}
+
 pub data Booking { on: Date, made_on: Date }
 
 pub data Letter { span: Text, landowner: Text, method: Text, work_on: Date, sent_on: Date }
@@ -45,8 +52,7 @@ pub data Model {
   spans: Map<Text, Span> = Map(),
   trees: List<Tree> = [],
   landowners: Map<(Text, Text), Landowner> = Map(),  // by span and id
-  trim_bookings: Map<Text, Booking> = Map(),
-  visit_bookings: Map<Text, Booking> = Map(),
+  bookings: Map<Work, Booking> = Map(),
   letters: List<Letter> = [],  // every one that was recorded and not forgotten, oldest first
 }
 
@@ -74,33 +80,55 @@ pub fn Model.tree_due(self, tree: Tree) -> Date? {
   day
 }
 
-// A trim, a cut and a felling can each end a booking.
+pub fn Model.can_book(self, work: Work) -> Bool {
+  match work {
+    :trim(circuit) => @circuits.has(circuit)
+    :visit(span) => @spans.has(span)
+  }
+}
+
+pub fn Model.spans_of(self, work: Work) -> List<Text> {
+  match work {
+    :trim(circuit) => @spans.keys().filter(id => @spans[id].circuit == circuit)
+    :visit(span) => [span]
+  }
+}
+
+pub fn Model.booked_day(self, work: Work) -> Date? { @bookings.get(work)?.on }
+
+// Returns whether it was booked.
+pub fn Model.end_booking(edit self, work: Work) -> Bool { @bookings.swap_remove(work) is not none }
+
+// Work that's dated before its booking was made leaves the booking as it is.
+fn Model.note_done(edit self, work: Work, done_on: Date) {
+  @bookings.retain((booked, booking) => booked != work or done_on < booking.made_on)
+}
+
 pub fn Model.save_circuit(edit self, id: Str, circuit: Circuit) {
-  trimmed_on = circuit.last_trimmed_on
-  if @circuits.get(id)?.last_trimmed_on != trimmed_on {
-    @trim_bookings.retain((booked, booking) => booked != id or trimmed_on < booking.made_on)
+  if @circuits.get(id)?.last_trimmed_on != circuit.last_trimmed_on {
+    @note_done(:trim(id), circuit.last_trimmed_on)
   }
 
   @circuits[id] = circuit
 }
 
 pub fn Model.note_reading(edit self, span: Str, reading: Reading) {
-  if reading.kind == "cut" {
-    @visit_bookings.retain((id, booking) => id != span or reading.on < booking.made_on)
-  }
+  if reading.kind == "cut" { @note_done(:visit(span), reading.on) }
 }
 
 pub fn Model.note_felling(edit self, span: Str) {
-  is_bare = @spans_without_trees().has(span)
-  today = @today
-  @visit_bookings.retain((id, booking) => id != span or (today < booking.on and not is_bare))
+  can_stay =
+    @booked_day(:visit(span)) is some(on) and @today < on and not @spans_without_trees().has(span)
+  if not can_stay { _ = @end_booking(:visit(span)) }
 }
 
 pub data Job { span: Text, circuit: Text, due_on: Date?, is_visit: Bool, on: Date }
 
-pub fn Job.method(self) -> Text {
-  if @is_visit { "visit" } else { "circuit_trim" }
+fn Job.work(self) -> Work {
+  if @is_visit { :visit(@span) } else { :trim(@circuit) }
 }
+
+pub fn Job.method(self) -> Text { @work().method() }
 
 // `jobs` has the next work on every span, in whichever year that falls.
 pub data Forecast { trims: Map<Text, Date>, jobs: List<Job> }
@@ -111,11 +139,11 @@ pub fn Model.forecast(self) -> Forecast {
   })
 
   needed_by = Map.of(@spans.keys(), id => {
-    (id, [due_dates[id], @visit_bookings.get(id)?.on].filter_map(day => day).min())
+    (id, [due_dates[id], @booked_day(:visit(id))].filter_map(day => day).min())
   })
 
   trims = Map.of(@circuits.keys(), id => {
-    (id, max(@trim_bookings.get(id)?.on else @cheapest_trim(id, needed_by), @today))
+    (id, max(@booked_day(:trim(id)) else @cheapest_trim(id, needed_by), @today))
   })
 
   jobs = @spans.map((id, span) => {
@@ -171,9 +199,7 @@ pub fn Model.cost(self, forecast: Forecast, year: Int) -> Int {
   visits.sum(job => @spans[job.span].visit_cost) + trims.sum(id => @circuits[id].trim_cost)
 }
 
-pub fn Model.booked_on(self, job: Job) -> Date? {
-  if job.is_visit { @visit_bookings.get(job.span)?.on } else { @trim_bookings.get(job.circuit)?.on }
-}
+pub fn Model.booked_on(self, job: Job) -> Date? { @booked_day(job.work()) }
 
 pub fn Model.notify_by(self, job: Job) -> Date {
   add_days(job.on, -@circuits[job.circuit].notice_days)
@@ -206,8 +232,9 @@ pub fn Model.latest_letter(self, span: Str, id: Str, method: Str) -> Letter? {
 }
 
 // Returns how many landowners hadn't been told.
-pub fn Model.tell(edit self, spans: [Text], method: Str, work_on: Date, sent_on: Date) -> Int {
-  new = spans.flat_map(span => {
+pub fn Model.tell(edit self, work: Work, work_on: Date, sent_on: Date) -> Int {
+  method = work.method()
+  new = @spans_of(work).flat_map(span => {
     @owners_of(span)
       .filter(id => @latest_letter(span, id, method)?.work_on != work_on)
       .map(landowner => Letter { span, landowner, method, work_on, sent_on })
@@ -218,16 +245,9 @@ pub fn Model.tell(edit self, spans: [Text], method: Str, work_on: Date, sent_on:
 }
 
 // Returns how many landowners' letters had the wrong date.
-pub fn Model.redate(
-  edit self,
-  spans: [Text],
-  method: Str,
-  work_on: Date,
-  wrong: Date,
-  sent_on: Date,
-) -> Int {
-  mended = spans
-    .flat_map(span => @owners_of(span).filter_map(id => @latest_letter(span, id, method)))
+pub fn Model.redate(edit self, work: Work, work_on: Date, wrong: Date, sent_on: Date) -> Int {
+  mended = @spans_of(work)
+    .flat_map(span => @owners_of(span).filter_map(id => @latest_letter(span, id, work.method())))
     .filter(it => it.work_on == work_on and it.sent_on == wrong)
     .map(it => Letter { ..it, sent_on })
   @letters.extend(mended)

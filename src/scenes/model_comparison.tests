@@ -36,7 +36,7 @@ fn expect_same_reports(admin: TestClient, plain: Model) {
   for id, trim_on in forecast.trims {
     reply = admin.get("/circuits/{id}")
     expect reply.text_at("comparison.trim_on") == "{trim_on}"
-    expect reply.json_at("booked_on") == json.encode(plain.trim_bookings.get(id)?.on)
+    expect reply.json_at("booked_on") == json.encode(plain.booked_day(:trim(id)))
     expect lines_at(admin.get("/circuits/{id}/spans"), "items", ["id", "due_on", "is_overdue"])
       == forecast.jobs
         .filter(job => job.circuit == id)
@@ -48,7 +48,7 @@ fn expect_same_reports(admin: TestClient, plain: Model) {
     reply = admin.get("/spans/{job.span}")
     expect reply.json_at("due_on") == json.encode(job.due_on)
     expect reply.json_at("is_overdue") == "{plain.is_overdue(job)}"
-    expect reply.json_at("booked_on") == json.encode(plain.visit_bookings.get(job.span)?.on)
+    expect reply.json_at("booked_on") == json.encode(plain.booked_day(:visit(job.span)))
 
     for at, id in plain.owners_of(job.span) {
       expect lines_at(reply, "landowners.{at}.told", ["method", "work_on", "sent_on"])

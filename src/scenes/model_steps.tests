@@ -103,7 +103,7 @@ pub fn take_step(edit admin: TestClient, edit plain: Model, step: Step) {
       expect admin.delete("/circuits/{id.name}").status() == status
       if status == 204 {
         _ = plain.circuits.swap_remove(id.name)
-        _ = plain.trim_bookings.swap_remove(id.name)
+        _ = plain.end_booking(:trim(id.name))
       }
     }
     :remove_span(id) => {
@@ -113,7 +113,7 @@ pub fn take_step(edit admin: TestClient, edit plain: Model, step: Step) {
       expect admin.delete("/spans/{id.name}").status() == status
       if status == 204 {
         _ = plain.spans.swap_remove(id.name)
-        _ = plain.visit_bookings.swap_remove(id.name)
+        _ = plain.end_booking(:visit(id.name))
       }
     }
     :add_tree(span, species, seen) => {
@@ -198,67 +198,16 @@ pub fn take_step(edit admin: TestClient, edit plain: Model, step: Step) {
         plain.landowners[(span.name, id.name)].has_refused = false
       }
     }
-    :book_trim(id, days_ahead) => {
-      on = model.add_days(plain.today, days_ahead)
-      reply = try_booking(admin, "/circuits/{id.name}", "{on}")
-      refusal = if days_ahead < 0 { 400 } else { 404 }
-      if answers(reply, days_ahead >= 0 and plain.circuits.has(id.name), 200, refusal) {
-        plain.trim_bookings[id.name] = model.Booking { on, made_on: plain.today }
-      }
-    }
-    :cancel_trim(id) => {
-      was_there = plain.trim_bookings.swap_remove(id.name) is not none
-      _ = answers(admin.delete("/circuits/{id.name}/booking"), was_there, 204, 404)
-    }
-    :book_visit(id, days_ahead) => {
-      on = model.add_days(plain.today, days_ahead)
-      reply = try_booking(admin, "/spans/{id.name}", "{on}")
-      refusal = if days_ahead < 0 { 400 } else { 404 }
-      if answers(reply, days_ahead >= 0 and plain.spans.has(id.name), 200, refusal) {
-        plain.visit_bookings[id.name] = model.Booking { on, made_on: plain.today }
-      }
-    }
-    :cancel_visit(id) => {
-      was_there = plain.visit_bookings.swap_remove(id.name) is not none
-      _ = answers(admin.delete("/spans/{id.name}/booking"), was_there, 204, 404)
-    }
-    :tell_of_trim(id, is_booked_day, days_ago) => {
-      booked = plain.trim_bookings.get(id.name)?.on
-      work_on = if is_booked_day { booked else plain.today } else { plain.today }
-      sent_on = model.add_days(plain.today, -days_ago)
-      reply = try_telling(admin, "/circuits/{id.name}", "{work_on}", "{sent_on}")
-      if answers(
-        reply,
-        booked == work_on,
-        200,
-        if plain.circuits.has(id.name) { 409 } else { 404 },
-      ) {
-        spans = plain.spans.keys().filter(span => plain.spans[span].circuit == id.name)
-        expect reply.int_at("recorded") == plain.tell(spans, "circuit_trim", work_on, sent_on)
-      }
-    }
-    :tell_of_visit(id, is_booked_day, days_ago) => {
-      booked = plain.visit_bookings.get(id.name)?.on
-      work_on = if is_booked_day { booked else plain.today } else { plain.today }
-      sent_on = model.add_days(plain.today, -days_ago)
-      reply = try_telling(admin, "/spans/{id.name}", "{work_on}", "{sent_on}")
-      if answers(reply, booked == work_on, 200, if plain.spans.has(id.name) { 409 } else { 404 }) {
-        expect reply.int_at("recorded") == plain.tell([id.name], "visit", work_on, sent_on)
-      }
-    }
-    :correct_trim(id, pick, days_ago) => if plain.trim_bookings.get(id.name)?.on is some(work_on) {
-      (wrong, sent_on) = (a_sent_date(plain, pick), model.add_days(plain.today, -days_ago))
-      reply = try_telling(admin, "/circuits/{id.name}", "{work_on}", "{sent_on}", "{wrong}")
-      spans = plain.spans.keys().filter(span => plain.spans[span].circuit == id.name)
-      expect reply.int_at("recorded")
-        == plain.redate(spans, "circuit_trim", work_on, wrong, sent_on)
-    }
-    :correct_visit(id, pick, days_ago) => if plain.visit_bookings.get(id.name)?.on
-        is some(work_on) {
-      (wrong, sent_on) = (a_sent_date(plain, pick), model.add_days(plain.today, -days_ago))
-      reply = try_telling(admin, "/spans/{id.name}", "{work_on}", "{sent_on}", "{wrong}")
-      expect reply.int_at("recorded") == plain.redate([id.name], "visit", work_on, wrong, sent_on)
-    }
+    :book_trim(id, days_ahead) => book_work(admin, edit plain, :trim(id.name), days_ahead)
+    :book_visit(id, days_ahead) => book_work(admin, edit plain, :visit(id.name), days_ahead)
+    :cancel_trim(id) => cancel(admin, edit plain, :trim(id.name))
+    :cancel_visit(id) => cancel(admin, edit plain, :visit(id.name))
+    :tell_of_trim(id, is_booked_day, days_ago) =>
+      tell(admin, edit plain, :trim(id.name), is_booked_day, days_ago)
+    :tell_of_visit(id, is_booked_day, days_ago) =>
+      tell(admin, edit plain, :visit(id.name), is_booked_day, days_ago)
+    :correct_trim(id, pick, days_ago) => redate(admin, edit plain, :trim(id.name), pick, days_ago)
+    :correct_visit(id, pick, days_ago) => redate(admin, edit plain, :visit(id.name), pick, days_ago)
     :forget_letters(span, id) => {
       reply = admin.delete("/spans/{span.name}/landowners/{id.name}/notices")
       _ = answers(reply, plain.forget(span.name, id.name), 204, 404)
@@ -273,4 +222,47 @@ pub fn take_step(edit admin: TestClient, edit plain: Model, step: Step) {
       start([])
     }
   }
+}
+
+fn work_path(work: model.Work) -> Text {
+  match work {
+    :trim(circuit) => "/circuits/{circuit}"
+    :visit(span) => "/spans/{span}"
+  }
+}
+
+fn book_work(admin: TestClient, edit plain: Model, work: model.Work, days_ahead: Ahead) {
+  on = model.add_days(plain.today, days_ahead)
+  reply = try_booking(admin, work_path(work), "{on}")
+  refusal = if days_ahead < 0 { 400 } else { 404 }
+  if answers(reply, days_ahead >= 0 and plain.can_book(work), 200, refusal) {
+    plain.bookings[work] = model.Booking { on, made_on: plain.today }
+  }
+}
+
+fn cancel(admin: TestClient, edit plain: Model, work: model.Work) {
+  _ = answers(admin.delete("{work_path(work)}/booking"), plain.end_booking(work), 204, 404)
+}
+
+fn tell(
+  admin: TestClient,
+  edit plain: Model,
+  work: model.Work,
+  is_booked_day: Bool,
+  days_ago: Days,
+) {
+  booked = plain.booked_day(work)
+  work_on = if is_booked_day { booked else plain.today } else { plain.today }
+  sent_on = model.add_days(plain.today, -days_ago)
+  reply = try_telling(admin, work_path(work), "{work_on}", "{sent_on}")
+  if answers(reply, booked == work_on, 200, if plain.can_book(work) { 409 } else { 404 }) {
+    expect reply.int_at("recorded") == plain.tell(work, work_on, sent_on)
+  }
+}
+
+fn redate(admin: TestClient, edit plain: Model, work: model.Work, pick: Pick, days_ago: Days) {
+  work_on = plain.booked_day(work) else return
+  (wrong, sent_on) = (a_sent_date(plain, pick), model.add_days(plain.today, -days_ago))
+  reply = try_telling(admin, work_path(work), "{work_on}", "{sent_on}", replaces: "{wrong}")
+  expect reply.int_at("recorded") == plain.redate(work, work_on, wrong, sent_on)
 }

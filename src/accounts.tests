@@ -1,3 +1,4 @@
+import error
 import server/saved_state
 
 // `add_admin` takes it that an ASCII name is never a spelling of one that isn't, as the k in "kim"

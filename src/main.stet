@@ -12,27 +12,28 @@ import server/http
 import server/members
 import server/saved_state
 import ./access
+import ./account_routes
 import ./accounts
-import ./bookings
-import ./circuits
-import ./landowners
-import ./letters
-import ./plans
-import ./spans
-import ./species
+import ./booking_routes
+import ./circuit_routes
+import ./landowner_routes
+import ./letter_routes
+import ./plan_routes
+import ./span_routes
+import ./species_routes
 import ./state { database }
-import ./trees
+import ./tree_routes
 
 fn add_routes(edit router: http.Router<Text>) {
-  accounts.add_routes(edit router)
-  species.add_routes(edit router)
-  circuits.add_routes(edit router)
-  spans.add_routes(edit router)
-  trees.add_routes(edit router)
-  landowners.add_routes(edit router)
-  bookings.add_routes(edit router)
-  letters.add_routes(edit router)
-  plans.add_routes(edit router)
+  account_routes.add_routes(edit router)
+  species_routes.add_routes(edit router)
+  circuit_routes.add_routes(edit router)
+  span_routes.add_routes(edit router)
+  tree_routes.add_routes(edit router)
+  landowner_routes.add_routes(edit router)
+  booking_routes.add_routes(edit router)
+  letter_routes.add_routes(edit router)
+  plan_routes.add_routes(edit router)
   router.health("/healthz", () => true)
 }
 

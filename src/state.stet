@@ -6,7 +6,7 @@ import ./access { Role }
 import ./forecast
 import ./growth { Growth }
 import ./network { Booking, Circuit, Code, Landowner, Refusal, Span }
-import ./told { Letter, Told }
+import ./told as letters { Letter, Told }
 import ./tree { Tree }
 
 pub data SpanIndexes { circuit: store.Index<Text> }

@@ -6,9 +6,9 @@ import time { Date }
 import server/http { Request, Response, SignedIn }
 import server/verbs { Verbs }
 import ./calendar
-import ./circuits { ChoiceView }
+import ./circuit_routes { ChoiceView }
 import ./forecast
-import ./landowners
+import ./landowner_routes
 import ./network { Code, Landowner, Money }
 import ./plan { Notice }
 import ./schedule { Method, Work }
@@ -55,7 +55,7 @@ fn work_line(state: State, work: Work, today: Date) -> WorkLine {
     notify_by: work.notify_by,
     due_on: work.span.due_on,
     is_overdue: forecast.is_overdue(work.span.due_on, today),
-    refused_by: landowners.refused_by(state, work.span.id),
+    refused_by: landowner_routes.refused_by(state, work.span.id),
   }
 }
 
@@ -142,7 +142,7 @@ fn plan_view(state: State, year: Int, today: Date) -> PlanView {
 
   circuit_lines = planned.schedules.map((id, it) => CircuitLine {
     id,
-    comparison: format.Flat(circuits.choice_view(it)),
+    comparison: format.Flat(circuit_routes.choice_view(it)),
   })
 
   prove every id, it in planned.schedules {

@@ -8,11 +8,11 @@ import server/verbs { Verbs }
 import ./access
 import ./calendar
 import ./forecast
-import ./landowners { LandownerView }
+import ./landowner_routes { LandownerView }
 import ./network { Code, Span }
 import ./paging { Page }
 import ./state { State, database }
-import ./trees { ReadingView }
+import ./tree_routes { ReadingView }
 
 pub fn add_routes(edit router: http.Router<Text>) {
   router.read("GET /circuits/:id/spans", list_spans)
@@ -77,7 +77,7 @@ fn show_span(_: SignedIn<Text>, request: Request, id: Code) -> SpanDetail {
         species: stored.species,
         label: stored.label,
         due_on: forecast.tree_due_date(state, stored, span),
-        latest: trees.reading_view(stored.latest()),
+        latest: tree_routes.reading_view(stored.latest()),
       }
 
       if stored.felled is some(felled) {
@@ -96,7 +96,7 @@ fn show_span(_: SignedIn<Text>, request: Request, id: Code) -> SpanDetail {
       booked_on: state.booked_visit(id),
       trees: standing,
       felled_trees,
-      landowners: landowners.of_span(state, id),
+      landowners: landowner_routes.of_span(state, id),
     }
   })
 }
@@ -124,7 +124,7 @@ fn overdue_list(state: State, today: Date) -> OverdueList {
       span: it.id,
       circuit: it.circuit,
       due_on: it.due_on,
-      refused_by: landowners.refused_by(state, it.id),
+      refused_by: landowner_routes.refused_by(state, it.id),
     }),
   }
 }

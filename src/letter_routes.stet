@@ -7,10 +7,10 @@ import server/store
 import server/verbs { Verbs }
 import ./access
 import ./calendar { RecordDate }
+import ./letters { Letter, Told }
 import ./network { Code }
 import ./schedule { Method }
 import ./state { State, database }
-import ./told { Letter, Told }
 
 pub fn add_routes(edit router: http.Router<Text>) {
   // A circuit may have all 200,000 landowners. They're saved in one change, so that the booking and

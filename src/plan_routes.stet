@@ -9,11 +9,11 @@ import ./calendar
 import ./circuit_routes { ChoiceView }
 import ./forecast
 import ./landowner_routes
+import ./letters { Letter, Status }
 import ./network { Code, Landowner, Money }
 import ./plan { Notice }
 import ./schedule { Method, Work }
 import ./state { State, database }
-import ./told { Letter, Status }
 
 pub fn add_routes(edit router: http.Router<Text>) {
   // A plan is sent whole, so that it's all from one moment. At the quotas that's over 200 MB, which
@@ -255,7 +255,7 @@ fn notice_line(state: State, notice: Notice, today: Date) -> NoticeLine {
     contact: notice.landowner.contact,
     has_refused: state.refusals.has(key),
     sent_on: letter?.sent_on,
-    status: told.status(letter, notice.work, today),
+    status: letters.status(letter, notice.work, today),
   }
 }
 

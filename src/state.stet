@@ -5,8 +5,8 @@ import server/store
 import ./access { Role }
 import ./forecast
 import ./growth { Growth }
+import ./letters { Letter, Told }
 import ./network { Booking, Circuit, Code, Landowner, Refusal, Span }
-import ./told as letters { Letter, Told }
 import ./tree { Tree }
 
 pub data SpanIndexes { circuit: store.Index<Text> }

@@ -1,4 +1,4 @@
-// What a landowner has been told.
+// The letters that landowners have been sent, and whether each met its deadline.
 import json { Json }
 import time { Date }
 import ./calendar { RecordDate }

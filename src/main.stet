@@ -18,6 +18,7 @@ import ./booking_routes
 import ./circuit_routes
 import ./landowner_routes
 import ./letter_routes
+import ./notice_routes
 import ./plan_routes
 import ./span_routes
 import ./species_routes
@@ -34,6 +35,7 @@ fn add_routes(edit router: http.Router<Text>) {
   booking_routes.add_routes(edit router)
   letter_routes.add_routes(edit router)
   plan_routes.add_routes(edit router)
+  notice_routes.add_routes(edit router)
   router.health("/healthz", () => true)
 }
 

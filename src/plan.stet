@@ -1,7 +1,7 @@
-// A year's work on every circuit.
+// A year's work list, and the day of every circuit's trim. notices.stet has whom to tell of them.
 import time { Date }
 import ./forecast
-import ./network { Circuit, Code, Landowner, Money }
+import ./network { Circuit, Code, Money }
 import ./schedule { Outlook, Schedule, Work }
 import ./state { State }
 
@@ -268,72 +268,4 @@ pub fn Plan.cost(self) -> Money {
   trims = @schedules.values().filter(planned => planned.trim_on.year == @year)
   visits.sum(work => Money(work.span.visit_cost))
     + trims.sum(planned => Money(planned.circuit.trim_cost))
-}
-
-// Returns the work that landowners have to be told of by the end of the year, in date order. The
-// work itself may be in the next year. Unlike the work list, this has a visited span's trim too.
-pub fn Plan.to_announce(self, today: Date) -> List<Work> {
-  claim every work in result { @foresees(work, today) and work.notify_by.year <= @year }
-  claim every work: Work {
-    if @foresees(work, today) and work.notify_by.year <= @year { result.has(work) }
-  }
-
-  var list = List<Work>()
-  for at, span in @spans {
-    invariant every work: Work {
-      if @spans[..at].has(work.span) and @foresees(work, today) and work.notify_by.year <= @year {
-        list.has(work)
-      }
-    }
-
-    planned = @schedules.get(span.circuit) else panic("every span is on a circuit")
-    next = schedule.next_work(span, planned.trim_on, planned.circuit.notice_days, today)
-    trim = schedule.work_on(span, :circuit_trim, planned.trim_on, planned.circuit.notice_days)
-    if next.method is :visit and next.notify_by.year <= @year { list.push(next) }
-    if trim.notify_by.year <= @year { list.push(trim) }
-  }
-
-  list.sort_by(work => work.on)
-  list
-}
-
-pub data Notice { work: Work, landowner_id: Code, landowner: Landowner }
-
-pub spec fn Notice.is_stored(self, state: State) -> Bool {
-  state.landowners.row((@work.span.id, @landowner_id)) == @landowner
-}
-
-// Every landowner who is stored on the work's span has a notice of it.
-pub spec fn tells_everyone(notices: [Notice], state: State, work: Work) -> Bool {
-  every landowner_id: Code {
-    if state.landowners.row((work.span.id, landowner_id)) is some(landowner) {
-      notices.has(Notice { work, landowner_id, landowner })
-    }
-  }
-}
-
-// Returns a notice of each piece of work for each of its landowners, the earliest deadline first.
-pub fn notices(state: State, announced: [Work]) -> List<Notice> {
-  claim every work in announced { tells_everyone(result, state, work) }
-  claim every notice in result { announced.has(notice.work) and notice.is_stored(state) }
-
-  var all_notices = List<Notice>()
-  for at, work in announced {
-    invariant every done in announced[..at] { tells_everyone(all_notices, state, done) }
-
-    all_notices.append(notices_for(state, work))
-  }
-
-  all_notices.sort_by(notice => notice.work.notify_by)
-  all_notices
-}
-
-fn notices_for(state: State, work: Work) -> List<Notice> {
-  claim tells_everyone(result, state, work)
-  claim every notice in result { notice.work == work and notice.is_stored(state) }
-
-  state.landowners.all()
-    .under(work.span.id)
-    .to_list()
-    .map((((_, landowner_id), landowner)) => { Notice { work, landowner_id, landowner } })
 }

@@ -102,7 +102,7 @@ fn notice_list(state: State, year: Int, today: Date) -> NoticeList {
   // for its circuit's next trim, whichever year the work is in.
   claim if plan.for_year(state, year, today) returns planned {
     every work: Work {
-      if planned.needs_notice(work, state, today) and work.notify_by.year <= year {
+      if planned.is_visit_or_trim_in_state(work, state, today) and work.notify_by.year <= year {
         every id: Code {
           if state.landowners.row((work.span.id, id)) is some(landowner) {
             any line in result.notices { line.tells(id, landowner, work) }
@@ -116,7 +116,7 @@ fn notice_list(state: State, year: Int, today: Date) -> NoticeList {
   claim if plan.for_year(state, year, today) returns planned {
     every line in result.notices {
       line.notify_by.year <= year and any notice: Notice {
-        planned.needs_notice(notice.work, state, today)
+        planned.is_visit_or_trim_in_state(notice.work, state, today)
           and notice.is_stored(state)
           and line.tells(notice.landowner_id, notice.landowner, notice.work)
       }

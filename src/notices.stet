@@ -9,18 +9,20 @@ import ./state { State }
 // work itself may be in the next year. Unlike the work list, this has a visited span's trim too.
 pub fn to_announce(planned: Plan, today: Date) -> List<Work> {
   claim every work in result {
-    planned.foresees(work, today) and work.notify_by.year <= planned.year
+    planned.is_visit_or_trim_in_plan(work, today) and work.notify_by.year <= planned.year
   }
 
   claim every work: Work {
-    if planned.foresees(work, today) and work.notify_by.year <= planned.year { result.has(work) }
+    if planned.is_visit_or_trim_in_plan(work, today) and work.notify_by.year <= planned.year {
+      result.has(work)
+    }
   }
 
   var list = List<Work>()
   for at, span in planned.spans {
     invariant every work: Work {
       if planned.spans[..at].has(work.span)
-          and planned.foresees(work, today)
+          and planned.is_visit_or_trim_in_plan(work, today)
           and work.notify_by.year <= planned.year {
         list.has(work)
       }

@@ -59,24 +59,32 @@ spec fn is_stored_span(outlook: Outlook, state: State) -> Bool {
     and outlook.due_on == forecast.span_due_date(state, outlook.id, span)
 }
 
-// The work is for a stored span, and follows from its due date, its booking and its circuit's trim.
-pub spec fn Plan.has_timed(self, work: Work, state: State, today: Date) -> Bool {
+// The claims speak of work in two ways. A span's `next_work` is its visit, or else its circuit's
+// trim, and is what the work list has. `visit_or_trim` also allows the trim that follows a visit,
+// since that needs a notice too. Either may be in any year.
+//
+// Each has two forms. `in_state` judges by the stored span and circuit, and is what a reply is held
+// to. `in_plan` judges by the plan's copies of them, for the functions that aren't given the state.
+pub spec fn Plan.is_next_work_in_state(self, work: Work, state: State, today: Date) -> Bool {
   is_stored_span(work.span, state)
     and state.circuits.row(work.span.circuit) is some(circuit)
     and @schedules.get(work.span.circuit) is some(planned)
     and work.is_timed_for(planned.trim_on, circuit.notice_days, today)
 }
 
-// The work is a stored span's next visit, or its part in its circuit's next trim, in any year.
-pub spec fn Plan.needs_notice(self, work: Work, state: State, today: Date) -> Bool {
+spec fn is_next_work_in_plan(work: Work, schedules: Map<Code, Schedule>, today: Date) -> Bool {
+  schedules.get(work.span.circuit) is some(planned)
+    and work.is_timed_for(planned.trim_on, planned.circuit.notice_days, today)
+}
+
+pub spec fn Plan.is_visit_or_trim_in_state(self, work: Work, state: State, today: Date) -> Bool {
   is_stored_span(work.span, state)
     and state.circuits.row(work.span.circuit) is some(circuit)
     and @schedules.get(work.span.circuit) is some(planned)
     and work.is_visit_or_trim(planned.trim_on, circuit.notice_days, today)
 }
 
-// The same, in terms of the plan's own spans and circuits.
-pub spec fn Plan.foresees(self, work: Work, today: Date) -> Bool {
+pub spec fn Plan.is_visit_or_trim_in_plan(self, work: Work, today: Date) -> Bool {
   @spans.has(work.span)
     and @schedules.get(work.span.circuit) is some(planned)
     and work.is_visit_or_trim(planned.trim_on, planned.circuit.notice_days, today)
@@ -103,7 +111,9 @@ pub fn for_year(state: State, year: Int, today: Date) -> Plan {
 
   // So is a visit that moves back into the year.
   claim every work: Work {
-    if result.has_timed(work, state, today) and work.on.year <= year { result.work.has(work) }
+    if result.is_next_work_in_state(work, state, today) and work.on.year <= year {
+      result.work.has(work)
+    }
   }
 
   // No span is listed twice.
@@ -116,9 +126,10 @@ pub fn for_year(state: State, year: Int, today: Date) -> Plan {
       and is_trim_day(state, id, circuit, today, planned.trim_on)
   }
 
-  claim every work in result.work { result.has_timed(work, state, today) }
+  claim every work in result.work { result.is_next_work_in_state(work, state, today) }
   claim every work: Work {
-    result.foresees(work, today) == result.needs_notice(work, state, today)
+    result.is_visit_or_trim_in_plan(work, today)
+      == result.is_visit_or_trim_in_state(work, state, today)
   }
 
   // Nothing is planned for the past, or for a later year.
@@ -186,11 +197,6 @@ fn schedule_circuits(state: State, outlooks: [Outlook], today: Date) -> Map<Code
   schedules
 }
 
-spec fn is_next(work: Work, schedules: Map<Code, Schedule>, today: Date) -> Bool {
-  schedules.get(work.span.circuit) is some(planned)
-    and work.is_timed_for(planned.trim_on, planned.circuit.notice_days, today)
-}
-
 fn work_list(
   outlooks: [Outlook],
   schedules: Map<Code, Schedule>,
@@ -220,7 +226,9 @@ fn work_list(
   }
 
   claim every work in result {
-    outlooks.has(work.span) and work.on.year <= year and is_next(work, schedules, today)
+    outlooks.has(work.span)
+      and work.on.year <= year
+      and is_next_work_in_plan(work, schedules, today)
   }
 
   claim every span in outlooks {
@@ -230,7 +238,9 @@ fn work_list(
   }
 
   claim every work: Work {
-    if outlooks.has(work.span) and is_next(work, schedules, today) and work.on.year <= year {
+    if outlooks.has(work.span)
+        and is_next_work_in_plan(work, schedules, today)
+        and work.on.year <= year {
       result.has(work)
     }
   }
@@ -239,7 +249,7 @@ fn work_list(
   for at, span in outlooks {
     invariant every work: Work {
       if outlooks[..at].has(work.span)
-          and is_next(work, schedules, today)
+          and is_next_work_in_plan(work, schedules, today)
           and work.on.year <= year {
         list.has(work)
       }

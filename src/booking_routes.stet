@@ -5,8 +5,9 @@ import time { Date }
 import server/http { Request, Response, SignedIn }
 import server/verbs { Verbs }
 import ./access
+import ./bookings { Booking }
 import ./calendar { WorkDate }
-import ./network { Booking, Code }
+import ./network { Code }
 import ./state { database }
 
 pub fn add_routes(edit router: http.Router<Text>) {

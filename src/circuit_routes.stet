@@ -6,6 +6,7 @@ import time { Date }
 import server/http { Request, Response, SignedIn }
 import server/verbs { Verbs }
 import ./access
+import ./bookings
 import ./calendar
 import ./costs { Quote }
 import ./forecast
@@ -100,12 +101,7 @@ fn put_circuit(caller: SignedIn<Text>, request: Request, id: Code, circuit: Circ
   calendar.refuse_future(circuit.last_trimmed_on, calendar.today())
   database.write(request, caller, (state, tx) => {
     access.permit(state, tx, :manage_network)
-    if state.trim_bookings.get(id) is some(booking)
-        and state.circuits.get(id)?.last_trimmed_on != circuit.last_trimmed_on
-        and booking.is_ended_by(circuit.last_trimmed_on) {
-      state.trim_bookings.remove(id)
-    }
-
+    bookings.end_if_trimmed(edit state, id, circuit.last_trimmed_on)
     state.circuits.put(id, circuit)
     http.json_of(200, view(id, circuit))
   })

@@ -1,7 +1,7 @@
 // Circuits, the spans that they're made of, and the people whose land those cross.
 import json { Json }
 import time { Date }
-import ./calendar { RecordDate, WorkDate }
+import ./calendar { RecordDate }
 import ./growth { Millimetres }
 
 // The contractor's own name for something, which is used in paths. It has no capitals, so that one
@@ -41,12 +41,6 @@ pub data Span is Json {
   limit_mm: Millimetres,
   visit_cost: Cost,
 }
-
-// The day that a planner has fixed for a circuit's trim or a span's visit.
-pub data Booking { on: WorkDate, made_on: Date }
-
-// Work from before the booking was made isn't the work that was booked, even if it's entered later.
-pub fn Booking.is_ended_by(self, done_on: Date) -> Bool { done_on >= @made_on }
 
 pub data Landowner is Json { name: Label, contact: Label }
 

@@ -3,10 +3,11 @@ import time { Date }
 import server/saved_state { Tx }
 import server/store
 import ./access { Role }
+import ./bookings { Booking }
 import ./forecast
 import ./growth { Growth }
 import ./letters { Letter, Told }
-import ./network { Booking, Circuit, Code, Landowner, Refusal, Span }
+import ./network { Circuit, Code, Landowner, Refusal, Span }
 import ./tree { Tree }
 
 pub data SpanIndexes { circuit: store.Index<Text> }
@@ -194,7 +195,7 @@ inline fn records_cut(before: State, after: State, span: Code, booking: Booking)
     now = new_row else return true
     added = now.readings[now.readings.size - 1]
     is_new = now.readings.size > (old_row?.readings.size else 0)
-    not (on_span == span and is_new and added.kind is :cut and booking.is_ended_by(added.on))
+    not (on_span == span and is_new and added.kind is :cut and added.on >= booking.made_on)
   })
 }
 

@@ -6,6 +6,7 @@ import server/http { Request, Response, SignedIn }
 import server/saved_state { Tx }
 import server/verbs { Verbs }
 import ./access
+import ./bookings
 import ./calendar { RecordDate }
 import ./forecast
 import ./growth { Millimetres }
@@ -107,12 +108,6 @@ fn felled_tree(state: State, span: Code, id: Str) -> Tree {
   stored
 }
 
-// A cut on any of a span's trees is the visit that was booked, unless it's from before the booking.
-fn end_booking(edit state: State, span: Code, sent: NewReading) {
-  booking = state.visit_bookings.get(span) else return
-  if sent.kind is :cut and booking.is_ended_by(sent.on) { state.visit_bookings.remove(span) }
-}
-
 data NewTree is Json { species: Code, label: Label, reading: NewReading }
 
 fn add_tree(caller: SignedIn<Text>, request: Request, span: Code, sent: NewTree) -> Response {
@@ -124,7 +119,7 @@ fn add_tree(caller: SignedIn<Text>, request: Request, span: Code, sent: NewTree)
     id = tx.new_id()
     readings: List<Reading> = [sent.reading.stamped(edit tx)]
     state.trees.insert((span, id), Tree { species: sent.species, label: sent.label, readings })
-    end_booking(edit state, span, sent.reading)
+    bookings.end_if_cut(edit state, span, sent.reading.kind, sent.reading.on)
     http.json_of(201, view(state, span, id))
   })
 }
@@ -155,13 +150,7 @@ fn fell_tree(caller: SignedIn<Text>, request: Request, span: Code, id: Str) -> R
     stored = standing_tree(state, span, id)
     felled = Felling { on: today, by: caller_name(tx) }
     state.trees.put((span, id), Tree { ..stored, felled })
-
-    // The felling was the visit if its day had come, and a bare span no longer needs one.
-    if state.booked_visit(span) is some(booked_on)
-        and (booked_on <= today or not forecast.has_standing_tree(state, span)) {
-      state.visit_bookings.remove(span)
-    }
-
+    bookings.end_if_felled(edit state, span, today)
     http.empty(204)
   })
 }
@@ -198,7 +187,7 @@ fn add_reading(
     var stored = standing_tree(state, span, id)
     stored.record(sent.stamped(edit tx))
     state.trees.put((span, id), stored)
-    end_booking(edit state, span, sent)
+    bookings.end_if_cut(edit state, span, sent.kind, sent.on)
     http.json_of(201, view(state, span, id))
   })
 }

@@ -1,5 +1,6 @@
-// A slow, plain version of NOTES.md, which scenes/model_comparison.tests compares the server with.
-// It mustn't use any of the server's code, or one slip could change both.
+// A slow, plain version of the rules in README.md and NOTES.md, which
+// scenes/model_comparison.tests compares the server with. It mustn't use any of the server's code,
+// or one slip could change both.
 import json { Json }
 import time { Date }
 
